@@ -1,0 +1,104 @@
+// The road, its lights and its buses. Sellers can't affect the traffic, so the whole day's
+// timetable is worked out at the start, and every forecast that's made from it is exact.
+import random
+
+pub const road_end = 70
+pub const bus_count = 9
+pub const windows_per_bus = 3
+pub const window_count = bus_count * windows_per_bus
+pub const bus_length = 9
+pub const bus_speed = 3  // paces in a turn
+pub const reach = 1      // paces between a seller and a window
+
+const light_places = [20, 42, 64]
+
+// Paces from the start of the road.
+pub type Place = Int where 0 <= it <= road_end
+pub type Bus = Int where 0 <= it < bus_count
+
+// Windows are numbered through the whole line of buses, from the front.
+pub type Window = Int where 0 <= it < window_count
+
+type Phase = Int where 1 <= it <= 20
+
+// A light is red for `red` turns and then green for `green`. Buses stop just before its place.
+pub data Light { place: Place, red: Phase, green: Phase, head_start: Phase }
+
+pub fn Light.is_red(self, turn: Int) -> Bool {
+  (turn + @head_start).floor_mod(@red + @green) < @red
+}
+
+pub fn Light.turns_until_change(self, turn: Int) -> Int {
+  elapsed = (turn + @head_start).floor_mod(@red + @green)
+  if elapsed < @red { @red - elapsed } else { @red + @green - elapsed }
+}
+
+// Where the front of each bus is. It's negative for a bus that hasn't reached the road.
+type Fronts = [Int; bus_count]
+
+pub type Road { pub readonly lights: List<Light>, timetable: List<Fronts> }
+
+pub fn Road.new(edit rng: random.Rng) -> Road {
+  var lights = List<Light>()
+  for place in light_places {
+    red = rng.between(6, 10)
+    green = rng.between(6, 9)
+    lights.push(Light { place, red, green, head_start: rng.between(1, red + green) })
+  }
+
+  var fronts: Fronts = [0; bus_count], front = bus_length + 1
+  for bus in 0..bus_count {
+    fronts[bus] = front
+    front -= rng.between(bus_length + 1, 4 * bus_length)
+  }
+
+  Road.with_traffic(lights, fronts)
+}
+
+// Drives the buses from where they start until the last one has left.
+pub fn Road.with_traffic(take lights: List<Light>, start: Fronts) -> Road {
+  var timetable = List<Fronts>(), fronts = start
+  while fronts[bus_count - 1] - bus_length < road_end {
+    next = creep(fronts, lights, timetable.size)
+    timetable.push(fronts)
+    fronts = next
+  }
+
+  Road { lights, timetable }
+}
+
+// Moves each bus as far as its speed, the bus ahead and the red lights allow.
+fn creep(fronts: Fronts, lights: [Light], turn: Int) -> Fronts {
+  var next = fronts
+  for bus, front in fronts {
+    var limit = front + bus_speed
+    if bus > 0 { limit = min(limit, next[bus - 1] - bus_length - 1) }
+    for light in lights {
+      if front < light.place and light.is_red(turn) { limit = min(limit, light.place - 1) }
+    }
+
+    next[bus] = limit
+  }
+
+  next
+}
+
+// Turns count from 0, and on this one every bus has gone.
+pub fn Road.closing_turn(self) -> Int { @timetable.size }
+
+pub fn Road.front(self, bus: Bus, turn: Int) -> Int? { (try @timetable.get(turn))[bus] }
+
+pub fn bus_of(window: Window) -> Bus { window / windows_per_bus }
+
+pub fn paces_behind_front(window: Window) -> Int { 2 + 2 * (window % windows_per_bus) }
+
+// Returns none if the window hasn't reached the road by that turn, or has left it.
+pub fn Road.window_place(self, window: Window, turn: Int) -> Place? {
+  Place.of((try @front(bus_of(window), turn)) - paces_behind_front(window))
+}
+
+pub fn Road.is_within_reach(self, place: Place, window: Window, turn: Int) -> Bool {
+  claim result == (@window_place(window, turn) is some(at) and at - 1 <= place <= at + 1)
+
+  @window_place(window, turn) is some(at) and (at - place).abs() <= reach
+}
