@@ -1,0 +1,105 @@
+// One passenger's purchase of one bag, from the offer to the payment.
+
+pub const bag_cost = 3        // what a seller owes the fryer for each bag that they hand over
+pub const thinking_turns = 2  // from an offer until the passenger will take the bag
+pub const patient_turns = 8   // from an offer until the last chance to hand the bag over
+
+pub table Seller | title: Str {
+  you            | "You"
+  mansa          | "Mansa"
+  kofi           | "Kofi"
+  tunde          | "Tunde"
+}
+
+pub type Step = offer | hand | collect
+pub type Price = Int where 8 <= it <= 20
+pub type Fumbling = Int where 1 <= it <= 20
+
+// `fumbling` is the number of turns from the handover until the passenger has found the money.
+pub data Passenger { price: Price, hungry_at: Int, fumbling: Fumbling }
+
+pub data Offer { seller: Seller, made_at: Int }
+pub data Bag { seller: Seller, money_at: Int }
+pub type Stage = open | offered(Offer) | owing(Bag) | paid(Bag)
+
+pub type Refusal =
+  | not_hungry
+  | taken(Seller)
+  | already_paid
+  | wrong_step(Step)  // holds the step that's due
+  | too_early(Int)    // holds the first turn for the step
+
+// A seller's next step at a window, and the first and last turns on which it may be taken.
+pub data Visit { step: Step, from: Int, until: Int = Int.max_value() }
+
+pub type Sale { pub readonly passenger: Passenger, pub readonly stage: Stage }
+  // A bag that's paid for stays paid for, and its money stays where it went.
+  claim every pub method {
+    if old @stage is :paid(_) { @stage == old @stage }
+  }
+  claim every pub method { @passenger == old @passenger }
+
+pub fn Sale.new(passenger: Passenger) -> Sale { Sale { passenger, stage: :open } }
+
+pub fn Offer.handover(self) -> Visit {
+  Visit { step: :hand, from: @made_at + thinking_turns, until: @made_at + patient_turns }
+}
+
+// Fails if this seller has no business at the window. An offer that has lapsed counts for nothing.
+pub fn Sale.next_visit(self, seller: Seller, turn: Int) -> Visit {
+  match @stage {
+    :offered(offer) if turn <= offer.handover().until => {
+      if offer.seller != seller { fail Refusal.taken(offer.seller) }
+      offer.handover()
+    }
+    :open | :offered(_) => {
+      if turn < @passenger.hungry_at { fail Refusal.not_hungry }
+      Visit { step: :offer, from: turn }
+    }
+    :owing(bag) => {
+      if bag.seller != seller { fail Refusal.taken(bag.seller) }
+      Visit { step: :collect, from: bag.money_at }
+    }
+    :paid(_) => fail Refusal.already_paid
+  }
+}
+
+pub fn Sale.advance(edit self, seller: Seller, step: Step, turn: Int) {
+  claim if fails { @stage == old @stage }
+
+  // Each step needs the one before it, by the same seller and on an earlier turn.
+  claim if succeeds {
+    match step {
+      :offer =>
+        old @stage is :open | :offered(_) and @stage == :offered(Offer { seller, made_at: turn })
+      :hand => old @stage is :offered(offer)
+        and offer.seller == seller
+        and offer.made_at < turn
+        and @stage is :owing(bag)
+        and bag.seller == seller
+        and turn < bag.money_at
+      :collect => old @stage is :owing(bag)
+        and bag.seller == seller
+        and bag.money_at <= turn
+        and @stage == :paid(bag)
+    }
+  }
+
+  visit = @next_visit(seller, turn)
+  if step != visit.step { fail Refusal.wrong_step(visit.step) }
+  if turn < visit.from { fail Refusal.too_early(visit.from) }
+  @stage = match @stage {
+    :owing(bag) => :paid(bag)
+    _ if step == :hand => :owing(Bag { seller, money_at: turn + @passenger.fumbling })
+    else => :offered(Offer { seller, made_at: turn })
+  }
+}
+
+// What this sale has put in a seller's purse, after paying the fryer.
+pub fn Sale.profit(self, seller: Seller) -> Int {
+  match @stage {
+    :open | :offered(_) => 0
+    :owing(bag) => if bag.seller == seller { -bag_cost } else { 0 }
+    :paid(bag) => if bag.seller == seller { @passenger.price - bag_cost } else { 0 }
+  }
+}
