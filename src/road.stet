@@ -16,7 +16,7 @@ const light_places = [20, 42, 64]
 pub type Place = Int where 0 <= it <= road_end
 pub type Bus = Int where 0 <= it < bus_count
 
-// Windows are numbered through the whole line of buses, from the front.
+// Windows are numbered bus by bus, and from the back of each, which is left to right on the screen.
 pub type Window = Int where 0 <= it < window_count
 
 type Phase = Int where 1 <= it <= 20
@@ -90,7 +90,14 @@ pub fn Road.front(self, bus: Bus, turn: Int) -> Int? { (try @timetable.get(turn)
 
 pub fn bus_of(window: Window) -> Bus { window / windows_per_bus }
 
-pub fn paces_behind_front(window: Window) -> Int { 2 + 2 * (window % windows_per_bus) }
+pub fn bus_name(bus: Bus) -> Char { Char(u8('A' + bus)) }
+
+pub fn seat_number(window: Window) -> Int { window % windows_per_bus + 1 }
+
+// Such as "B2".
+pub fn window_name(window: Window) -> Text { "{bus_name(bus_of(window))}{seat_number(window)}" }
+
+pub fn paces_behind_front(window: Window) -> Int { 5 - 2 * (window % windows_per_bus) }
 
 // Returns none if the window hasn't reached the road by that turn, or has left it.
 pub fn Road.window_place(self, window: Window, turn: Int) -> Place? {

@@ -33,8 +33,8 @@ test "a light counts down to its next change" (light: Light, turn: u8) {
 
 test "a window is within reach from one pace away, and only while it's there" {
   road = road_for(1)
-  expect road.window_place(0, 0) == 8
+  expect road.window_place(0, 0) == 5
   place = each(0..=road_end)
-  expect road.is_within_reach(place, 0, 0) == (7 <= place <= 9)
-  expect not road.is_within_reach(8, 0, 1)
+  expect road.is_within_reach(place, 0, 0) == (4 <= place <= 6)
+  expect not road.is_within_reach(5, 0, 1)
 }

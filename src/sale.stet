@@ -4,11 +4,11 @@ pub const bag_cost = 3        // what a seller owes the fryer for each bag that 
 pub const thinking_turns = 2  // from an offer until the passenger will take the bag
 pub const patient_turns = 8   // from an offer until the last chance to hand the bag over
 
-pub table Seller | title: Str {
-  you            | "You"
-  mansa          | "Mansa"
-  kofi           | "Kofi"
-  tunde          | "Tunde"
+pub table Seller | title: Str | mark: Char {
+  you            | "You"      | '@'
+  mansa          | "Mansa"    | 'M'
+  kofi           | "Kofi"     | 'K'
+  tunde          | "Tunde"    | 'T'
 }
 
 pub type Step = offer | hand | collect
