@@ -56,6 +56,8 @@ fn draw_passenger(traffic: Road, window: Window, edit rng: random.Rng) -> Passen
 
 pub fn Market.place(self, seller: Seller) -> Place { @places[Int(seller)] }
 
+pub fn Market.window_place(self, window: Window) -> Place? { @road.window_place(window, @turn) }
+
 pub fn Market.is_closed(self) -> Bool { @turn >= @road.closing_turn() }
 
 // Purses aren't stored, so they can't disagree with the sales.

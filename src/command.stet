@@ -1,0 +1,40 @@
+// Reads what the player types.
+import ./road { Place, Window, window_count }
+import ./sale { Step }
+
+pub type Turns = Int where it >= 1
+
+pub type Command = deal(Step, Window) | walk(Place) | wait(Turns) | look | help | quit
+
+pub table Mistake | message: Str {
+  unknown         | "That isn't a command. Type help for the list."
+  bad_window      | "A window is a bus from A to I and a number from 1 to 3, such as B2."
+  bad_place       | "A place is a number from 0 to 70."
+  bad_turns       | "Wait for a whole number of turns, from 1 up."
+}
+
+pub fn parse(line: Str) -> Command {
+  lower = line.lower_ascii()
+  match lower.words().list() {
+    [] | ["wait"] => :wait(1)
+    ["wait", turns] => :wait(parse_turns(turns) else fail Mistake.bad_turns)
+    ["walk", place] => :walk(parse_place(place) else fail Mistake.bad_place)
+    ["look"] => :look
+    ["help"] | ["?"] => :help
+    ["quit"] => :quit
+    [verb, window] if Step.from_name(verb) is some(step) => :deal(step, parse_window(window))
+    else => fail Mistake.unknown
+  }
+}
+
+fn parse_turns(word: Str) -> Turns? { Turns.of(try word.to_int()) }
+
+fn parse_place(word: Str) -> Place? { Place.of(try word.to_int()) }
+
+fn parse_window(word: Str) -> Window {
+  for window in 0..window_count {
+    if road.window_name(window).equals_no_case_ascii(word) { return window }
+  }
+
+  fail Mistake.bad_window
+}

@@ -1,0 +1,78 @@
+// Answers each line that the player types. It uses no ports, so tests can play whole contests.
+import ./command { Command }
+import ./contest { Contest }
+import ./market { OutOfReach }
+import ./road { Window }
+import ./sale { Refusal, Step }
+import ./words
+
+// Why a command can't be carried out, in words for the player.
+type Refused { message: Text }
+
+pub type Session { contest: Contest, has_quit: Bool = false }
+
+pub fn Session.new(take contest: Contest) -> Session { Session { contest } }
+
+pub fn Session.is_over(self) -> Bool { @has_quit or @contest.market.is_closed() }
+
+pub fn Session.opening(self) -> List<Text> {
+  [words.introduction, "", words.help] + words.board(@contest.market)
+}
+
+pub fn Session.closing(self) -> List<Text> {
+  market = @contest.market
+  last_line = if market.is_closed() {
+    words.verdict(market)
+  } else {
+    "You left on turn {market.turn}."
+  }
+
+  words.standings(market) + [last_line]
+}
+
+// The reply is the news, then the command's own answer, and then the board if time has passed.
+pub fn Session.respond(edit self, line: Str) -> List<Text> {
+  order = command.parse(line) catch mistake { return [mistake.message] }
+  turn_before = @contest.market.turn
+  news_before = @contest.news.size
+  answer = @obey(order) catch refused { [refused.message] }
+
+  market = @contest.market
+  var lines = @contest.news[news_before..].map(news => {
+    "Turn {news.turn}: {words.event(market, news.event)}"
+  })
+
+  lines.append(answer)
+  if market.turn > turn_before and not @is_over() { lines.append(words.board(market)) }
+  lines
+}
+
+fn Session.obey(edit self, order: Command) -> List<Text> {
+  match order {
+    :deal(step, window) => @deal(step, window)
+    :walk(goal) => {
+      if @contest.market.place(:you) == goal { return ["You're already there."] }
+      while @contest.market.place(:you) != goal and not @is_over() { @contest.walk(goal) }
+    }
+    :wait(turns) => for _ in 0..turns {
+      if @is_over() { break }
+      @contest.stand()
+    }
+    :look => return words.board(@contest.market)
+    :help => return [words.help]
+    :quit => @has_quit = true
+  }
+
+  []
+}
+
+fn Session.deal(edit self, step: Step, window: Window) {
+  @contest.deal(step, window) catch failure {
+    message = match failure {
+      OutOfReach(_) => words.out_of_reach(@contest.market, window)
+      Refusal(reason) => words.refusal(reason, window)
+    }
+
+    fail Refused { message }
+  }
+}

@@ -1,0 +1,38 @@
+import ./fixtures { one_stop, open_road }
+
+test "a refused command takes no time, and says why" {
+  var session = Session(Contest(open_road([11, 0, 0, 0])))
+  expect session.respond("offer a1") == ["A1 is out of reach: it's at 8, and you're at 11."]
+  expect session.respond("offer a2") == ["A2 isn't hungry yet."]
+  expect session.respond("offer b1") == ["B1 isn't on the road."]
+  expect session.respond("walk 11") == ["You're already there."]
+  expect session.contest.market.turn == 0
+}
+
+// Leaves you on turn 3, with A1 owing you 12 from turn 6.
+fn after_handover(last_turn: Int, places: [Int; 3]) -> Session {
+  var session = Session(Contest(one_stop(last_turn, [9, places[0], places[1], places[2]])))
+  expect session.respond("offer a1")[0] == "Turn 0: You offered chips to A1."
+  _ = session.respond("wait")
+  expect session.respond("hand a1")[0] == "Turn 2: You handed a bag to A1."
+  session
+}
+
+test "a whole sale at a long red light wins the contest" {
+  var session = after_handover(9, [70, 70, 70])
+  expect session.respond("collect a1") == ["A1 won't be ready until turn 6."]
+  _ = session.respond("wait 3")
+  expect session.respond("collect a1")[0] == "Turn 6: You collected 12 from A1."
+  expect session.respond("collect a1") == ["A1 has already paid."]
+  _ = session.respond("wait 1000")
+  expect session.contest.market.purse(:you) == 9
+  expect session.closing().last() == "The last bus has gone. You win!"
+}
+
+test "a bag that rides off unpaid is a loss" {
+  var session = after_handover(3, [70, 70, 70])
+  expect session.respond("wait 1000") == ["Turn 24: A1 rode off without paying you!"]
+  expect session.contest.market.purse(:you) == -3
+  expect session.closing().last()
+    == "The last bus has gone. It's a tie between Mansa and Kofi and Tunde."
+}

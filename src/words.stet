@@ -1,0 +1,126 @@
+// Puts the state of the contest, its news and its refusals into words.
+import unicode
+import ./contest { Event }
+import ./market { Market }
+import ./picture
+import ./road { Bus, Window, bus_count, road_end, window_name, windows_per_bus }
+import ./sale { Refusal, Seller, Step }
+
+pub const introduction = """
+  CHIPS AT THE BUS WINDOW
+  You (@) sell plantain chips against Mansa, Kofi and Tunde. Each sale takes three
+  visits to a window: offer, hand over the bag, and collect. Every bag costs you
+  3 coins, paid for or not. The fullest purse wins when bus I has gone.
+  """
+
+pub const help = """
+  offer B2        make an offer at window B2, which has to be within 1 pace
+  hand B2         hand over the bag, 2 to 8 turns after your offer
+  collect B2      take the money, once the passenger has stopped fumbling for it
+  walk 40         walk there. You cover 2 paces a turn, and a bus covers 3
+  wait 5          stand for some turns. An empty line waits for one
+  look, help, quit
+  On a bus, a number is a window for you, and m, k or t is a rival's.
+  """
+
+pub fn board(market: Market) -> List<Text> {
+  purses = Seller.all.map(seller => "{seller.title} {market.purse(seller)}").join("   ")
+  var lines: List<Text> = ["", "Turn {market.turn} of {market.road.closing_turn()}      {purses}"]
+  lines.append(picture.draw(market))
+  for bus in 0..bus_count {
+    rows = List
+      .filled_by(windows_per_bus, seat => bus * windows_per_bus + seat)
+      .filter_map(window => window_row(market, window))
+    if not rows.is_empty() { lines.append([forecast(market, bus)] + rows) }
+  }
+
+  lines
+}
+
+// Says where the front of a bus will stand still, and when it will leave.
+fn forecast(market: Market, bus: Bus) -> Text {
+  fronts = List.filled_by(market.road.closing_turn() - market.turn, ahead => {
+    market.road.front(bus, market.turn + ahead) else panic("the timetable runs until closing")
+  })
+
+  var stops = List<Text>(), turn = market.turn
+  for run in fronts.chunks_by(front => front) {
+    if run[0] > road_end { break }
+    if run.size > 1 { stops.push("{run[0]} ({turn}-{turn + run.size - 1})") }
+    turn += run.size
+  }
+
+  stopping = if stops.is_empty() { "won't stop again" } else { "stops at {stops.join(", ")}" }
+  "Bus {road.bus_name(bus)} {stopping}, and leaves on turn {turn}"
+}
+
+// Only windows where you have business get a row.
+fn window_row(market: Market, window: Window) -> Text? {
+  place = try market.window_place(window)
+  sale = market.sales[window]
+  visit = sale.next_visit(:you, market.turn) catch _ { return none }
+  state = match visit.step {
+    :offer => "hungry, will fumble for {sale.passenger.fumbling}"
+    :hand => "wants the bag on {visit.from}-{visit.until}"
+    :collect => "OWES YOU, ready on {visit.from}"
+  }
+
+  "  {window_name(window)} at {"{place}".pad_end(2)}  pays {"{sale.passenger.price}".pad_end(2)}  {state}"
+}
+
+pub fn event(market: Market, happened: Event) -> Text {
+  match happened {
+    :offered(seller, window) => "{seller.title} offered chips to {window_name(window)}."
+    :handed(bag, window) => "{bag.seller.title} handed a bag to {window_name(window)}."
+    :collected(bag, window) => {
+      price = market.sales[window].passenger.price
+      "{bag.seller.title} collected {price} from {window_name(window)}."
+    }
+    :lost(bag, window) => "{window_name(window)} rode off without paying {object(bag.seller)}!"
+  }
+}
+
+// A seller's name in the middle of a sentence.
+fn object(seller: Seller) -> Str {
+  if seller == :you { "you" } else { seller.title }
+}
+
+pub fn refusal(reason: Refusal, window: Window) -> Text {
+  name = window_name(window)
+  match reason {
+    :not_hungry => "{name} isn't hungry yet."
+    :taken(seller) => "{name} is dealing with {object(seller)}."
+    :already_paid => "{name} has already paid."
+    :wrong_step(step) => "The next step there is: {step.name} {name}."
+    :too_early(turn) => "{name} won't be ready until turn {turn}."
+  }
+}
+
+pub fn out_of_reach(market: Market, window: Window) -> Text {
+  place = market.window_place(window) else return "{window_name(window)} isn't on the road."
+  "{window_name(window)} is out of reach: it's at {place}, and you're at {market.place(:you)}."
+}
+
+pub fn standings(market: Market) -> List<Text> {
+  ranked = Seller.all.sorted_by(seller => -market.purse(seller))
+  var rows: List<List<Text>> = [["", "Coins", "Bags sold", "Bags unpaid"]]
+  for seller in ranked {
+    sold = market.sales.count(sale => sale.stage is :paid(bag) and bag.seller == seller)
+    unpaid = market.sales.count(sale => sale.stage is :owing(bag) and bag.seller == seller)
+    rows.push([seller.title, "{market.purse(seller)}", "{sold}", "{unpaid}"])
+  }
+
+  table = unicode.format_table(rows, [:left, :right, :right, :right])
+  ["", table.trim_end()]
+}
+
+pub fn verdict(market: Market) -> Text {
+  best = Seller.all.filter(
+    seller => Seller.all.all(other => market.purse(other) <= market.purse(seller))
+  )
+  match best {
+    [:you] => "The last bus has gone. You win!"
+    [winner] => "The last bus has gone. {winner.title} wins."
+    else => "The last bus has gone. It's a tie between {best.map(object).join(" and ")}."
+  }
+}
