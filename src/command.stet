@@ -4,7 +4,14 @@ import ./sale { Step }
 
 pub type Turns = Int where it >= 1
 
-pub type Command = deal(Step, Window) | walk(Place) | wait(Turns) | look | help | quit
+pub type Command =
+  | deal(Step, Window)
+  | chase(Window)
+  | walk(Place)
+  | wait(Turns)
+  | look
+  | help
+  | quit
 
 pub table Mistake | message: Str {
   unknown         | "That isn't a command. Type help for the list."
@@ -22,6 +29,8 @@ pub fn parse(line: Str) -> Command {
     ["look"] => :look
     ["help"] | ["?"] => :help
     ["quit"] => :quit
+    ["chase", window] => :chase(parse_window(window))
+    [word] if word.size == 2 and word[1].is_digit() => :chase(parse_window(word))
     [verb, window] if Step.from_name(verb) is some(step) => :deal(step, parse_window(window))
     else => fail Mistake.unknown
   }

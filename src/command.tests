@@ -1,6 +1,7 @@
 test "commands ignore case and spacing" {
   expect parse("  OFFER   b2 ") == :deal(:offer, 4)
   expect parse("collect I3") == :deal(:collect, 26)
+  expect parse(each("chase b2", "B2")) == :chase(4)
   expect parse("walk 70") == :walk(70)
   expect parse("wait 5") == :wait(5)
   expect parse(each("", " ", "wait")) == :wait(1)

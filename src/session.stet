@@ -2,6 +2,7 @@
 import ./command { Command }
 import ./contest { Contest }
 import ./market { OutOfReach }
+import ./plan
 import ./road { Window }
 import ./sale { Refusal, Step }
 import ./words
@@ -50,6 +51,7 @@ pub fn Session.respond(edit self, line: Str) -> List<Text> {
 fn Session.obey(edit self, order: Command) -> List<Text> {
   match order {
     :deal(step, window) => @deal(step, window)
+    :chase(window) => @chase(window)
     :walk(goal) => {
       if @contest.market.place(:you) == goal { return ["You're already there."] }
       while @contest.market.place(:you) != goal and not @is_over() { @contest.walk(goal) }
@@ -74,5 +76,21 @@ fn Session.deal(edit self, step: Step, window: Window) {
     }
 
     fail Refused { message }
+  }
+}
+
+// Runs to the earliest meeting and takes the next step there, unless someone else gets in first.
+fn Session.chase(edit self, window: Window) {
+  loop {
+    market = @contest.market
+    visit = market.sales[window].next_visit(:you, market.turn) catch reason {
+      fail Refused { message: words.refusal(reason, window) }
+    }
+
+    meeting = plan.chase(market, :you, window, visit)
+      else fail Refused { message: "You can't catch up with {road.window_name(window)}." }
+
+    if meeting.turn == market.turn { return @deal(visit.step, window) }
+    @contest.walk(meeting.place)
   }
 }

@@ -36,3 +36,17 @@ test "a bag that rides off unpaid is a loss" {
   expect session.closing().last()
     == "The last bus has gone. It's a tie between Mansa and Kofi and Tunde."
 }
+
+test "a chase takes each step at the first chance" {
+  var session = Session(Contest(one_stop(12, [1, 70, 70, 70])))
+  expect session.respond("a1")[0] == "Turn 3: You offered chips to A1."
+  expect session.respond("a1")[0] == "Turn 5: You handed a bag to A1."
+  expect session.respond("a1")[0] == "Turn 9: You collected 12 from A1."
+}
+
+test "a hopeless chase isn't started" {
+  var session = after_handover(3, [70, 70, 70])
+  expect session.respond("look")
+    .has("  A1  pays 12  OWES YOU, ready on 6         you can't catch up")
+  expect session.respond("a1") == ["You can't catch up with A1."]
+}

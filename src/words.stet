@@ -3,6 +3,7 @@ import unicode
 import ./contest { Event }
 import ./market { Market }
 import ./picture
+import ./plan
 import ./road { Bus, Window, bus_count, road_end, window_name, windows_per_bus }
 import ./sale { Refusal, Seller, Step }
 
@@ -14,7 +15,8 @@ pub const introduction = """
   """
 
 pub const help = """
-  offer B2        make an offer at window B2, which has to be within 1 pace
+  B2 or chase B2  run to meet window B2, and take the next of these steps there:
+  offer B2        make an offer. For each step, you have to be within 1 pace
   hand B2         hand over the bag, 2 to 8 turns after your offer
   collect B2      take the money, once the passenger has stopped fumbling for it
   walk 40         walk there. You cover 2 paces a turn, and a bus covers 3
@@ -37,7 +39,7 @@ pub fn board(market: Market) -> List<Text> {
   lines
 }
 
-// Says where the front of a bus will stand still, and when it will leave.
+// Says where and when a bus's windows will stand still, and when the last of them will have gone.
 fn forecast(market: Market, bus: Bus) -> Text {
   fronts = List.filled_by(market.road.closing_turn() - market.turn, ahead => {
     market.road.front(bus, market.turn + ahead) else panic("the timetable runs until closing")
@@ -45,27 +47,42 @@ fn forecast(market: Market, bus: Bus) -> Text {
 
   var stops = List<Text>(), turn = market.turn
   for run in fronts.chunks_by(front => front) {
-    if run[0] > road_end { break }
-    if run.size > 1 { stops.push("{run[0]} ({turn}-{turn + run.size - 1})") }
+    rear = run[0] - road.paces_behind_front(0)
+    if rear > road_end { break }
+    if run.size > 1 {
+      foremost = run[0] - road.paces_behind_front(windows_per_bus - 1)
+      stops.push("{max(rear, 0)}-{foremost} (turns {turn}-{turn + run.size - 1})")
+    }
+
     turn += run.size
   }
 
   stopping = if stops.is_empty() { "won't stop again" } else { "stops at {stops.join(", ")}" }
-  "Bus {road.bus_name(bus)} {stopping}, and leaves on turn {turn}"
+  "Bus {road.bus_name(bus)} {stopping}; gone by {turn}"
 }
 
 // Only windows where you have business get a row.
 fn window_row(market: Market, window: Window) -> Text? {
-  place = try market.window_place(window)
+  _ = try market.window_place(window)
   sale = market.sales[window]
   visit = sale.next_visit(:you, market.turn) catch _ { return none }
+  meeting = plan.chase(market, :you, window, visit)
+  if visit.step == :offer and meeting is none { return none }
+
   state = match visit.step {
-    :offer => "hungry, will fumble for {sale.passenger.fumbling}"
-    :hand => "wants the bag on {visit.from}-{visit.until}"
+    :offer => "hungry, fumbles {sale.passenger.fumbling.with_noun("turn", "turns")}"
+    :hand => "WANTS YOUR BAG on {visit.from}-{visit.until}"
     :collect => "OWES YOU, ready on {visit.from}"
   }
 
-  "  {window_name(window)} at {"{place}".pad_end(2)}  pays {"{sale.passenger.price}".pad_end(2)}  {state}"
+  chance = match meeting {
+    none => "you can't catch up"
+    some(spot) if spot.turn == market.turn => "{visit.step.name} now"
+    some(spot) => "{visit.step.name} on turn {spot.turn}, at {spot.place}"
+  }
+
+  price = "{sale.passenger.price}".pad_start(2)
+  "  {window_name(window)}  pays {price}  {state.pad_end(28)} {chance}"
 }
 
 pub fn event(market: Market, happened: Event) -> Text {

@@ -1,0 +1,80 @@
+// Works out where and when a seller can meet a moving window.
+import ./market { Market, pace }
+import ./road { Place, Road, Window, reach, road_end }
+import ./sale { Seller, Visit }
+
+// Being at a place when a turn begins.
+pub data Spot { turn: Int, place: Place }
+
+pub fn spot_of(market: Market, seller: Seller) -> Spot {
+  Spot { turn: market.turn, place: market.place(seller) }
+}
+
+pub fn Spot.can_walk_to(self, other: Spot) -> Bool {
+  (other.place - @place).abs() <= pace * (other.turn - @turn)
+}
+
+// A deal takes the whole turn.
+pub fn Spot.after_deal(self) -> Spot { Spot { turn: @turn + 1, place: @place } }
+
+// A seller at `start` can walk to `spot`, make the visit there, and still get to `next` in time.
+pub spec fn is_meeting(
+  road: Road,
+  start: Spot,
+  window: Window,
+  visit: Visit,
+  next: Spot?,
+  spot: Spot,
+) -> Bool {
+  visit.from <= spot.turn <= visit.until
+    and road.is_within_reach(spot.place, window, spot.turn)
+    and (spot.place - start.place).abs() <= 2 * (spot.turn - start.turn)
+    and if next is some(then) {
+      (then.place - spot.place).abs() <= 2 * (then.turn - spot.turn - 1)
+    }
+}
+
+// Returns the earliest meeting. Of the places that would do, it picks the one farthest down the
+// road, which is a head start for the next visit.
+pub fn intercept(
+  road: Road,
+  start: Spot,
+  window: Window,
+  visit: Visit,
+  next: Spot? = none,
+) -> Spot? {
+  claim if result is some(spot) { is_meeting(road, start, window, visit, next, spot) }
+
+  // It never overlooks a way to catch up.
+  claim every other: Spot {
+    if is_meeting(road, start, window, visit, next, other) {
+      result is some(spot) and spot.turn <= other.turn
+    }
+  }
+
+  for turn in max(start.turn, visit.from)..road.closing_turn() {
+    invariant every other: Spot {
+      if is_meeting(road, start, window, visit, next, other) { other.turn >= turn }
+    }
+
+    if turn > visit.until { break }
+    at = road.window_place(window, turn) else continue
+    stride = pace * (turn - start.turn)
+    var low = max(max(at - reach, start.place - stride), 0)
+    var high = min(min(at + reach, start.place + stride), road_end)
+    if next is some(then) {
+      onward = pace * (then.turn - turn - 1)
+      low = max(low, then.place - onward)
+      high = min(high, then.place + onward)
+    }
+
+    if low <= high { return Spot { turn, place: high } }
+  }
+
+  none
+}
+
+// The earliest meeting for a seller who drops everything else.
+pub fn chase(market: Market, seller: Seller, window: Window, visit: Visit) -> Spot? {
+  intercept(market.road, spot_of(market, seller), window, visit)
+}
