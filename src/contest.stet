@@ -1,6 +1,7 @@
 // Plays the contest a turn at a time, and records what happens.
 import random
 import ./market { Market }
+import ./rival { Character, Rival }
 import ./road { Place, Window, window_count }
 import ./sale { Bag, Seller, Step }
 
@@ -12,9 +13,15 @@ pub type Event =
 
 pub data News { turn: Int, event: Event }
 
-pub type Contest { pub readonly market: Market, pub readonly news: List<News> }
+pub type Contest {
+  pub readonly market: Market,
+  pub readonly rivals: List<Rival>,
+  pub readonly news: List<News>,
+}
 
-pub fn Contest.new(take market: Market) -> Contest { Contest { market, news: [] } }
+pub fn Contest.new(take market: Market, characters: [Character] = Character.all) -> Contest {
+  Contest { market, rivals: characters.map(character => Rival(character)), news: [] }
+}
 
 pub fn Contest.draw(seed: u32) -> Contest {
   var rng = random.new(seed)
@@ -31,20 +38,25 @@ pub fn Contest.walk(edit self, goal: Place) {
 
 // If the deal is refused, the turn doesn't pass.
 pub fn Contest.deal(edit self, step: Step, window: Window) {
-  @deal_as(:you, step, window)
+  @market.deal(:you, step, window)
+  @report_deal(window)
   @finish_turn()
 }
 
+// You have moved, so you win any tie for a window. Now the rivals move, and then the buses.
 fn Contest.finish_turn(edit self) {
+  for index in 0..@rivals.size {
+    if @rivals[index].take_turn(edit @market) is some(window) { @report_deal(window) }
+  }
+
   @market.end_turn()
   @report_losses()
 }
 
-fn Contest.deal_as(edit self, seller: Seller, step: Step, window: Window) {
-  @market.deal(seller, step, window)
+fn Contest.report_deal(edit self, window: Window) {
   @report(match @market.sales[window].stage {
     :open => panic("a deal leaves no sale open")
-    :offered(_) => :offered(seller, window)
+    :offered(offer) => :offered(offer.seller, window)
     :owing(bag) => :handed(bag, window)
     :paid(bag) => :collected(bag, window)
   })

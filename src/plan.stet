@@ -1,7 +1,7 @@
 // Works out where and when a seller can meet a moving window.
 import ./market { Market, pace }
 import ./road { Place, Road, Window, reach, road_end }
-import ./sale { Seller, Visit }
+import ./sale { Seller, Step, Visit }
 
 // Being at a place when a turn begins.
 pub data Spot { turn: Int, place: Place }
@@ -77,4 +77,44 @@ pub fn intercept(
 // The earliest meeting for a seller who drops everything else.
 pub fn chase(market: Market, seller: Seller, window: Window, visit: Visit) -> Spot? {
   intercept(market.road, spot_of(market, seller), window, visit)
+}
+
+// An appointment to take one step of a sale.
+pub data Stop { spot: Spot, step: Step, window: Window }
+
+// A seller's appointments, in order. New ones go in the gaps, so that none is ever moved.
+pub type Plan { pub readonly stops: List<Stop> }
+
+pub fn Plan.new() -> Plan { Plan { stops: [] } }
+
+// Every stop is within reach of its window, and there's time to walk to it from the one before.
+pub spec fn Plan.is_walkable(self, road: Road, start: Spot) -> Bool {
+  every at, stop in @stops {
+    road.is_within_reach(stop.spot.place, stop.window, stop.spot.turn)
+      and (if at == 0 { start } else { @stops[at - 1].spot.after_deal() }).can_walk_to(stop.spot)
+  }
+}
+
+// Adds the visit in the first gap that has room for it, and returns its turn.
+pub fn Plan.fit(edit self, road: Road, start: Spot, window: Window, visit: Visit) -> Int? {
+  for gap in 0..=@stops.size {
+    from = if gap == 0 { start } else { @stops[gap - 1].spot.after_deal() }
+    spot = intercept(road, from, window, visit, @stops.get(gap)?.spot) else continue
+    @stops.insert(gap, Stop { spot, step: visit.step, window })
+    return spot.turn
+  }
+
+  none
+}
+
+pub fn Plan.finish_first(edit self) { _ = @stops.remove(0) }
+
+pub fn Plan.paces(self, start: Place) -> Int {
+  var total = 0, place = start
+  for stop in @stops {
+    total += (stop.spot.place - place).abs()
+    place = stop.spot.place
+  }
+
+  total
 }

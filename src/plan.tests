@@ -1,4 +1,4 @@
-import ./fixtures { one_stop, open_road }
+import ./fixtures { drawn_market, one_stop, open_road }
 
 fn collection(from: Int) -> Visit { Visit { step: :collect, from } }
 
@@ -13,4 +13,27 @@ test "a moving bus can be met from ahead, but not caught from behind" {
 test "a red light lets you catch up" {
   expect chase(one_stop(4, [0, 0, 0, 0]), :you, 0, collection(0)) == Spot { turn: 4, place: 8 }
   expect chase(one_stop(3, [0, 0, 0, 0]), :you, 0, collection(0)) is none
+}
+
+test "a plan stays walkable, and keeps its stops, as visits are added" (
+  seed: u32,
+  start: Place,
+  wishes: List<(Window, u8)>,
+) {
+  road = drawn_market(seed).road
+  var plan = Plan()
+  for (window, from) in wishes {
+    before = copy plan.stops
+    turn = plan.fit(road, Spot { turn: 0, place: start }, window, collection(from))
+    expect plan.stops.size == before.size + if turn is none { 0 } else { 1 }
+    expect before.all(stop => plan.stops.has(stop))
+  }
+
+  var free_at = 0, place = start
+  for stop in plan.stops {
+    expect (stop.spot.place - place).abs() <= 2 * (stop.spot.turn - free_at)
+    expect road.is_within_reach(stop.spot.place, stop.window, stop.spot.turn)
+    free_at = stop.spot.turn + 1
+    place = stop.spot.place
+  }
 }

@@ -1,0 +1,70 @@
+import ./plan
+
+// What a generated player tries.
+type Try = stand | walk(Place) | pursue | deal(Step, Window)
+
+fn Contest.attempt(edit self, action: Try) {
+  match action {
+    :stand => @stand()
+    :walk(goal) => @walk(goal)
+    :deal(step, window) => @deal(step, window) catch _ {}
+    :pursue => @pursue()
+  }
+}
+
+// Spends a turn on the sale that's farthest along, or else on a new one.
+fn Contest.pursue(edit self) {
+  market = copy @market
+  chances = List.filled_by(window_count, window => window).filter_map(window => {
+    visit = market.sales[window].next_visit(:you, market.turn) catch _ { return none }
+    some((window, visit.step, try plan.chase(market, :you, window, visit)))
+  })
+
+  (window, step, spot) =
+    chances.min_by(((_, step, spot)) => (-Int(step), spot.turn)) else return @stand()
+  if spot.turn > market.turn { return @walk(spot.place) }
+  @deal(step, window) catch _ { panic("the chase said that this deal was possible") }
+}
+
+// Checks one turn by the rules in NOTES.md, from the two states and nothing else.
+fn check_turn(before: Contest, after: Contest) {
+  was = before.market
+  now = after.market
+  var deals = [0; 4], gains = [0; 4]
+  for window in 0..window_count {
+    if now.sales[window].stage == was.sales[window].stage { continue }
+    price = was.sales[window].passenger.price
+    dealer = match (was.sales[window].stage, now.sales[window].stage) {
+      (:open | :offered(_), :offered(offer)) => offer.seller
+      (:offered(offer), :owing(_)) => {
+        gains[Int(offer.seller)] -= 3
+        offer.seller
+      }
+      (:owing(_), :paid(bag)) => {
+        gains[Int(bag.seller)] += price
+        bag.seller
+      }
+      else => panic("a sale skipped a step, or went back")
+    }
+
+    deals[Int(dealer)] += 1
+    expect was.window_place(window) is some(at) and (at - was.place(dealer)).abs() <= 1
+  }
+
+  for index, seller in Seller.all {
+    walked = (now.place(seller) - was.place(seller)).abs()
+    expect walked + 2 * deals[index] <= 2 * (now.turn - was.turn)
+    expect now.purse(seller) == was.purse(seller) + gains[index]
+  }
+}
+
+test "everyone keeps to the rules for a whole contest" (seed: u32, actions: List<Try>) {
+  set_time_limit(120s)
+  var contest = Contest.draw(seed), count = 0
+  while not contest.market.is_closed() {
+    before = copy contest
+    contest.attempt(if count % 2 == 0 { :pursue } else { actions.get(count / 2) else :pursue })
+    check_turn(before, contest)
+    count += 1
+  }
+}
