@@ -3,7 +3,7 @@
 import arrays
 import random
 import ./road { Place, Road, Window, window_count }
-import ./sale { Passenger, Sale, Seller, Step }
+import ./sale { Errand, Passenger, Sale, Seller, Step }
 
 pub const pace = 2  // how far a seller walks in a turn
 
@@ -22,6 +22,11 @@ pub type Market {
     every window in 0..window_count {
       if (old @sales)[window].stage is :paid(_) { @sales[window] == (old @sales)[window] }
     }
+  }
+
+  // No purse changes except by a deal.
+  claim every pub method except [deal] {
+    every seller: Seller { @purse(seller) == (old self).purse(seller) }
   }
 
 pub fn Market.new(
@@ -75,8 +80,35 @@ pub fn Market.deal(edit self, seller: Seller, step: Step, window: Window) {
   claim if succeeds { @road.is_within_reach(@place(seller), window, @turn) }
   claim if fails { identical(self, old self) }
 
+  // A collection pays the runner exactly the cut, the seller exactly the rest, and nobody else.
+  claim if succeeds and step == :collect {
+    (old @sales)[window].stage is :owing(bag) and every other: Seller {
+      @purse(other) - (old self).purse(other) == match bag.errand {
+        some(errand) if other == errand.runner => errand.cut
+        some(errand) if other == bag.seller => @sales[window].passenger.price - errand.cut
+        none if other == bag.seller => @sales[window].passenger.price
+        else => 0
+      }
+    }
+  }
+
+  // Otherwise the only money that moves is the cost of a bag.
+  claim if succeeds and step != :collect {
+    every other: Seller {
+      @purse(other)
+        == (old self).purse(other) - if step == :hand and other == seller { 3 } else { 0 }
+    }
+  }
+
+  claim if succeeds and step == :collect { @sales[window].stage is :paid(_) }
+
   if not @road.is_within_reach(@place(seller), window, @turn) { fail OutOfReach {} }
   @sales[window].advance(seller, step, @turn)
+}
+
+// Sellers shout to each other, so agreeing an errand takes no time and works at any distance.
+pub fn Market.delegate(edit self, seller: Seller, window: Window, errand: Errand) {
+  @sales[window].delegate(seller, errand)
 }
 
 pub fn Market.end_turn(edit self) { @turn += 1 }

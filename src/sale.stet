@@ -19,7 +19,10 @@ pub type Fumbling = Int where 1 <= it <= 20
 pub data Passenger { price: Price, hungry_at: Int, fumbling: Fumbling }
 
 pub data Offer { seller: Seller, made_at: Int }
-pub data Bag { seller: Seller, money_at: Int }
+
+// The runner collects in the seller's place, and keeps the cut.
+pub data Errand { runner: Seller, cut: Int }
+pub data Bag { seller: Seller, money_at: Int, errand: Errand? = none }
 pub type Stage = open | offered(Offer) | owing(Bag) | paid(Bag)
 
 pub type Refusal =
@@ -28,6 +31,8 @@ pub type Refusal =
   | already_paid
   | wrong_step(Step)  // holds the step that's due
   | too_early(Int)    // holds the first turn for the step
+
+pub type BadErrand = not_your_bag | already_agreed(Errand) | own_runner | bad_cut
 
 // A seller's next step at a window, and the first and last turns on which it may be taken.
 pub data Visit { step: Step, from: Int, until: Int = Int.max_value() }
@@ -39,7 +44,27 @@ pub type Sale { pub readonly passenger: Passenger, pub readonly stage: Stage }
   }
   claim every pub method { @passenger == old @passenger }
 
+  // An errand that's agreed is never changed or called off.
+  claim every pub method {
+    if (old self).bag() is some(bag) and bag.errand is not none { @bag() == bag }
+  }
+
+  // A cut comes out of the price, and goes to someone else.
+  claim if @bag() is some(bag) and bag.errand is some(errand) {
+    1 <= errand.cut <= @passenger.price and errand.runner != bag.seller
+  }
+
 pub fn Sale.new(passenger: Passenger) -> Sale { Sale { passenger, stage: :open } }
+
+pub fn Sale.bag(self) -> Bag? {
+  match @stage {
+    :open | :offered(_) => none
+    :owing(bag) | :paid(bag) => bag
+  }
+}
+
+// The only seller whom the passenger will pay.
+pub fn Bag.collector(self) -> Seller { @errand?.runner else @seller }
 
 pub fn Offer.handover(self) -> Visit {
   Visit { step: :hand, from: @made_at + thinking_turns, until: @made_at + patient_turns }
@@ -57,7 +82,7 @@ pub fn Sale.next_visit(self, seller: Seller, turn: Int) -> Visit {
       Visit { step: :offer, from: turn }
     }
     :owing(bag) => {
-      if bag.seller != seller { fail Refusal.taken(bag.seller) }
+      if bag.collector() != seller { fail Refusal.taken(bag.collector()) }
       Visit { step: :collect, from: bag.money_at }
     }
     :paid(_) => fail Refusal.already_paid
@@ -67,7 +92,7 @@ pub fn Sale.next_visit(self, seller: Seller, turn: Int) -> Visit {
 pub fn Sale.advance(edit self, seller: Seller, step: Step, turn: Int) {
   claim if fails { @stage == old @stage }
 
-  // Each step needs the one before it, by the same seller and on an earlier turn.
+  // Each step needs the one before it, on an earlier turn, and only a runner can take over.
   claim if succeeds {
     match step {
       :offer =>
@@ -79,7 +104,7 @@ pub fn Sale.advance(edit self, seller: Seller, step: Step, turn: Int) {
         and bag.seller == seller
         and turn < bag.money_at
       :collect => old @stage is :owing(bag)
-        and bag.seller == seller
+        and bag.collector() == seller
         and bag.money_at <= turn
         and @stage == :paid(bag)
     }
@@ -95,11 +120,35 @@ pub fn Sale.advance(edit self, seller: Seller, step: Step, turn: Int) {
   }
 }
 
+// Returns the bag if this seller is owed for it, and has no runner yet.
+pub fn Sale.bag_to_delegate(self, seller: Seller) -> Bag {
+  :owing(bag) = @stage else fail BadErrand.not_your_bag
+  if bag.seller != seller { fail BadErrand.not_your_bag }
+  if bag.errand is some(errand) { fail BadErrand.already_agreed(errand) }
+  bag
+}
+
+pub fn Sale.delegate(edit self, seller: Seller, errand: Errand) {
+  claim if fails { @stage == old @stage }
+  claim if succeeds {
+    old @stage is :owing(bag) and bag.seller == seller and @stage == :owing(Bag { ..bag, errand })
+  }
+
+  bag = @bag_to_delegate(seller)
+  if errand.runner == seller { fail BadErrand.own_runner }
+  if not (1 <= errand.cut <= @passenger.price) { fail BadErrand.bad_cut }
+  @stage = :owing(Bag { ..bag, errand })
+}
+
 // What this sale has put in a seller's purse, after paying the fryer.
 pub fn Sale.profit(self, seller: Seller) -> Int {
-  match @stage {
-    :open | :offered(_) => 0
-    :owing(bag) => if bag.seller == seller { -bag_cost } else { 0 }
-    :paid(bag) => if bag.seller == seller { @passenger.price - bag_cost } else { 0 }
-  }
+  bag = @bag() else return 0
+  cost = if seller == bag.seller { bag_cost } else { 0 }
+  takings = if @stage is :paid(_) { bag.share(@passenger.price, seller) } else { 0 }
+  takings - cost
+}
+
+pub fn Bag.share(self, price: Price, seller: Seller) -> Int {
+  cut = @errand?.cut else 0
+  if seller == @seller { price - cut } else if seller == @collector() { cut } else { 0 }
 }

@@ -26,3 +26,23 @@ test "an offer keeps others away for eight turns, and then lapses" {
   expect sale.advance(:you, :hand, 14) fails :wrong_step(:offer)
   sale.advance(:kofi, :offer, 14)
 }
+
+test "only the runner can collect, and is paid only then" {
+  var sale = new_sale()
+  errand = Errand { runner: :kofi, cut: 5 }
+  sale.advance(:you, :offer, 5)
+  expect sale.delegate(:you, errand) fails :not_your_bag
+  sale.advance(:you, :hand, 7)
+
+  expect sale.delegate(:tunde, errand) fails :not_your_bag
+  expect sale.delegate(:you, Errand { runner: :you, cut: 5 }) fails :own_runner
+  expect sale.delegate(:you, Errand { runner: :kofi, cut: each(-1, 0, 13) }) fails :bad_cut
+  sale.delegate(:you, errand)
+  expect sale.delegate(:you, Errand { runner: :tunde, cut: 1 }) fails :already_agreed(_)
+  expect sale.delegate(:kofi, Errand { runner: :tunde, cut: 1 }) fails :not_your_bag
+  expect Seller.all.map(seller => sale.profit(seller)) == [-3, 0, 0, 0]
+
+  expect sale.advance(:you, :collect, 11) fails :taken(:kofi)
+  sale.advance(:kofi, :collect, 11)
+  expect Seller.all.map(seller => sale.profit(seller)) == [4, 0, 5, 0]
+}
