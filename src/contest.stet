@@ -19,13 +19,14 @@ pub type Contest {
   pub readonly news: List<News>,
 }
 
-pub fn Contest.new(take market: Market, characters: [Character] = Character.all) -> Contest {
-  Contest { market, rivals: characters.map(character => Rival(character)), news: [] }
+pub fn Contest.new(take market: Market, characters: [Character], edit rng: random.Rng) -> Contest {
+  Contest { market, rivals: characters.map(character => Rival(character, edit rng)), news: [] }
 }
 
 pub fn Contest.draw(seed: u32) -> Contest {
   var rng = random.new(seed)
-  Contest(Market.draw(edit rng))
+  market = Market.draw(edit rng)
+  Contest(market, Character.all, edit rng)
 }
 
 // These three are the ways in which you can spend a turn.

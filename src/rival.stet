@@ -1,23 +1,34 @@
 // A computer seller. It knows what you know, and moves through the same referee.
+import arrays
+import random
+import ./bargain { Give, Greed, Situation, Terms }
 import ./market { Market }
-import ./plan { Plan, Spot, spot_of }
+import ./plan { Plan, spot_of }
 import ./road { Place, Window, window_count }
-import ./sale { Offer, Seller, Visit, bag_cost }
+import ./sale { Bag, Errand, Offer, Seller, Visit, bag_cost }
 
 // A rival with nothing to do goes back to `home`, beside one of the lights.
-pub table Character | seller: Seller | home: Place {
-  mansa             | :mansa         | 17
-  kofi              | :kofi          | 61
-  tunde             | :tunde         | 39
+pub table Character | seller: Seller | home: Place | greed: Greed {
+  mansa             | :mansa         | 17          | 75
+  kofi              | :kofi          | 61          | 85
+  tunde             | :tunde         | 39          | 65
 }
 
 const sight = 16          // how many paces away a rival notices a hungry passenger
 const turns_per_coin = 2  // how much time a rival thinks that a coin is worth
 
 // The plan holds only what the rival is committed to. A sale joins it when its offer is made.
-pub type Rival { pub readonly character: Character, pub readonly plan: Plan }
+pub type Rival {
+  pub readonly character: Character,
+  pub readonly plan: Plan,
+  give: [Give; window_count],
+  offended_over: Set<Window>,
+}
 
-pub fn Rival.new(character: Character) -> Rival { Rival { character, plan: Plan() } }
+pub fn Rival.new(character: Character, edit rng: random.Rng) -> Rival {
+  give: [Give; window_count] = arrays.filled_by(_ => rng.between(0, 3))
+  Rival { character, plan: Plan(), give, offended_over: Set() }
+}
 
 pub fn Rival.seller(self) -> Seller { @character.seller }
 
@@ -42,6 +53,57 @@ pub fn Rival.take_turn(edit self, edit market: Market) -> Window? {
   if first.step == :offer { @plan = intended }
   @plan.finish_first()
   window
+}
+
+// A rival's answer to "what do you want for collecting this?"
+pub type Quote {
+  pub readonly runner: Seller,
+  pub readonly collects_on: Int,
+  pub readonly is_stranded: Bool,  // the rival knows that the seller can't catch up
+  terms: Terms,
+  plan: Plan,
+}
+
+pub fn Quote.asking(self) -> Int { @terms.asking }
+
+// Returns none if the rival can't reach the window without missing an appointment.
+pub fn Rival.quote(self, market: Market, window: Window, bag: Bag) -> Quote? {
+  start = spot_of(market, @seller())
+  var extended = @plan
+  collects_on = try extended.fit(market.road, start, window, bag.collection())
+  is_stranded = plan.chase(market, bag.seller, window, bag.collection()) is none
+  terms = bargain.terms(Situation {
+    price: market.sales[window].passenger.price,
+    detour: extended.paces(start.place) - @plan.paces(start.place),
+    greed: @character.greed,
+    give: @give[window],
+    is_stranded,
+    is_offended: @offended_over.has(window),
+  })
+
+  Quote { runner: @seller(), collects_on, is_stranded, terms, plan: extended }
+}
+
+pub type Declined = no_route | too_little
+
+// Takes on the errand if the bid is enough, and returns the turn of the collection.
+pub fn Rival.consider(
+  edit self,
+  edit market: Market,
+  seller: Seller,
+  window: Window,
+  cut: Int,
+) -> Int {
+  bag = market.sales[window].bag_to_delegate(seller)
+  quote = @quote(market, window, bag) else fail Declined.no_route
+  if cut < quote.terms.floor {
+    @offended_over.add(window)
+    fail Declined.too_little
+  }
+
+  market.delegate(seller, window, Errand { runner: @seller(), cut })
+  @plan = quote.plan
+  quote.collects_on
 }
 
 // The rival's plan with one more sale in it.

@@ -1,5 +1,9 @@
 import ./fixtures { one_stop, open_road }
 
+fn new_rival(character: Character) -> Rival {
+  Rival { character, plan: Plan(), give: [2; window_count], offended_over: Set() }
+}
+
 fn play_out(edit rival: Rival, edit market: Market) -> List<Int> {
   var dealt_on = List<Int>()
   while not market.is_closed() {
@@ -11,13 +15,47 @@ fn play_out(edit rival: Rival, edit market: Market) -> List<Int> {
 }
 
 test "a rival walks to a stopped bus, makes the sale and goes home" {
-  var market = one_stop(12, [0, 17, 0, 0]), mansa = Rival(:mansa)
+  var market = one_stop(12, [0, 17, 0, 0]), mansa = new_rival(:mansa)
   expect play_out(edit mansa, edit market) == [4, 6, 10]
   expect market.purse(:mansa) == 9
   expect market.place(:mansa) == 17
 }
 
 test "a rival doesn't start a sale that can't be finished" {
-  var market = open_road([0, 17, 0, 0]), mansa = Rival(:mansa)
+  var market = open_road([0, 17, 0, 0]), mansa = new_rival(:mansa)
   expect play_out(edit mansa, edit market).is_empty()
+}
+
+// On turn 2, you hand A1 a bag. It will have 12 for you on turn 6.
+fn owing(last_turn: Int, kofi_at: Place) -> Market {
+  var market = one_stop(last_turn, [9, 0, kofi_at, 0])
+  market.deal(:you, :offer, 0)
+  for _ in 0..2 { market.end_turn() }
+  market.deal(:you, :hand, 0)
+  market.end_turn()
+  market
+}
+
+test "a rival who is ahead of the bus collects for the agreed cut" {
+  var market = owing(9, 61), kofi = new_rival(:kofi)
+  expect kofi.consider(edit market, :you, 0, 4) == 17
+  expect play_out(edit kofi, edit market) == [17]
+  expect (market.purse(:you), market.purse(:kofi)) == (5, 4)
+}
+
+test "a rival who is behind the bus refuses any cut" {
+  var market = owing(3, 0), kofi = new_rival(:kofi)
+  expect kofi.consider(edit market, :you, 0, each(1..=12)) fails :no_route
+}
+
+test "a rival bargains hard when you can't catch up" {
+  var market = owing(3, 61), kofi = new_rival(:kofi)
+  expect kofi.consider(edit market, :you, 0, each(1..10)) fails :too_little
+}
+
+test "a bid that's too low puts the price up, once" {
+  var market = owing(9, 61), kofi = new_rival(:kofi)
+  expect kofi.consider(edit market, :you, 0, 3) fails :too_little
+  expect kofi.consider(edit market, :you, 0, 6) fails :too_little
+  _ = kofi.consider(edit market, :you, 0, 7)
 }

@@ -66,6 +66,8 @@ pub fn Sale.bag(self) -> Bag? {
 // The only seller whom the passenger will pay.
 pub fn Bag.collector(self) -> Seller { @errand?.runner else @seller }
 
+pub fn Bag.collection(self) -> Visit { Visit { step: :collect, from: @money_at } }
+
 pub fn Offer.handover(self) -> Visit {
   Visit { step: :hand, from: @made_at + thinking_turns, until: @made_at + patient_turns }
 }
@@ -83,7 +85,7 @@ pub fn Sale.next_visit(self, seller: Seller, turn: Int) -> Visit {
     }
     :owing(bag) => {
       if bag.collector() != seller { fail Refusal.taken(bag.collector()) }
-      Visit { step: :collect, from: bag.money_at }
+      bag.collection()
     }
     :paid(_) => fail Refusal.already_paid
   }

@@ -1,7 +1,15 @@
+import random
 import ./fixtures { one_stop, open_road }
+import ./market { Market }
+import ./rival { Character }
+
+fn session_on(market: Market, rivals: [Character] = []) -> Session {
+  var rng = random.new(1)
+  Session(Contest(market, rivals, edit rng))
+}
 
 test "a refused command takes no time, and says why" {
-  var session = Session(Contest(open_road([11, 0, 0, 0]), []))
+  var session = session_on(open_road([11, 0, 0, 0]))
   expect session.respond("offer a1") == ["A1 is out of reach: it's at 8, and you're at 11."]
   expect session.respond("offer a2") == ["A2 isn't hungry yet."]
   expect session.respond("offer b1") == ["B1 isn't on the road."]
@@ -11,7 +19,7 @@ test "a refused command takes no time, and says why" {
 
 // Leaves you on turn 3, with A1 owing you 12 from turn 6.
 fn after_handover(last_turn: Int, places: [Int; 3]) -> Session {
-  var session = Session(Contest(one_stop(last_turn, [9, places[0], places[1], places[2]]), []))
+  var session = session_on(one_stop(last_turn, [9, places[0], places[1], places[2]]))
   expect session.respond("offer a1")[0] == "Turn 0: You offered chips to A1."
   _ = session.respond("wait")
   expect session.respond("hand a1")[0] == "Turn 2: You handed a bag to A1."
@@ -38,7 +46,7 @@ test "a bag that rides off unpaid is a loss" {
 }
 
 test "a chase takes each step at the first chance" {
-  var session = Session(Contest(one_stop(12, [1, 70, 70, 70]), []))
+  var session = session_on(one_stop(12, [1, 70, 70, 70]))
   expect session.respond("a1")[0] == "Turn 3: You offered chips to A1."
   expect session.respond("a1")[0] == "Turn 5: You handed a bag to A1."
   expect session.respond("a1")[0] == "Turn 9: You collected 12 from A1."

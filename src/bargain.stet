@@ -1,0 +1,57 @@
+// What a rival wants for collecting someone else's money.
+import ./sale { Price }
+
+// The percentage of the price that a rival demands from a seller who can't catch up.
+pub type Greed = Int where 65 <= it <= 85
+
+// How many coins below the asking price a rival would secretly settle for.
+pub type Give = Int where 0 <= it <= 3
+
+pub data Situation {
+  price: Price,
+  detour: Size,  // the paces that the errand adds to the rival's plan
+  greed: Greed,
+  give: Give,
+  is_stranded: Bool,  // the seller can't catch up with the window
+  is_offended: Bool,  // the seller has already bid too little for this errand
+}
+
+// The rival names `asking`, and takes any bid of `floor` or more.
+pub data Terms { asking: Int, floor: Int }
+
+pub fn terms(situation: Situation) -> Terms {
+  // A rival never works for nothing, and always leaves the seller a coin.
+  claim 1 <= result.floor <= result.asking < situation.price
+
+  price = situation.price
+  fair = min(2 + price / 6 + situation.detour / 8, price / 2)
+  base = if situation.is_stranded { price * situation.greed / 100 } else { fair }
+  if situation.is_offended { return Terms { asking: base + 1, floor: base + 1 } }
+  Terms {
+    asking: base,
+    floor: if situation.is_stranded { base } else { max(base - situation.give, 1) },
+  }
+}
+
+// All else being equal, a seller who can't catch up is asked for more, and can't haggle.
+claim every situation: Situation {
+  stranded = terms(Situation { ..situation, is_stranded: true })
+  free = terms(Situation { ..situation, is_stranded: false })
+  stranded.asking > free.asking and stranded.floor == stranded.asking
+}
+
+test "the terms for a bag that pays 12" {
+  easy = Situation {
+    price: 12,
+    detour: 9,
+    greed: 75,
+    give: 2,
+    is_stranded: false,
+    is_offended: false,
+  }
+
+  expect terms(easy) == Terms { asking: 5, floor: 3 }
+  expect terms(Situation { ..easy, detour: 100 }) == Terms { asking: 6, floor: 4 }
+  expect terms(Situation { ..easy, is_offended: true }) == Terms { asking: 6, floor: 6 }
+  expect terms(Situation { ..easy, is_stranded: true }) == Terms { asking: 9, floor: 9 }
+}
