@@ -1,6 +1,6 @@
 // Reads what the player types.
 import ./road { Place, Window, window_count }
-import ./sale { Step }
+import ./sale { Seller, Step }
 
 pub type Turns = Int where it >= 1
 
@@ -9,6 +9,8 @@ pub type Command =
   | chase(Window)
   | walk(Place)
   | wait(Turns)
+  | ask(Window)
+  | hire(Seller, Window, cut: Int)
   | look
   | help
   | quit
@@ -18,6 +20,8 @@ pub table Mistake | message: Str {
   bad_window      | "A window is a bus from A to I and a number from 1 to 3, such as B2."
   bad_place       | "A place is a number from 0 to 70."
   bad_turns       | "Wait for a whole number of turns, from 1 up."
+  bad_rival       | "You can hire Mansa, Kofi or Tunde."
+  bad_hire        | "Name a rival, a window and a number of coins, as in: hire kofi B2 4"
 }
 
 pub fn parse(line: Str) -> Command {
@@ -26,6 +30,11 @@ pub fn parse(line: Str) -> Command {
     [] | ["wait"] => :wait(1)
     ["wait", turns] => :wait(parse_turns(turns) else fail Mistake.bad_turns)
     ["walk", place] => :walk(parse_place(place) else fail Mistake.bad_place)
+    ["ask", window] => :ask(parse_window(window))
+    ["hire", rival, window, cut] => {
+      :hire(parse_rival(rival), parse_window(window), cut.to_int() else fail Mistake.bad_hire)
+    }
+    ["hire", ..] => fail Mistake.bad_hire
     ["look"] => :look
     ["help"] | ["?"] => :help
     ["quit"] => :quit
@@ -46,4 +55,11 @@ fn parse_window(word: Str) -> Window {
   }
 
   fail Mistake.bad_window
+}
+
+// A rival goes by their name or its first letter.
+fn parse_rival(word: Str) -> Seller {
+  Seller.all.first_where(
+    seller => seller != :you and (seller.name == word or seller.name[..1] == word)
+  ) else fail Mistake.bad_rival
 }

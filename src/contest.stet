@@ -1,14 +1,15 @@
 // Plays the contest a turn at a time, and records what happens.
 import random
 import ./market { Market }
-import ./rival { Character, Rival }
+import ./rival { Character, Declined, Rival }
 import ./road { Place, Window, window_count }
-import ./sale { Bag, Seller, Step }
+import ./sale { Bag, Errand, Seller, Step }
 
 pub type Event =
   | offered(Seller, Window)
   | handed(Bag, Window)
   | collected(Bag, Window)
+  | hired(Seller, Errand, Window)
   | lost(Bag, Window)
 
 pub data News { turn: Int, event: Event }
@@ -27,6 +28,13 @@ pub fn Contest.draw(seed: u32) -> Contest {
   var rng = random.new(seed)
   market = Market.draw(edit rng)
   Contest(market, Character.all, edit rng)
+}
+
+// Has a rival consider a seller's bid. It takes no time.
+pub fn Contest.hire(edit self, seller: Seller, window: Window, errand: Errand) {
+  index = @rivals.find_where(rival => rival.seller() == errand.runner) else fail Declined.no_route
+  @rivals[index].consider(edit @market, seller, window, errand.cut)
+  @report(:hired(seller, errand, window))
 }
 
 // These three are the ways in which you can spend a turn.

@@ -1,13 +1,16 @@
 import ./plan
 
 // What a generated player tries.
-type Try = stand | walk(Place) | pursue | deal(Step, Window)
+type Try = stand | walk(Place) | pursue | deal(Step, Window) | hire(Seller, cut: u8)
 
 fn Contest.attempt(edit self, action: Try) {
   match action {
     :stand => @stand()
     :walk(goal) => @walk(goal)
     :deal(step, window) => @deal(step, window) catch _ {}
+    :hire(runner, cut) => for window in 0..window_count {
+      @hire(:you, window, Errand { runner, cut: cut % 22 }) catch _ {}
+    }
     :pursue => @pursue()
   }
 }
@@ -40,9 +43,16 @@ fn check_turn(before: Contest, after: Contest) {
         gains[Int(offer.seller)] -= 3
         offer.seller
       }
+      (:owing(old_bag), :owing(bag)) => {
+        expect old_bag.errand is none and bag.seller == old_bag.seller
+        continue
+      }
       (:owing(_), :paid(bag)) => {
-        gains[Int(bag.seller)] += price
-        bag.seller
+        runner = bag.errand?.runner else bag.seller
+        cut = bag.errand?.cut else 0
+        gains[Int(bag.seller)] += price - cut
+        gains[Int(runner)] += cut
+        runner
       }
       else => panic("a sale skipped a step, or went back")
     }
@@ -66,5 +76,10 @@ test "everyone keeps to the rules for a whole contest" (seed: u32, actions: List
     contest.attempt(if count % 2 == 0 { :pursue } else { actions.get(count / 2) else :pursue })
     check_turn(before, contest)
     count += 1
+  }
+
+  // No rival has broken a promise.
+  for sale in contest.market.sales {
+    if sale.stage is :owing(bag) and bag.errand is some(errand) { expect errand.runner == :you }
   }
 }

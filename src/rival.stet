@@ -1,7 +1,7 @@
 // A computer seller. It knows what you know, and moves through the same referee.
 import arrays
 import random
-import ./bargain { Give, Greed, Situation, Terms }
+import ./bargain { Give, Greed, Situation }
 import ./market { Market }
 import ./plan { Plan, spot_of }
 import ./road { Place, Window, window_count }
@@ -59,51 +59,47 @@ pub fn Rival.take_turn(edit self, edit market: Market) -> Window? {
 pub type Quote {
   pub readonly runner: Seller,
   pub readonly collects_on: Int,
-  pub readonly is_stranded: Bool,  // the rival knows that the seller can't catch up
-  terms: Terms,
+  situation: Situation,
   plan: Plan,
 }
 
-pub fn Quote.asking(self) -> Int { @terms.asking }
+pub fn Quote.asking(self) -> Int { bargain.terms(@situation).asking }
+
+pub fn Quote.is_hard(self) -> Bool { @situation.is_stranded }
 
 // Returns none if the rival can't reach the window without missing an appointment.
 pub fn Rival.quote(self, market: Market, window: Window, bag: Bag) -> Quote? {
   start = spot_of(market, @seller())
   var extended = @plan
   collects_on = try extended.fit(market.road, start, window, bag.collection())
-  is_stranded = plan.chase(market, bag.seller, window, bag.collection()) is none
-  terms = bargain.terms(Situation {
+  situation = Situation {
     price: market.sales[window].passenger.price,
     detour: extended.paces(start.place) - @plan.paces(start.place),
     greed: @character.greed,
     give: @give[window],
-    is_stranded,
+    is_stranded: plan.chase(market, bag.seller, window, bag.collection()) is none,
     is_offended: @offended_over.has(window),
-  })
-
-  Quote { runner: @seller(), collects_on, is_stranded, terms, plan: extended }
-}
-
-pub type Declined = no_route | too_little
-
-// Takes on the errand if the bid is enough, and returns the turn of the collection.
-pub fn Rival.consider(
-  edit self,
-  edit market: Market,
-  seller: Seller,
-  window: Window,
-  cut: Int,
-) -> Int {
-  bag = market.sales[window].bag_to_delegate(seller)
-  quote = @quote(market, window, bag) else fail Declined.no_route
-  if cut < quote.terms.floor {
-    @offended_over.add(window)
-    fail Declined.too_little
   }
 
-  market.delegate(seller, window, Errand { runner: @seller(), cut })
+  Quote { runner: @seller(), collects_on, situation, plan: extended }
+}
+
+pub type Declined = no_route | too_little(asking: Int)
+
+// Takes on the errand if the bid is enough.
+pub fn Rival.consider(edit self, edit market: Market, seller: Seller, window: Window, cut: Int) {
+  errand = Errand { runner: @seller(), cut }
+  bag = market.sales[window].check_errand(seller, errand)
+  quote = @quote(market, window, bag) else fail Declined.no_route
+  if cut < bargain.terms(quote.situation).floor {
+    @offended_over.add(window)
+    fail Declined.too_little(
+      bargain.terms(Situation { ..quote.situation, is_offended: true }).asking
+    )
+  }
+
+  market.delegate(seller, window, errand)
   @plan = quote.plan
-  quote.collects_on
 }
 
 // The rival's plan with one more sale in it.

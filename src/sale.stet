@@ -130,15 +130,20 @@ pub fn Sale.bag_to_delegate(self, seller: Seller) -> Bag {
   bag
 }
 
+pub fn Sale.check_errand(self, seller: Seller, errand: Errand) -> Bag {
+  bag = @bag_to_delegate(seller)
+  if errand.runner == seller { fail BadErrand.own_runner }
+  if not (1 <= errand.cut <= @passenger.price) { fail BadErrand.bad_cut }
+  bag
+}
+
 pub fn Sale.delegate(edit self, seller: Seller, errand: Errand) {
   claim if fails { @stage == old @stage }
   claim if succeeds {
     old @stage is :owing(bag) and bag.seller == seller and @stage == :owing(Bag { ..bag, errand })
   }
 
-  bag = @bag_to_delegate(seller)
-  if errand.runner == seller { fail BadErrand.own_runner }
-  if not (1 <= errand.cut <= @passenger.price) { fail BadErrand.bad_cut }
+  bag = @check_errand(seller, errand)
   @stage = :owing(Bag { ..bag, errand })
 }
 

@@ -3,8 +3,9 @@ import ./command { Command }
 import ./contest { Contest }
 import ./market { OutOfReach }
 import ./plan
+import ./rival { Declined }
 import ./road { Window }
-import ./sale { Refusal, Step }
+import ./sale { BadErrand, Errand, Refusal, Step }
 import ./words
 
 // Why a command can't be carried out, in words for the player.
@@ -60,6 +61,8 @@ fn Session.obey(edit self, order: Command) -> List<Text> {
       if @is_over() { break }
       @contest.stand()
     }
+    :ask(window) => return @ask(window)
+    :hire(runner, window, cut) => @hire(window, Errand { runner, cut })
     :look => return words.board(@contest.market)
     :help => return [words.help]
     :quit => @has_quit = true
@@ -92,5 +95,27 @@ fn Session.chase(edit self, window: Window) {
 
     if meeting.turn == market.turn { return @deal(visit.step, window) }
     @contest.walk(meeting.place)
+  }
+}
+
+fn Session.ask(self, window: Window) -> List<Text> {
+  market = @contest.market
+  bag = market.sales[window].bag_to_delegate(:you) catch reason {
+    fail Refused { message: words.bad_errand(market, reason, window) }
+  }
+
+  @contest.rivals.map(
+    rival => words.quote(rival.seller(), rival.quote(market, window, bag), window)
+  )
+}
+
+fn Session.hire(edit self, window: Window, errand: Errand) {
+  @contest.hire(:you, window, errand) catch failure {
+    message = match failure {
+      BadErrand(reason) => words.bad_errand(@contest.market, reason, window)
+      Declined(reason) => words.declined(errand.runner, reason, window)
+    }
+
+    fail Refused { message }
   }
 }

@@ -2,6 +2,7 @@ import random
 import ./fixtures { one_stop, open_road }
 import ./market { Market }
 import ./rival { Character }
+import ./sale { Seller }
 
 fn session_on(market: Market, rivals: [Character] = []) -> Session {
   var rng = random.new(1)
@@ -18,8 +19,8 @@ test "a refused command takes no time, and says why" {
 }
 
 // Leaves you on turn 3, with A1 owing you 12 from turn 6.
-fn after_handover(last_turn: Int, places: [Int; 3]) -> Session {
-  var session = session_on(one_stop(last_turn, [9, places[0], places[1], places[2]]))
+fn after_handover(last_turn: Int, places: [Int; 3], rivals: [Character] = []) -> Session {
+  var session = session_on(one_stop(last_turn, [9, places[0], places[1], places[2]]), rivals)
   expect session.respond("offer a1")[0] == "Turn 0: You offered chips to A1."
   _ = session.respond("wait")
   expect session.respond("hand a1")[0] == "Turn 2: You handed a bag to A1."
@@ -57,4 +58,28 @@ test "a hopeless chase isn't started" {
   expect session.respond("look")
     .has("  A1  pays 12  OWES YOU, ready on 6         you can't catch up")
   expect session.respond("a1") == ["You can't catch up with A1."]
+}
+
+test "a stranded seller pays dearly, and gets exactly the rest" {
+  var session = after_handover(3, [70, 61, 39], [:kofi, :tunde])
+  expect session.respond("ask a1") == [
+    `Kofi: "You'll never catch it, my friend. 10, and not a coin less."`,
+    `Tunde: "You'll never catch it, my friend. 7, and not a coin less."`,
+  ]
+
+  expect session.respond("hire tunde a1 {each(0, 13)}") == ["A cut has to be from 1 to 12."]
+  expect session.respond("hire kofi a1 9") == [`Kofi: "Don't insult me. Now it's 11."`]
+  expect session.respond("hire tunde a1 7")
+    == ["Turn 3: Tunde agreed to collect at A1 for you, for a cut of 7."]
+  expect session.respond("hire kofi a1 11") == ["Tunde has already agreed to collect there."]
+  expect session.respond("look").has("  A1  pays 12  Tunde will collect, and keep 7")
+  expect session.respond("wait 1000")
+    == ["Turn 9: Tunde collected 12 from A1, kept 7 and gave you 5."]
+  expect Seller.all.map(seller => session.contest.market.purse(seller)) == [2, 0, 0, 7]
+}
+
+test "a seller who could still catch up gets a fair price" {
+  var session = after_handover(9, [70, 61, 39], [:tunde])
+  expect session.respond("ask a1") == [`Tunde: "I can be there on turn 13. Call it 6."`]
+  expect session.respond("ask a2") == ["A2 doesn't owe you for a bag of yours."]
 }

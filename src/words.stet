@@ -4,8 +4,9 @@ import ./contest { Event }
 import ./market { Market }
 import ./picture
 import ./plan
+import ./rival { Declined, Quote }
 import ./road { Bus, Window, bus_count, road_end, window_name, windows_per_bus }
-import ./sale { Refusal, Seller, Step }
+import ./sale { BadErrand, Refusal, Seller, Step }
 
 pub const introduction = """
   CHIPS AT THE BUS WINDOW
@@ -21,7 +22,10 @@ pub const help = """
   collect B2      take the money, once the passenger has stopped fumbling for it
   walk 40         walk there. You cover 2 paces a turn, and a bus covers 3
   wait 5          stand for some turns. An empty line waits for one
+  ask B2          hear what cut each rival wants for collecting your money there
+  hire kofi B2 4  bid a cut. Less than they ask may do, or may put the price up
   look, help, quit
+  Asking and hiring take no time, and cost more once you can't catch up.
   On a bus, a number is a window for you, and m, k or t is a rival's.
   """
 
@@ -65,6 +69,12 @@ fn forecast(market: Market, bus: Bus) -> Text {
 fn window_row(market: Market, window: Window) -> Text? {
   _ = try market.window_place(window)
   sale = market.sales[window]
+  price = "{sale.passenger.price}".pad_start(2)
+  label = "  {window_name(window)}  pays {price}"
+  if sale.stage is :owing(bag) and bag.seller == :you and bag.errand is some(errand) {
+    return "{label}  {errand.runner.title} will collect, and keep {errand.cut}"
+  }
+
   visit = sale.next_visit(:you, market.turn) catch _ { return none }
   meeting = plan.chase(market, :you, window, visit)
   if visit.step == :offer and meeting is none { return none }
@@ -81,8 +91,7 @@ fn window_row(market: Market, window: Window) -> Text? {
     some(spot) => "{visit.step.name} on turn {spot.turn}, at {spot.place}"
   }
 
-  price = "{sale.passenger.price}".pad_start(2)
-  "  {window_name(window)}  pays {price}  {state.pad_end(28)} {chance}"
+  "{label}  {state.pad_end(28)} {chance}"
 }
 
 pub fn event(market: Market, happened: Event) -> Text {
@@ -91,7 +100,13 @@ pub fn event(market: Market, happened: Event) -> Text {
     :handed(bag, window) => "{bag.seller.title} handed a bag to {window_name(window)}."
     :collected(bag, window) => {
       price = market.sales[window].passenger.price
-      "{bag.seller.title} collected {price} from {window_name(window)}."
+      collected = "{bag.collector().title} collected {price} from {window_name(window)}"
+      if bag.errand is none { return "{collected}." }
+      kept = bag.share(price, bag.collector())
+      "{collected}, kept {kept} and gave {object(bag.seller)} {bag.share(price, bag.seller)}."
+    }
+    :hired(seller, errand, window) => {
+      "{errand.runner.title} agreed to collect at {window_name(window)} for {object(seller)}, for a cut of {errand.cut}."
     }
     :lost(bag, window) => "{window_name(window)} rode off without paying {object(bag.seller)}!"
   }
@@ -116,6 +131,31 @@ pub fn refusal(reason: Refusal, window: Window) -> Text {
 pub fn out_of_reach(market: Market, window: Window) -> Text {
   place = market.window_place(window) else return "{window_name(window)} isn't on the road."
   "{window_name(window)} is out of reach: it's at {place}, and you're at {market.place(:you)}."
+}
+
+pub fn quote(rival: Seller, answer: Quote?, window: Window) -> Text {
+  given = answer else return declined(rival, :no_route, window)
+  if given.is_hard() {
+    return "{rival.title}: \"You'll never catch it, my friend. {given.asking()}, and not a coin less.\""
+  }
+
+  "{rival.title}: \"I can be there on turn {given.collects_on}. Call it {given.asking()}.\""
+}
+
+pub fn declined(rival: Seller, reason: Declined, window: Window) -> Text {
+  match reason {
+    :no_route => "{rival.title}: \"I can't get to {window_name(window)} in time.\""
+    :too_little(asking) => "{rival.title}: \"Don't insult me. Now it's {asking}.\""
+  }
+}
+
+pub fn bad_errand(market: Market, reason: BadErrand, window: Window) -> Text {
+  match reason {
+    :not_your_bag => "{window_name(window)} doesn't owe you for a bag of yours."
+    :already_agreed(errand) => "{errand.runner.title} has already agreed to collect there."
+    :own_runner => "You can't hire yourself."
+    :bad_cut => "A cut has to be from 1 to {market.sales[window].passenger.price}."
+  }
 }
 
 pub fn standings(market: Market) -> List<Text> {
