@@ -54,12 +54,36 @@ pub fn Contest.deal(edit self, step: Step, window: Window) {
 
 // You have moved, so you win any tie for a window. Now the rivals move, and then the buses.
 fn Contest.finish_turn(edit self) {
+  @find_runners()
   for index in 0..@rivals.size {
     if @rivals[index].take_turn(edit @market) is some(window) { @report_deal(window) }
   }
 
   @market.end_turn()
   @report_losses()
+}
+
+// Each rival with a loose bag hires the cheapest of the others, at their asking price.
+fn Contest.find_runners(edit self) {
+  for index in 0..@rivals.size {
+    for window in 0..window_count {
+      bag = @rivals[index].loose_bag(@market, window) else continue
+      match @cheapest_errand(window, bag) {
+        some(errand) => @hire(bag.seller, window, errand) catch _ {
+          panic("a rival honors a quote")
+        }
+        none => @rivals[index].go_after(@market, window, bag)
+      }
+    }
+  }
+}
+
+fn Contest.cheapest_errand(self, window: Window, bag: Bag) -> Errand? {
+  @rivals
+    .filter(rival => rival.seller() != bag.seller)
+    .filter_map(rival => rival.quote(@market, window, bag))
+    .map(quote => Errand { runner: quote.runner, cut: quote.asking() })
+    .min_by(errand => errand.cut)
 }
 
 fn Contest.report_deal(edit self, window: Window) {

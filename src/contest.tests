@@ -1,3 +1,4 @@
+import ./fixtures { one_stop }
 import ./plan
 
 // What a generated player tries.
@@ -82,4 +83,19 @@ test "everyone keeps to the rules for a whole contest" (seed: u32, actions: List
   for sale in contest.market.sales {
     if sale.stage is :owing(bag) and bag.errand is some(errand) { expect errand.runner == :you }
   }
+}
+
+// Mansa can hand A1 a bag before its light changes, but can't wait for the money.
+fn mansa_stranded(places: [Place; 4], characters: [Character]) -> Contest {
+  var rng = random.new(1)
+  var contest = Contest(one_stop(3, places), characters, edit rng)
+  for _ in 0..3 { contest.stand() }
+  expect contest.market.sales[0].stage is :owing(_)
+  contest
+}
+
+test "a rival hires the cheapest runner" {
+  var contest = mansa_stranded([0, 9, 61, 39], Character.all)
+  while not contest.market.is_closed() { contest.stand() }
+  expect Seller.all.map(seller => contest.market.purse(seller)) == [0, 2, 0, 7]
 }

@@ -3,7 +3,7 @@ import arrays
 import random
 import ./bargain { Give, Greed, Situation }
 import ./market { Market }
-import ./plan { Plan, spot_of }
+import ./plan { Plan, Spot, intercept, spot_of }
 import ./road { Place, Window, window_count }
 import ./sale { Bag, Errand, Offer, Seller, Visit, bag_cost }
 
@@ -53,6 +53,20 @@ pub fn Rival.take_turn(edit self, edit market: Market) -> Window? {
   if first.step == :offer { @plan = intended }
   @plan.finish_first()
   window
+}
+
+// Returns the bag if it's this rival's, and nobody is going to collect for it.
+pub fn Rival.loose_bag(self, market: Market, window: Window) -> Bag? {
+  if market.window_place(window) is none or @plan.stops.any(stop => stop.window == window) {
+    return none
+  }
+
+  market.sales[window].bag_to_delegate(@seller()) catch _ { none }
+}
+
+// A rival who can't find a runner goes after the money, if there's still time.
+pub fn Rival.go_after(edit self, market: Market, window: Window, bag: Bag) {
+  _ = @plan.fit(market.road, spot_of(market, @seller()), window, bag.collection())
 }
 
 // A rival's answer to "what do you want for collecting this?"
@@ -125,16 +139,35 @@ fn Rival.notices(self, market: Market, window: Window) -> Bool {
   visit.step == :offer and (place - market.place(@seller())).abs() <= sight
 }
 
-// Tries to fit all three visits of a sale around the rival's commitments.
+// Tries to fit a sale around the rival's commitments. The collection is left out of the plan if it
+// looks better to pay a runner.
 fn Rival.prospect(self, market: Market, window: Window, from: Int) -> Prospect? {
   passenger = market.sales[window].passenger
   start = spot_of(market, @seller())
   var plan = @plan
   made_at = try plan.fit(market.road, start, window, Visit { step: :offer, from })
-  handed_at =
-    try plan.fit(market.road, start, window, Offer { seller: @seller(), made_at }.handover())
+  handover = Offer { seller: @seller(), made_at }.handover()
+  handed_at = try plan.fit(market.road, start, window, handover)
   collection = Visit { step: :collect, from: handed_at + passenger.fumbling }
-  done_at = try plan.fit(market.road, start, window, collection)
-  appeal = (passenger.price - bag_cost) * turns_per_coin - (done_at - market.turn)
-  Prospect { plan, appeal }
+
+  var whole = plan, options = List<Prospect>()
+  done_at = whole.fit(market.road, start, window, collection)
+  if done_at is some(turn) {
+    options.push(Prospect { plan: whole, appeal: appeal(passenger.price, turn - market.turn) })
+  }
+
+  // This is a guess, which can cost the rival a bag: the runner may be busy by then.
+  has_runner = Character.all.any(other => {
+    post = Spot { turn: handed_at + 1, place: other.home }
+    other.home > @character.home and intercept(market.road, post, window, collection) is not none
+  })
+
+  kept = if done_at is none { passenger.price * 2 / 5 } else { passenger.price * 3 / 5 }
+  if has_runner and kept > bag_cost {
+    options.push(Prospect { plan, appeal: appeal(kept, handed_at - market.turn) })
+  }
+
+  options.max_by(option => option.appeal)
 }
+
+fn appeal(takings: Int, turns: Int) -> Int { (takings - bag_cost) * turns_per_coin - turns }

@@ -21,7 +21,7 @@ test "a rival walks to a stopped bus, makes the sale and goes home" {
   expect market.place(:mansa) == 17
 }
 
-test "a rival doesn't start a sale that can't be finished" {
+test "a rival doesn't start a sale with no chance of a handover" {
   var market = open_road([0, 17, 0, 0]), mansa = new_rival(:mansa)
   expect play_out(edit mansa, edit market).is_empty()
 }
