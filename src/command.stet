@@ -11,6 +11,7 @@ pub type Command =
   | wait(Turns)
   | ask(Window)
   | hire(Seller, Window, cut: Int)
+  | accept(Window)
   | look
   | help
   | quit
@@ -35,6 +36,7 @@ pub fn parse(line: Str) -> Command {
       :hire(parse_rival(rival), parse_window(window), cut.to_int() else fail Mistake.bad_hire)
     }
     ["hire", ..] => fail Mistake.bad_hire
+    ["accept", window] => :accept(parse_window(window))
     ["look"] => :look
     ["help"] | ["?"] => :help
     ["quit"] => :quit

@@ -1,14 +1,21 @@
 // Plays the contest a turn at a time, and records what happens.
 import random
 import ./market { Market }
+import ./plan
 import ./rival { Character, Declined, Rival }
 import ./road { Place, Window, window_count }
 import ./sale { Bag, Errand, Seller, Step }
+
+// A rival's call for you to collect at a window. It's open until you next spend a turn.
+pub data Call { seller: Seller, window: Window, cut: Int }
+
+pub type NoCall {}
 
 pub type Event =
   | offered(Seller, Window)
   | handed(Bag, Window)
   | collected(Bag, Window)
+  | called(Call)
   | hired(Seller, Errand, Window)
   | lost(Bag, Window)
 
@@ -17,6 +24,7 @@ pub data News { turn: Int, event: Event }
 pub type Contest {
   pub readonly market: Market,
   pub readonly rivals: List<Rival>,
+  pub readonly calls: List<Call> = [],
   pub readonly news: List<News>,
 }
 
@@ -35,6 +43,13 @@ pub fn Contest.hire(edit self, seller: Seller, window: Window, errand: Errand) {
   index = @rivals.find_where(rival => rival.seller() == errand.runner) else fail Declined.no_route
   @rivals[index].consider(edit @market, seller, window, errand.cut)
   @report(:hired(seller, errand, window))
+}
+
+pub fn Contest.accept(edit self, window: Window) {
+  call = @calls.remove(@calls.find_where(each => each.window == window) else fail NoCall {})
+  errand = Errand { runner: :you, cut: call.cut }
+  @market.delegate(call.seller, window, errand) catch _ { panic("a call is for a loose bag") }
+  @report(:hired(call.seller, errand, window))
 }
 
 // These three are the ways in which you can spend a turn.
@@ -61,6 +76,7 @@ fn Contest.finish_turn(edit self) {
 
   @market.end_turn()
   @report_losses()
+  @renew_calls()
 }
 
 // Each rival with a loose bag hires the cheapest of the others, at their asking price.
@@ -76,6 +92,30 @@ fn Contest.find_runners(edit self) {
       }
     }
   }
+}
+
+// Rivals try you first, for a coin less than another rival would cost. If they have nobody else,
+// they offer half the price.
+fn Contest.renew_calls(edit self) {
+  earlier = replace(edit @calls, [])
+  if @have_you_failed() { return }
+  for window in 0..window_count {
+    bag = @rivals.filter_map(rival => rival.loose_bag(@market, window)).first() else continue
+    if plan.chase(@market, :you, window, bag.collection()) is none { continue }
+    cut = match @cheapest_errand(window, bag) {
+      some(errand) => errand.cut - 1
+      none => @market.sales[window].passenger.price / 2
+    }
+
+    call = Call { seller: bag.seller, window, cut }
+    @calls.push(call)
+    if not earlier.any(each => each.window == window) { @report(:called(call)) }
+  }
+}
+
+// Once you've let a rival's money ride off, none of them will trust you.
+fn Contest.have_you_failed(self) -> Bool {
+  @news.any(item => item.event is :lost(bag, _) and bag.errand?.runner == :you)
 }
 
 fn Contest.cheapest_errand(self, window: Window, bag: Bag) -> Errand? {

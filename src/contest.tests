@@ -2,7 +2,7 @@ import ./fixtures { one_stop }
 import ./plan
 
 // What a generated player tries.
-type Try = stand | walk(Place) | pursue | deal(Step, Window) | hire(Seller, cut: u8)
+type Try = stand | walk(Place) | pursue | deal(Step, Window) | hire(Seller, cut: u8) | accept
 
 fn Contest.attempt(edit self, action: Try) {
   match action {
@@ -12,6 +12,7 @@ fn Contest.attempt(edit self, action: Try) {
     :hire(runner, cut) => for window in 0..window_count {
       @hire(:you, window, Errand { runner, cut: cut % 22 }) catch _ {}
     }
+    :accept => for call in copy @calls { @accept(call.window) }
     :pursue => @pursue()
   }
 }
@@ -81,7 +82,7 @@ test "everyone keeps to the rules for a whole contest" (seed: u32, actions: List
 
   // No rival has broken a promise.
   for sale in contest.market.sales {
-    if sale.stage is :owing(bag) and bag.errand is some(errand) { expect errand.runner == :you }
+    expect sale.stage is :paid(_) or (sale.bag()?.errand?.runner else :you) == :you
   }
 }
 
@@ -98,4 +99,32 @@ test "a rival hires the cheapest runner" {
   var contest = mansa_stranded([0, 9, 61, 39], Character.all)
   while not contest.market.is_closed() { contest.stand() }
   expect Seller.all.map(seller => contest.market.purse(seller)) == [0, 2, 0, 7]
+}
+
+test "a rival calls you first, and turns to another if you don't answer" {
+  var contest = mansa_stranded([30, 9, 61, 39], Character.all)
+  expect contest.calls == [Call { seller: :mansa, window: 0, cut: 6 }]
+  contest.stand()
+  expect contest.accept(0) fails NoCall {}
+  expect contest.market.sales[0].bag()?.errand == Errand { runner: :tunde, cut: 7 }
+}
+
+test "nobody calls you to a window that you can't reach" {
+  expect mansa_stranded([0, 9, 61, 39], Character.all).calls.is_empty()
+}
+
+test "after you fail a rival, the calls stop" (seed: u32) {
+  var contest = Contest.draw(seed), has_failed = false
+  while not contest.market.is_closed() {
+    for call in copy contest.calls {
+      expect not has_failed
+      contest.accept(call.window)
+    }
+
+    contest.walk(45)
+    for window, sale in contest.market.sales {
+      is_yours = sale.bag()?.errand?.runner == :you
+      if is_yours and contest.market.window_place(window) is none { has_failed = true }
+    }
+  }
 }

@@ -18,7 +18,7 @@ pub fn Session.new(take contest: Contest) -> Session { Session { contest } }
 pub fn Session.is_over(self) -> Bool { @has_quit or @contest.market.is_closed() }
 
 pub fn Session.opening(self) -> List<Text> {
-  [words.introduction, "", words.help] + words.board(@contest.market)
+  [words.introduction, "", words.help] + words.board(@contest)
 }
 
 pub fn Session.closing(self) -> List<Text> {
@@ -45,7 +45,7 @@ pub fn Session.respond(edit self, line: Str) -> List<Text> {
   })
 
   lines.append(answer)
-  if market.turn > turn_before and not @is_over() { lines.append(words.board(market)) }
+  if market.turn > turn_before and not @is_over() { lines.append(words.board(@contest)) }
   lines
 }
 
@@ -55,20 +55,32 @@ fn Session.obey(edit self, order: Command) -> List<Text> {
     :chase(window) => @chase(window)
     :walk(goal) => {
       if @contest.market.place(:you) == goal { return ["You're already there."] }
-      while @contest.market.place(:you) != goal and not @is_over() { @contest.walk(goal) }
+      while @contest.market.place(:you) != goal {
+        @contest.walk(goal)
+        if @should_pause() { break }
+      }
     }
     :wait(turns) => for _ in 0..turns {
-      if @is_over() { break }
       @contest.stand()
+      if @should_pause() { break }
+    }
+    :accept(window) => @contest.accept(window) catch _ {
+      return ["Nobody is asking you to collect at {road.window_name(window)}."]
     }
     :ask(window) => return @ask(window)
     :hire(runner, window, cut) => @hire(window, Errand { runner, cut })
-    :look => return words.board(@contest.market)
+    :look => return words.board(@contest)
     :help => return [words.help]
     :quit => @has_quit = true
   }
 
   []
+}
+
+// A command that takes several turns stops for a new call, which would otherwise go unanswered.
+fn Session.should_pause(self) -> Bool {
+  @is_over()
+    or @contest.news.any(news => news.turn == @contest.market.turn and news.event is :called(_))
 }
 
 fn Session.deal(edit self, step: Step, window: Window) {
@@ -95,6 +107,7 @@ fn Session.chase(edit self, window: Window) {
 
     if meeting.turn == market.turn { return @deal(visit.step, window) }
     @contest.walk(meeting.place)
+    if @should_pause() { return }
   }
 }
 

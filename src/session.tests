@@ -83,3 +83,15 @@ test "a seller who could still catch up gets a fair price" {
   expect session.respond("ask a1") == [`Tunde: "I can be there on turn 13. Call it 6."`]
   expect session.respond("ask a2") == ["A2 doesn't owe you for a bag of yours."]
 }
+
+test "a call interrupts a wait, and you earn exactly what was shouted" {
+  var session = session_on(one_stop(3, [30, 9, 61, 39]), [:mansa, :tunde])
+  expect session.respond("accept a1") == ["Nobody is asking you to collect at A1."]
+  reply = session.respond("wait 1000")
+  expect reply.has(`Turn 3: Mansa shouts: "6 coins if you'll collect at A1 for me!"`)
+  expect reply.last() == "Type accept A1 to earn 6 from Mansa. You could collect on turn 8, at 24."
+  _ = session.respond("accept a1")
+  expect session.respond("hire tunde a1 5") == ["A1 doesn't owe you for a bag of yours."]
+  expect session.respond("a1")[0] == "Turn 8: You collected 12 from A1, kept 6 and gave Mansa 6."
+  expect Seller.all.map(seller => session.contest.market.purse(seller)) == [6, 3, 0, 0]
+}

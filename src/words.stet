@@ -1,6 +1,6 @@
 // Puts the state of the contest, its news and its refusals into words.
 import unicode
-import ./contest { Event }
+import ./contest { Call, Contest, Event }
 import ./market { Market }
 import ./picture
 import ./plan
@@ -24,12 +24,14 @@ pub const help = """
   wait 5          stand for some turns. An empty line waits for one
   ask B2          hear what cut each rival wants for collecting your money there
   hire kofi B2 4  bid a cut. Less than they ask may do, or may put the price up
+  accept B2       answer a rival's call to collect there for them
   look, help, quit
   Asking and hiring take no time, and cost more once you can't catch up.
   On a bus, a number is a window for you, and m, k or t is a rival's.
   """
 
-pub fn board(market: Market) -> List<Text> {
+pub fn board(contest: Contest) -> List<Text> {
+  market = contest.market
   purses = Seller.all.map(seller => "{seller.title} {market.purse(seller)}").join("   ")
   var lines: List<Text> = ["", "Turn {market.turn} of {market.road.closing_turn()}      {purses}"]
   lines.append(picture.draw(market))
@@ -40,7 +42,15 @@ pub fn board(market: Market) -> List<Text> {
     if not rows.is_empty() { lines.append([forecast(market, bus)] + rows) }
   }
 
-  lines
+  lines + contest.calls.map(call => call_row(market, call))
+}
+
+fn call_row(market: Market, call: Call) -> Text {
+  name = window_name(call.window)
+  bag = market.sales[call.window].bag() else panic("a call is for a bag")
+  meeting = plan.chase(market, :you, call.window, bag.collection())
+    else panic("you're only called if you can catch up")
+  "Type accept {name} to earn {call.cut} from {call.seller.title}. You could collect on turn {meeting.turn}, at {meeting.place}."
 }
 
 // Says where and when a bus's windows will stand still, and when the last of them will have gone.
@@ -82,6 +92,8 @@ fn window_row(market: Market, window: Window) -> Text? {
   state = match visit.step {
     :offer => "hungry, fumbles {sale.passenger.fumbling.with_noun("turn", "turns")}"
     :hand => "WANTS YOUR BAG on {visit.from}-{visit.until}"
+    :collect if sale.bag()?.errand is some(errand) =>
+      "YOUR CUT is {errand.cut}, ready on {visit.from}"
     :collect => "OWES YOU, ready on {visit.from}"
   }
 
@@ -104,6 +116,12 @@ pub fn event(market: Market, happened: Event) -> Text {
       if bag.errand is none { return "{collected}." }
       kept = bag.share(price, bag.collector())
       "{collected}, kept {kept} and gave {object(bag.seller)} {bag.share(price, bag.seller)}."
+    }
+    :called(call) => {
+      "{call.seller.title} shouts: \"{call.cut} coins if you'll collect at {window_name(call.window)} for me!\""
+    }
+    :lost(bag, window) if bag.errand?.runner == :you => {
+      "{window_name(window)} rode off with {bag.seller.title}'s money. Nobody will hire you now."
     }
     :hired(seller, errand, window) => {
       "{errand.runner.title} agreed to collect at {window_name(window)} for {object(seller)}, for a cut of {errand.cut}."
