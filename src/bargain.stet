@@ -2,7 +2,7 @@
 import ./sale { Price }
 
 // The percentage of the price that a rival demands from a seller who can't catch up.
-pub type Greed = Int where 65 <= it <= 85
+pub type Greed = Int where 55 <= it <= 75
 
 // How many coins below the asking price a rival would secretly settle for.
 pub type Give = Int where 0 <= it <= 3
@@ -24,7 +24,7 @@ pub fn terms(situation: Situation) -> Terms {
   claim 1 <= result.floor <= result.asking < situation.price
 
   price = situation.price
-  fair = min(2 + price / 6 + situation.detour / 8, price / 2)
+  fair = min(1 + price / 7 + situation.detour / 12, price * 2 / 5)
   base = if situation.is_stranded { price * situation.greed / 100 } else { fair }
   if situation.is_offended { return Terms { asking: base + 1, floor: base + 1 } }
   Terms {
@@ -43,15 +43,15 @@ claim every situation: Situation {
 test "the terms for a bag that pays 12" {
   easy = Situation {
     price: 12,
-    detour: 9,
+    detour: 12,
     greed: 75,
-    give: 2,
+    give: 1,
     is_stranded: false,
     is_offended: false,
   }
 
-  expect terms(easy) == Terms { asking: 5, floor: 3 }
-  expect terms(Situation { ..easy, detour: 100 }) == Terms { asking: 6, floor: 4 }
-  expect terms(Situation { ..easy, is_offended: true }) == Terms { asking: 6, floor: 6 }
+  expect terms(easy) == Terms { asking: 3, floor: 2 }
+  expect terms(Situation { ..easy, detour: 100 }) == Terms { asking: 4, floor: 3 }
+  expect terms(Situation { ..easy, is_offended: true }) == Terms { asking: 4, floor: 4 }
   expect terms(Situation { ..easy, is_stranded: true }) == Terms { asking: 9, floor: 9 }
 }

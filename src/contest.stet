@@ -94,7 +94,7 @@ fn Contest.find_runners(edit self) {
   }
 }
 
-// Rivals try you first, for a coin less than another rival would cost. If they have nobody else,
+// Rivals try you first, for what another rival would cost. If they have nobody else,
 // they offer half the price.
 fn Contest.renew_calls(edit self) {
   earlier = replace(edit @calls, [])
@@ -103,7 +103,7 @@ fn Contest.renew_calls(edit self) {
     bag = @rivals.filter_map(rival => rival.loose_bag(@market, window)).first() else continue
     if plan.chase(@market, :you, window, bag.collection()) is none { continue }
     cut = match @cheapest_errand(window, bag) {
-      some(errand) => errand.cut - 1
+      some(errand) => errand.cut
       none => @market.sales[window].passenger.price / 2
     }
 

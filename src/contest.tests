@@ -98,7 +98,7 @@ fn mansa_stranded(places: [Place; 4], characters: [Character]) -> Contest {
 test "a rival hires the cheapest runner" {
   var contest = mansa_stranded([0, 9, 61, 39], Character.all)
   while not contest.market.is_closed() { contest.stand() }
-  expect Seller.all.map(seller => contest.market.purse(seller)) == [0, 2, 0, 7]
+  expect Seller.all.map(seller => contest.market.purse(seller)) == [0, 3, 0, 6]
 }
 
 test "a rival calls you first, and turns to another if you don't answer" {
@@ -106,7 +106,7 @@ test "a rival calls you first, and turns to another if you don't answer" {
   expect contest.calls == [Call { seller: :mansa, window: 0, cut: 6 }]
   contest.stand()
   expect contest.accept(0) fails NoCall {}
-  expect contest.market.sales[0].bag()?.errand == Errand { runner: :tunde, cut: 7 }
+  expect contest.market.sales[0].bag()?.errand == Errand { runner: :tunde, cut: 6 }
 }
 
 test "nobody calls you to a window that you can't reach" {

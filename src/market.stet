@@ -43,13 +43,13 @@ pub fn Market.draw(edit rng: random.Rng) -> Market {
   passengers: [Passenger; window_count] =
     arrays.filled_by(window => { draw_passenger(traffic, window, edit rng) })
 
-  Market(traffic, passengers, [14, 17, 61, 39])
+  Market(traffic, passengers, [12, 17, 54, 39])
 }
 
 // Passengers get hungry at different points of the road, so that there's trade at every light.
 // Those who take longer to find their money tend to pay more.
 fn draw_passenger(traffic: Road, window: Window, edit rng: random.Rng) -> Passenger {
-  hungry_place = max(rng.between(-15, 50), 0)
+  hungry_place = max(rng.between(-20, 45), 0)
   var hungry_at = 0
   while not (traffic.window_place(window, hungry_at) is some(at) and at >= hungry_place) {
     hungry_at += 1

@@ -7,11 +7,11 @@ import ./plan { Plan, Spot, intercept, spot_of }
 import ./road { Place, Window, window_count }
 import ./sale { Bag, Errand, Offer, Seller, Visit, bag_cost }
 
-// A rival with nothing to do goes back to `home`, beside one of the lights.
+// A rival with nothing to do goes back to `home`, where buses queue for one of the lights.
 pub table Character | seller: Seller | home: Place | greed: Greed {
-  mansa             | :mansa         | 17          | 75
-  kofi              | :kofi          | 61          | 85
-  tunde             | :tunde         | 39          | 65
+  mansa             | :mansa         | 17          | 65
+  kofi              | :kofi          | 54          | 75
+  tunde             | :tunde         | 39          | 55
 }
 
 const sight = 16          // how many paces away a rival notices a hungry passenger
@@ -162,7 +162,7 @@ fn Rival.prospect(self, market: Market, window: Window, from: Int) -> Prospect? 
     other.home > @character.home and intercept(market.road, post, window, collection) is not none
   })
 
-  kept = if done_at is none { passenger.price * 2 / 5 } else { passenger.price * 3 / 5 }
+  kept = if done_at is none { passenger.price * 2 / 5 } else { passenger.price * 7 / 10 }
   if has_runner and kept > bag_cost {
     options.push(Prospect { plan, appeal: appeal(kept, handed_at - market.turn) })
   }

@@ -38,9 +38,10 @@ fn owing(last_turn: Int, kofi_at: Place) -> Market {
 
 test "a rival who is ahead of the bus collects for the agreed cut" {
   var market = owing(9, 61), kofi = new_rival(:kofi)
-  kofi.consider(edit market, :you, 0, 4)
+  expect kofi.quote(market, 0, market.sales[0].bag_to_delegate(:you))?.asking() == 4
+  kofi.consider(edit market, :you, 0, 2)
   expect play_out(edit kofi, edit market) == [17]
-  expect (market.purse(:you), market.purse(:kofi)) == (5, 4)
+  expect (market.purse(:you), market.purse(:kofi)) == (7, 2)
 }
 
 test "a rival who is behind the bus refuses any cut" {
@@ -50,12 +51,12 @@ test "a rival who is behind the bus refuses any cut" {
 
 test "a rival bargains hard when you can't catch up" {
   var market = owing(3, 61), kofi = new_rival(:kofi)
-  expect kofi.consider(edit market, :you, 0, each(1..10)) fails :too_little(11)
+  expect kofi.consider(edit market, :you, 0, each(1..9)) fails :too_little(10)
 }
 
 test "a bid that's too low puts the price up, once" {
   var market = owing(9, 61), kofi = new_rival(:kofi)
-  expect kofi.consider(edit market, :you, 0, 3) fails :too_little(7)
-  expect kofi.consider(edit market, :you, 0, 6) fails :too_little(7)
-  kofi.consider(edit market, :you, 0, 7)
+  expect kofi.consider(edit market, :you, 0, 1) fails :too_little(5)
+  expect kofi.consider(edit market, :you, 0, 4) fails :too_little(5)
+  kofi.consider(edit market, :you, 0, 5)
 }

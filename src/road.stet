@@ -41,8 +41,8 @@ pub type Road { pub readonly lights: List<Light>, timetable: List<Fronts> }
 pub fn Road.new(edit rng: random.Rng) -> Road {
   var lights = List<Light>()
   for place in light_places {
-    red = rng.between(6, 10)
-    green = rng.between(6, 9)
+    red = rng.between(7, 12)
+    green = rng.between(5, 8)
     lights.push(Light { place, red, green, head_start: rng.between(1, red + green) })
   }
 

@@ -63,12 +63,12 @@ test "a hopeless chase isn't started" {
 test "a stranded seller pays dearly, and gets exactly the rest" {
   var session = after_handover(3, [70, 61, 39], [:kofi, :tunde])
   expect session.respond("ask a1") == [
-    `Kofi: "You'll never catch it, my friend. 10, and not a coin less."`,
-    `Tunde: "You'll never catch it, my friend. 7, and not a coin less."`,
+    `Kofi: "You'll never catch it, my friend. 9, and not a coin less."`,
+    `Tunde: "You'll never catch it, my friend. 6, and not a coin less."`,
   ]
 
   expect session.respond("hire tunde a1 {each(0, 13)}") == ["A cut has to be from 1 to 12."]
-  expect session.respond("hire kofi a1 9") == [`Kofi: "Don't insult me. Now it's 11."`]
+  expect session.respond("hire kofi a1 8") == [`Kofi: "Don't insult me. Now it's 10."`]
   expect session.respond("hire tunde a1 7")
     == ["Turn 3: Tunde agreed to collect at A1 for you, for a cut of 7."]
   expect session.respond("hire kofi a1 11") == ["Tunde has already agreed to collect there."]
@@ -80,7 +80,7 @@ test "a stranded seller pays dearly, and gets exactly the rest" {
 
 test "a seller who could still catch up gets a fair price" {
   var session = after_handover(9, [70, 61, 39], [:tunde])
-  expect session.respond("ask a1") == [`Tunde: "I can be there on turn 13. Call it 6."`]
+  expect session.respond("ask a1") == [`Tunde: "I can be there on turn 13. Call it 3."`]
   expect session.respond("ask a2") == ["A2 doesn't owe you for a bag of yours."]
 }
 
