@@ -148,7 +148,7 @@ fn Rival.prospect(self, market: Market, window: Window, from: Int) -> Prospect? 
   made_at = try plan.fit(market.road, start, window, Visit { step: :offer, from })
   handover = Offer { seller: @seller(), made_at }.handover()
   handed_at = try plan.fit(market.road, start, window, handover)
-  collection = Visit { step: :collect, from: handed_at + passenger.fumbling }
+  collection = passenger.collection(handed_at)
 
   var whole = plan, options = List<Prospect>()
   done_at = whole.fit(market.road, start, window, collection)

@@ -66,6 +66,10 @@ pub fn Sale.bag(self) -> Bag? {
 // The only seller whom the passenger will pay.
 pub fn Bag.collector(self) -> Seller { @errand?.runner else @seller }
 
+pub fn Passenger.collection(self, handed_at: Int) -> Visit {
+  Visit { step: :collect, from: handed_at + @fumbling }
+}
+
 pub fn Bag.collection(self) -> Visit { Visit { step: :collect, from: @money_at } }
 
 pub fn Offer.handover(self) -> Visit {

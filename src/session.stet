@@ -1,4 +1,5 @@
 // Answers each line that the player types. It uses no ports, so tests can play whole contests.
+import ./board
 import ./command { Command }
 import ./contest { Contest }
 import ./market { OutOfReach }
@@ -18,7 +19,7 @@ pub fn Session.new(take contest: Contest) -> Session { Session { contest } }
 pub fn Session.is_over(self) -> Bool { @has_quit or @contest.market.is_closed() }
 
 pub fn Session.opening(self) -> List<Text> {
-  [words.introduction, "", words.help] + words.board(@contest)
+  [words.introduction, "", words.help] + board.draw(@contest)
 }
 
 pub fn Session.closing(self) -> List<Text> {
@@ -45,7 +46,7 @@ pub fn Session.respond(edit self, line: Str) -> List<Text> {
   })
 
   lines.append(answer)
-  if market.turn > turn_before and not @is_over() { lines.append(words.board(@contest)) }
+  if market.turn > turn_before and not @is_over() { lines.append(board.draw(@contest)) }
   lines
 }
 
@@ -69,7 +70,7 @@ fn Session.obey(edit self, order: Command) -> List<Text> {
     }
     :ask(window) => return @ask(window)
     :hire(runner, window, cut) => @hire(window, Errand { runner, cut })
-    :look => return words.board(@contest)
+    :look => return board.draw(@contest)
     :help => return [words.help]
     :quit => @has_quit = true
   }

@@ -48,6 +48,11 @@ test "a bag that rides off unpaid is a loss" {
 
 test "a chase takes each step at the first chance" {
   var session = session_on(one_stop(12, [1, 70, 70, 70]))
+  expect session.respond("look").last_items(2) == [
+    "Bus A stops at 8-12 (t0-12); gone by t33",
+    "  A1    12        4  t3 at 7      t5 at 9      t9 at 9",
+  ]
+
   expect session.respond("a1")[0] == "Turn 3: You offered chips to A1."
   expect session.respond("a1")[0] == "Turn 5: You handed a bag to A1."
   expect session.respond("a1")[0] == "Turn 9: You collected 12 from A1."
@@ -55,8 +60,7 @@ test "a chase takes each step at the first chance" {
 
 test "a hopeless chase isn't started" {
   var session = after_handover(3, [70, 70, 70])
-  expect session.respond("look")
-    .has("  A1  pays 12  OWES YOU, ready on 6         you can't catch up")
+  expect session.respond("look").has("  A1    12        4  done         done         can't catch")
   expect session.respond("a1") == ["You can't catch up with A1."]
 }
 
@@ -72,7 +76,8 @@ test "a stranded seller pays dearly, and gets exactly the rest" {
   expect session.respond("hire tunde a1 7")
     == ["Turn 3: Tunde agreed to collect at A1 for you, for a cut of 7."]
   expect session.respond("hire kofi a1 11") == ["Tunde has already agreed to collect there."]
-  expect session.respond("look").has("  A1  pays 12  Tunde will collect, and keep 7")
+  expect session.respond("look")
+    .has("  A1    12        4  done         done         Tunde will, for 7")
   expect session.respond("wait 1000")
     == ["Turn 9: Tunde collected 12 from A1, kept 7 and gave you 5."]
   expect Seller.all.map(seller => session.contest.market.purse(seller)) == [2, 0, 0, 7]
@@ -94,4 +99,10 @@ test "a call interrupts a wait, and you earn exactly what was shouted" {
   expect session.respond("hire tunde a1 5") == ["A1 doesn't owe you for a bag of yours."]
   expect session.respond("a1")[0] == "Turn 8: You collected 12 from A1, kept 6 and gave Mansa 6."
   expect Seller.all.map(seller => session.contest.market.purse(seller)) == [6, 3, 0, 0]
+}
+
+test "the table warns of a sale that you couldn't finish alone" {
+  var session = session_on(one_stop(3, [9, 70, 70, 70]))
+  expect session.respond("look").last()
+    == "  A1    12        4  NOW          t2 at 9      can't catch"
 }

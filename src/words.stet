@@ -1,11 +1,9 @@
-// Puts the state of the contest, its news and its refusals into words.
+// Puts the contest's rules, news, refusals and result into words.
 import unicode
-import ./contest { Call, Contest, Event }
+import ./contest { Event }
 import ./market { Market }
-import ./picture
-import ./plan
 import ./rival { Declined, Quote }
-import ./road { Bus, Window, bus_count, road_end, window_name, windows_per_bus }
+import ./road { Window, window_name }
 import ./sale { BadErrand, Refusal, Seller, Step }
 
 pub const introduction = """
@@ -27,84 +25,10 @@ pub const help = """
   accept B2       answer a rival's call to collect there for them
   look, help, quit
   Asking and hiring take no time, and cost more once you can't catch up.
-  On a bus, a number is a window for you, and m, k or t is a rival's.
+  On a bus, a number is a window for you, and m, k or t is a rival's. The table
+  says when and where you'd take each step if you chased just that window:
+  "t12 at 40" is turn 12, at 40 paces.
   """
-
-pub fn board(contest: Contest) -> List<Text> {
-  market = contest.market
-  purses = Seller.all.map(seller => "{seller.title} {market.purse(seller)}").join("   ")
-  var lines: List<Text> = ["", "Turn {market.turn} of {market.road.closing_turn()}      {purses}"]
-  lines.append(picture.draw(market))
-  for bus in 0..bus_count {
-    rows = List
-      .filled_by(windows_per_bus, seat => bus * windows_per_bus + seat)
-      .filter_map(window => window_row(market, window))
-    if not rows.is_empty() { lines.append([forecast(market, bus)] + rows) }
-  }
-
-  lines + contest.calls.map(call => call_row(market, call))
-}
-
-fn call_row(market: Market, call: Call) -> Text {
-  name = window_name(call.window)
-  bag = market.sales[call.window].bag() else panic("a call is for a bag")
-  meeting = plan.chase(market, :you, call.window, bag.collection())
-    else panic("you're only called if you can catch up")
-  "Type accept {name} to earn {call.cut} from {call.seller.title}. You could collect on turn {meeting.turn}, at {meeting.place}."
-}
-
-// Says where and when a bus's windows will stand still, and when the last of them will have gone.
-fn forecast(market: Market, bus: Bus) -> Text {
-  fronts = List.filled_by(market.road.closing_turn() - market.turn, ahead => {
-    market.road.front(bus, market.turn + ahead) else panic("the timetable runs until closing")
-  })
-
-  var stops = List<Text>(), turn = market.turn
-  for run in fronts.chunks_by(front => front) {
-    rear = run[0] - road.paces_behind_front(0)
-    if rear > road_end { break }
-    if run.size > 1 {
-      foremost = run[0] - road.paces_behind_front(windows_per_bus - 1)
-      stops.push("{max(rear, 0)}-{foremost} (turns {turn}-{turn + run.size - 1})")
-    }
-
-    turn += run.size
-  }
-
-  stopping = if stops.is_empty() { "won't stop again" } else { "stops at {stops.join(", ")}" }
-  "Bus {road.bus_name(bus)} {stopping}; gone by {turn}"
-}
-
-// Only windows where you have business get a row.
-fn window_row(market: Market, window: Window) -> Text? {
-  _ = try market.window_place(window)
-  sale = market.sales[window]
-  price = "{sale.passenger.price}".pad_start(2)
-  label = "  {window_name(window)}  pays {price}"
-  if sale.stage is :owing(bag) and bag.seller == :you and bag.errand is some(errand) {
-    return "{label}  {errand.runner.title} will collect, and keep {errand.cut}"
-  }
-
-  visit = sale.next_visit(:you, market.turn) catch _ { return none }
-  meeting = plan.chase(market, :you, window, visit)
-  if visit.step == :offer and meeting is none { return none }
-
-  state = match visit.step {
-    :offer => "hungry, fumbles {sale.passenger.fumbling.with_noun("turn", "turns")}"
-    :hand => "WANTS YOUR BAG on {visit.from}-{visit.until}"
-    :collect if sale.bag()?.errand is some(errand) =>
-      "YOUR CUT is {errand.cut}, ready on {visit.from}"
-    :collect => "OWES YOU, ready on {visit.from}"
-  }
-
-  chance = match meeting {
-    none => "you can't catch up"
-    some(spot) if spot.turn == market.turn => "{visit.step.name} now"
-    some(spot) => "{visit.step.name} on turn {spot.turn}, at {spot.place}"
-  }
-
-  "{label}  {state.pad_end(28)} {chance}"
-}
 
 pub fn event(market: Market, happened: Event) -> Text {
   match happened {

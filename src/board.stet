@@ -1,0 +1,98 @@
+// What you see before each move: the purses, the road, and what you could do at each window.
+import ./contest { Call, Contest }
+import ./market { Market }
+import ./picture
+import ./plan
+import ./road { Bus, Window, bus_count, road_end, window_name, windows_per_bus }
+import ./sale { Offer, Seller, Visit }
+
+pub fn draw(contest: Contest) -> List<Text> {
+  market = contest.market
+  purses = Seller.all.map(seller => "{seller.title} {market.purse(seller)}").join("   ")
+  var lines: List<Text> = ["", "Turn {market.turn} of {market.road.closing_turn()}      {purses}"]
+  lines.append(picture.draw(market))
+  var table = List<Text>()
+  for bus in 0..bus_count {
+    rows = List
+      .filled_by(windows_per_bus, seat => bus * windows_per_bus + seat)
+      .filter_map(window => window_row(market, window))
+    if not rows.is_empty() { table.append([forecast(market, bus)] + rows) }
+  }
+
+  if not table.is_empty() { lines.append([heading] + table) }
+  lines + contest.calls.map(call => call_row(market, call))
+}
+
+fn call_row(market: Market, call: Call) -> Text {
+  name = window_name(call.window)
+  bag = market.sales[call.window].bag() else panic("a call is for a bag")
+  meeting = plan.chase(market, :you, call.window, bag.collection())
+    else panic("you're only called if you can catch up")
+  "Type accept {name} to earn {call.cut} from {call.seller.title}. You could collect on turn {meeting.turn}, at {meeting.place}."
+}
+
+// Says where and when a bus's windows will stand still, and when the last of them will have gone.
+fn forecast(market: Market, bus: Bus) -> Text {
+  fronts = List.filled_by(market.road.closing_turn() - market.turn, ahead => {
+    market.road.front(bus, market.turn + ahead) else panic("the timetable runs until closing")
+  })
+
+  var stops = List<Text>(), turn = market.turn
+  for run in fronts.chunks_by(front => front) {
+    rear = run[0] - road.paces_behind_front(0)
+    if rear > road_end { break }
+    if run.size > 1 {
+      foremost = run[0] - road.paces_behind_front(windows_per_bus - 1)
+      stops.push("{max(rear, 0)}-{foremost} (t{turn}-{turn + run.size - 1})")
+    }
+
+    turn += run.size
+  }
+
+  stopping = if stops.is_empty() { "won't stop again" } else { "stops at {stops.join(", ")}" }
+  "Bus {road.bus_name(bus)} {stopping}; gone by t{turn}"
+}
+
+const heading = "      Pays  Fumbles  Offer        Hand         Collect"
+
+// A window gets a row if you have a sale there, or can get there to start one.
+fn window_row(market: Market, window: Window) -> Text? {
+  _ = try market.window_place(window)
+  sale = market.sales[window]
+  cells = try step_cells(market, window)
+  price = "{sale.passenger.price}".pad_start(4)
+  fumbling = "{sale.passenger.fumbling}".pad_start(7)
+  "  {window_name(window)}  {price}  {fumbling}  {cells.map(cell => cell.pad_end(13)).join("").trim_end()}"
+}
+
+fn step_cells(market: Market, window: Window) -> List<Text>? {
+  sale = market.sales[window]
+  if sale.stage is :owing(bag) and bag.seller == :you and bag.errand is some(errand) {
+    return ["done", "done", "{errand.runner.title} will, for {errand.cut}"]
+  }
+
+  visit = sale.next_visit(:you, market.turn) catch _ { return none }
+  if visit.step == :offer and plan.chase(market, :you, window, visit) is none { return none }
+  var cells = List.filled(Int(visit.step), Text("done")) + outlook(market, window, visit)
+  if visit.step == :hand { cells.push("hand it by t{visit.until}") }
+  if sale.bag()?.errand is some(errand) { cells.push("your cut is {errand.cut}") }
+  cells
+}
+
+// Follows a sale as if you chased it and did nothing else, with a cell for each step that's left.
+fn outlook(market: Market, window: Window, first: Visit) -> List<Text> {
+  var cells = List<Text>(), start = plan.spot_of(market, :you), visit = first
+  loop {
+    meeting = plan.intercept(market.road, start, window, visit) else return cells + ["can't catch"]
+
+    cells.push(
+      if meeting.turn == market.turn { "NOW" } else { "t{meeting.turn} at {meeting.place}" }
+    )
+    start = meeting.after_deal()
+    visit = match visit.step {
+      :offer => Offer { seller: :you, made_at: meeting.turn }.handover()
+      :hand => market.sales[window].passenger.collection(meeting.turn)
+      :collect => return cells
+    }
+  }
+}
