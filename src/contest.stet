@@ -27,9 +27,19 @@ pub type Contest {
   pub readonly calls: List<Call> = [],
   pub readonly news: List<News>,
 }
+  // Every rival can always keep every appointment in their plan.
+  claim every rival in @rivals { rival.is_on_track(@market, @market.turn) }
+  claim every at, rival in @rivals {
+    every other in 0..at { @rivals[other].character != rival.character }
+  }
 
 pub fn Contest.new(take market: Market, characters: [Character], edit rng: random.Rng) -> Contest {
-  Contest { market, rivals: characters.map(character => Rival(character, edit rng)), news: [] }
+  var rivals = List<Rival>()
+  for character in Character.all {
+    if characters.has(character) { rivals.push(Rival(character, edit rng)) }
+  }
+
+  Contest { market, rivals, news: [] }
 }
 
 pub fn Contest.draw(seed: u32) -> Contest {
@@ -63,7 +73,7 @@ pub fn Contest.walk(edit self, goal: Place) {
 // If the deal is refused, the turn doesn't pass.
 pub fn Contest.deal(edit self, step: Step, window: Window) {
   @market.deal(:you, step, window)
-  @report_deal(window)
+  @news.push(news_of_deal(@market, window))
   @finish_turn()
 }
 
@@ -71,7 +81,13 @@ pub fn Contest.deal(edit self, step: Step, window: Window) {
 fn Contest.finish_turn(edit self) {
   @find_runners()
   for index in 0..@rivals.size {
-    if @rivals[index].take_turn(edit @market) is some(window) { @report_deal(window) }
+    invariant every at, rival in @rivals {
+      rival.is_on_track(@market, if at < index { @market.turn + 1 } else { @market.turn })
+    }
+
+    if @rivals[index].take_turn(edit @market) is some(window) {
+      @news.push(news_of_deal(@market, window))
+    }
   }
 
   @market.end_turn()
@@ -126,13 +142,15 @@ fn Contest.cheapest_errand(self, window: Window, bag: Bag) -> Errand? {
     .min_by(errand => errand.cut)
 }
 
-fn Contest.report_deal(edit self, window: Window) {
-  @report(match @market.sales[window].stage {
+fn news_of_deal(market: Market, window: Window) -> News {
+  event: Event = match market.sales[window].stage {
     :open => panic("a deal leaves no sale open")
     :offered(offer) => :offered(offer.seller, window)
     :owing(bag) => :handed(bag, window)
     :paid(bag) => :collected(bag, window)
-  })
+  }
+
+  News { turn: market.turn, event }
 }
 
 fn Contest.report_losses(edit self) {

@@ -10,10 +10,6 @@ pub fn spot_of(market: Market, seller: Seller) -> Spot {
   Spot { turn: market.turn, place: market.place(seller) }
 }
 
-pub fn Spot.can_walk_to(self, other: Spot) -> Bool {
-  (other.place - @place).abs() <= pace * (other.turn - @turn)
-}
-
 // A deal takes the whole turn.
 pub fn Spot.after_deal(self) -> Spot { Spot { turn: @turn + 1, place: @place } }
 
@@ -28,10 +24,8 @@ pub spec fn is_meeting(
 ) -> Bool {
   visit.from <= spot.turn <= visit.until
     and road.is_within_reach(spot.place, window, spot.turn)
-    and (spot.place - start.place).abs() <= 2 * (spot.turn - start.turn)
-    and if next is some(then) {
-      (then.place - spot.place).abs() <= 2 * (then.turn - spot.turn - 1)
-    }
+    and can_walk(start.turn, start.place, spot)
+    and if next is some(then) { can_walk(spot.turn + 1, spot.place, then) }
 }
 
 // Returns the earliest meeting. Of the places that would do, it picks the one farthest down the
@@ -87,16 +81,46 @@ pub type Plan { pub readonly stops: List<Stop> }
 
 pub fn Plan.new() -> Plan { Plan { stops: [] } }
 
+// A seller who is at `place` when `turn` begins can be at the spot in time.
+pub spec fn can_walk(turn: Int, place: Int, spot: Spot) -> Bool {
+  (spot.place - place).abs() <= 2 * (spot.turn - turn)
+}
+
 // Every stop is within reach of its window, and there's time to walk to it from the one before.
-pub spec fn Plan.is_walkable(self, road: Road, start: Spot) -> Bool {
-  every at, stop in @stops {
+pub spec fn Plan.is_walkable(self, road: Road, turn: Int, place: Int) -> Bool {
+  (every stop in @stops {
     road.is_within_reach(stop.spot.place, stop.window, stop.spot.turn)
-      and (if at == 0 { start } else { @stops[at - 1].spot.after_deal() }).can_walk_to(stop.spot)
+  })
+    and (@stops.is_empty() or can_walk(turn, place, @stops[0].spot))
+    and every at in 1..@stops.size {
+      can_walk(@stops[at - 1].spot.turn + 1, @stops[at - 1].spot.place, @stops[at].spot)
+    }
+}
+
+// This plan has all of the other's stops, and heading for its first keeps the other's first in
+// time.
+pub spec fn Plan.builds_on(self, other: Plan) -> Bool {
+  (every stop in other.stops { @stops.has(stop) })
+    and (other.stops.is_empty()
+      or (@stops.size > 0
+        and can_walk(@stops[0].spot.turn, @stops[0].spot.place, other.stops[0].spot)))
+}
+
+pub spec fn Plan.has_stop(self, window: Window, step: Step, from: Int) -> Bool {
+  any stop in @stops {
+    stop.window == window and stop.step == step and stop.spot.turn >= from
   }
 }
 
 // Adds the visit in the first gap that has room for it, and returns its turn.
 pub fn Plan.fit(edit self, road: Road, start: Spot, window: Window, visit: Visit) -> Int? {
+  claim if (old self).is_walkable(road, start.turn, start.place) {
+    @is_walkable(road, start.turn, start.place)
+  }
+
+  claim if result is none { self == old self } else { @has_stop(window, visit.step, visit.from) }
+  claim @builds_on(old self)
+
   for gap in 0..=@stops.size {
     from = if gap == 0 { start } else { @stops[gap - 1].spot.after_deal() }
     spot = intercept(road, from, window, visit, @stops.get(gap)?.spot) else continue

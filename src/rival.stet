@@ -32,27 +32,54 @@ pub fn Rival.new(character: Character, edit rng: random.Rng) -> Rival {
 
 pub fn Rival.seller(self) -> Seller { @character.seller }
 
+// From where the rival stands, it can keep every appointment, starting on this turn.
+pub spec fn Rival.is_on_track(self, market: Market, turn: Int) -> Bool {
+  @plan.is_walkable(market.road, turn, market.place(@seller()))
+}
+
 // Walks or deals, and returns the window if it dealt.
 pub fn Rival.take_turn(edit self, edit market: Market) -> Window? {
-  var intended = @best_prospect(market)?.plan else @plan
-  first = intended.stops.first() else {
+  claim if (old self).is_on_track(old market, market.turn) { @is_on_track(market, market.turn + 1) }
+
+  // An appointment only leaves the plan by being kept.
+  claim every stop in old @plan.stops {
+    @plan.stops.has(stop) or (result == stop.window and stop.spot.turn <= market.turn)
+  }
+
+  // It moves nobody else, and doesn't both walk and deal.
+  claim market.turn == old market.turn and market.road == old market.road
+  claim every other: Seller {
+    if other != @seller() or result is not none { market.place(other) == (old market).place(other) }
+  }
+
+  claim @character == old @character
+
+  if @best_prospect(market) is some(prospect) and prospect.plan.stops[0].step == :offer {
+    offer = prospect.plan.stops[0].spot
+    if offer.turn > market.turn {
+      market.walk(@seller(), offer.place)
+      return none
+    }
+
+    @plan = prospect.plan
+  }
+
+  next = @plan.stops.first() else {
     market.walk(@seller(), @character.home)
     return none
   }
 
-  if first.spot.turn > market.turn {
-    market.walk(@seller(), first.spot.place)
+  if next.spot.turn > market.turn {
+    market.walk(@seller(), next.spot.place)
     return none
   }
 
-  market.deal(@seller(), first.step, first.window) catch _ {
+  market.deal(@seller(), next.step, next.window) catch _ {
     panic("a rival's plan follows the rules")
   }
 
-  window = first.window
-  if first.step == :offer { @plan = intended }
   @plan.finish_first()
-  window
+  next.window
 }
 
 // Returns the bag if it's this rival's, and nobody is going to collect for it.
@@ -66,6 +93,8 @@ pub fn Rival.loose_bag(self, market: Market, window: Window) -> Bag? {
 
 // A rival who can't find a runner goes after the money, if there's still time.
 pub fn Rival.go_after(edit self, market: Market, window: Window, bag: Bag) {
+  claim (old self).could_adopt(market, @plan)
+
   _ = @plan.fit(market.road, spot_of(market, @seller()), window, bag.collection())
 }
 
@@ -102,6 +131,17 @@ pub type Declined = no_route | too_little(asking: Int)
 
 // Takes on the errand if the bid is enough.
 pub fn Rival.consider(edit self, edit market: Market, seller: Seller, window: Window, cut: Int) {
+  // The errand is recorded at the cut that was bid, and its collection joins the plan.
+  claim if succeeds {
+    market.sales[window].stage is :owing(bag)
+      and bag.errand == Errand { runner: @seller(), cut }
+      and @plan.has_stop(window, :collect, bag.money_at)
+  }
+
+  claim if fails { identical(market, old market) }
+  claim if (old self).is_on_track(old market, market.turn) { @is_on_track(market, market.turn) }
+  claim every stop in old @plan.stops { @plan.stops.has(stop) }
+
   errand = Errand { runner: @seller(), cut }
   bag = market.sales[window].check_errand(seller, errand)
   quote = @quote(market, window, bag) else fail Declined.no_route
@@ -119,13 +159,26 @@ pub fn Rival.consider(edit self, edit market: Market, seller: Seller, window: Wi
 // The rival's plan with one more sale in it.
 data Prospect { plan: Plan, appeal: Int }
 
+spec fn Rival.could_adopt(self, market: Market, other: Plan) -> Bool {
+  other.builds_on(@plan)
+    and if @is_on_track(market, market.turn) {
+      other.is_walkable(market.road, market.turn, market.place(@seller()))
+    }
+}
+
 fn Rival.best_prospect(self, market: Market) -> Prospect? {
+  claim if result is some(best) { @could_adopt(market, best.plan) }
+
   var prospects = List<Prospect>()
   for window in 0..window_count {
+    invariant every each in prospects { @could_adopt(market, each.plan) }
+
     if not @notices(market, window) { continue }
 
     // Meeting a bus at once can be worse than letting it come to a red light.
     for delay in 0..=sight {
+      invariant every each in prospects { @could_adopt(market, each.plan) }
+
       if @prospect(market, window, market.turn + delay) is some(found) { prospects.push(found) }
     }
   }
@@ -142,6 +195,8 @@ fn Rival.notices(self, market: Market, window: Window) -> Bool {
 // Tries to fit a sale around the rival's commitments. The collection is left out of the plan if it
 // looks better to pay a runner.
 fn Rival.prospect(self, market: Market, window: Window, from: Int) -> Prospect? {
+  claim if result is some(found) { @could_adopt(market, found.plan) }
+
   passenger = market.sales[window].passenger
   start = spot_of(market, @seller())
   var plan = @plan
