@@ -29,11 +29,18 @@ pub type Contest {
 }
   // Every rival can always keep every appointment in their plan.
   claim every rival in @rivals { rival.is_on_track(@market, @market.turn) }
+
+  // A rival never holds an errand without an appointment to collect.
+  claim every rival in @rivals { rival.plans_every_errand(@market) }
+
+  // No two rivals are the same seller.
   claim every at, rival in @rivals {
     every other in 0..at { @rivals[other].character != rival.character }
   }
 
 pub fn Contest.new(take market: Market, characters: [Character], edit rng: random.Rng) -> Contest {
+  require every sale in market.sales { sale.stage == :open }
+
   var rivals = List<Rival>()
   for character in Character.all {
     if characters.has(character) { rivals.push(Rival(character, edit rng)) }

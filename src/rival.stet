@@ -37,6 +37,17 @@ pub spec fn Rival.is_on_track(self, market: Market, turn: Int) -> Bool {
   @plan.is_walkable(market.road, turn, market.place(@seller()))
 }
 
+// Each errand that the rival still has to run is in the plan, for a turn when the money is ready.
+pub spec fn Rival.plans_every_errand(self, market: Market) -> Bool {
+  every window in 0..window_count {
+    if market.sales[window].stage is :owing(bag)
+        and bag.errand is some(errand)
+        and errand.runner == @seller() {
+      @plan.has_stop(window, :collect, bag.money_at)
+    }
+  }
+}
+
 // Walks or deals, and returns the window if it dealt.
 pub fn Rival.take_turn(edit self, edit market: Market) -> Window? {
   claim if (old self).is_on_track(old market, market.turn) { @is_on_track(market, market.turn + 1) }
@@ -44,6 +55,15 @@ pub fn Rival.take_turn(edit self, edit market: Market) -> Window? {
   // An appointment only leaves the plan by being kept.
   claim every stop in old @plan.stops {
     @plan.stops.has(stop) or (result == stop.window and stop.spot.turn <= market.turn)
+  }
+
+  claim if (old self).plans_every_errand(old market) { @plans_every_errand(market) }
+
+  // It makes no errand, and changes none that's still to be run.
+  claim every window in 0..window_count {
+    if market.sales[window].stage is :owing(bag) and bag.errand is not none {
+      (old market).sales[window].stage == :owing(bag)
+    }
   }
 
   // It moves nobody else, and doesn't both walk and deal.
@@ -112,6 +132,20 @@ pub fn Quote.is_hard(self) -> Bool { @situation.is_stranded }
 
 // Returns none if the rival can't reach the window without missing an appointment.
 pub fn Rival.quote(self, market: Market, window: Window, bag: Bag) -> Quote? {
+  // It bargains hard exactly when the seller has no way to reach the money.
+  claim if result is some(quote) {
+    quote.is_hard() == not any spot: Spot {
+      plan.is_meeting(
+        market.road,
+        spot_of(market, bag.seller),
+        window,
+        bag.collection(),
+        none,
+        spot,
+      )
+    }
+  }
+
   start = spot_of(market, @seller())
   var extended = @plan
   collects_on = try extended.fit(market.road, start, window, bag.collection())
@@ -139,6 +173,11 @@ pub fn Rival.consider(edit self, edit market: Market, seller: Seller, window: Wi
   }
 
   claim if fails { identical(market, old market) }
+  claim every other in 0..window_count {
+    other == window or market.sales[other] == (old market).sales[other]
+  }
+
+  claim if (old self).plans_every_errand(old market) { @plans_every_errand(market) }
   claim if (old self).is_on_track(old market, market.turn) { @is_on_track(market, market.turn) }
   claim every stop in old @plan.stops { @plan.stops.has(stop) }
 
