@@ -75,7 +75,13 @@ test "everyone keeps to the rules for a whole contest" (seed: u32, actions: List
   var contest = Contest.draw(seed), count = 0
   while not contest.market.is_closed() {
     before = copy contest
-    contest.attempt(if count % 2 == 0 { :pursue } else { actions.get(count / 2) else :pursue })
+    contest.attempt(
+      if count % 3 == 0 and not actions.is_empty() {
+        actions[count / 3 % actions.size]
+      } else {
+        :pursue
+      }
+    )
     check_turn(before, contest)
     count += 1
   }

@@ -106,3 +106,47 @@ test "the table warns of a sale that you couldn't finish alone" {
   expect session.respond("look").last()
     == "  A1    12        4  NOW          t2 at 9      can't catch"
 }
+
+// Picks a command about a window on the road, so that most of them do something.
+fn random_line(market: Market, edit rng: random.Rng) -> Text {
+  in_sight = List
+    .filled_by(road.window_count, window => window)
+    .filter(window => market.window_place(window) is not none)
+  name = road.window_name(rng.choice(in_sight) else 0)
+  match rng.below(12) {
+    0 => "wait"
+    1 => "walk {(market.place(:you) + rng.between(-6, 6)).clamp(0, 70)}"
+    2 => "{Step.all[rng.below(3)].name} {name}"
+    3 => "ask {name}"
+    4..=6 => "hire {Seller.all[rng.between(1, 3)].name} {name} {rng.between(0, 21)}"
+    7..=8 => "accept {name}"
+    else => name
+  }
+}
+
+test "whatever you type, the purses add up and rivals keep their word" (seed: u32) {
+  set_time_limit(120s)
+  var session = Session(Contest.draw(seed)), rng = random.stream(seed, 1)
+  while not session.is_over() {
+    _ = session.respond(random_line(session.contest.market, edit rng))
+  }
+
+  market = session.contest.market
+  var total = 0, paid = Set<Window>()
+  for news in session.contest.news {
+    match news.event {
+      :handed(_, _) => total -= 3
+      :collected(_, window) => {
+        expect not paid.has(window)
+        paid.add(window)
+        total += market.sales[window].passenger.price
+      }
+      else => {}
+    }
+  }
+
+  expect Seller.all.sum(seller => market.purse(seller)) == total
+  for news in session.contest.news {
+    if news.event is :hired(_, errand, window) { expect errand.runner == :you or paid.has(window) }
+  }
+}
