@@ -43,7 +43,7 @@ test "a bag that rides off unpaid is a loss" {
   expect session.respond("wait 1000") == ["Turn 24: A1 rode off without paying you!"]
   expect session.contest.market.purse(:you) == -3
   expect session.closing().last()
-    == "The last bus has gone. It's a tie between Mansa and Kofi and Tunde."
+    == "The last bus has gone. It's a tie between Mansa, Kofi and Tunde."
 }
 
 test "a chase takes each step at the first chance" {

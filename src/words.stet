@@ -120,6 +120,10 @@ pub fn verdict(market: Market) -> Text {
   match best {
     [:you] => "The last bus has gone. You win!"
     [winner] => "The last bus has gone. {winner.title} wins."
-    else => "The last bus has gone. It's a tie between {best.map(object).join(" and ")}."
+    else => {
+      names = best.map(object)
+      last = names.size - 1
+      "The last bus has gone. It's a tie between {names[..last].join(", ")} and {names[last]}."
+    }
   }
 }
