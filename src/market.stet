@@ -31,10 +31,13 @@ pub type Market {
 
 pub fn Market.new(
   take traffic: Road,
-  passengers: [Passenger; window_count],
+  passengers: [Passenger],
   places: [Place; seller_count],
 ) -> Market {
-  sales = arrays.map(passengers, passenger => Sale(passenger))
+  require passengers.size == window_count
+
+  var sales = [Sale(passengers[0]); window_count]
+  for window, passenger in passengers { sales[window] = Sale(passenger) }
   Market { road: traffic, turn: 0, places, sales }
 }
 

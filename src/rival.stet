@@ -1,5 +1,4 @@
 // A computer seller. It knows what you know, and moves through the same referee.
-import arrays
 import random
 import ./bargain { Give, Greed, Situation }
 import ./market { Market }
@@ -26,7 +25,8 @@ pub type Rival {
 }
 
 pub fn Rival.new(character: Character, edit rng: random.Rng) -> Rival {
-  give: [Give; window_count] = arrays.filled_by(_ => rng.between(0, 3))
+  var give: [Give; window_count] = [0; window_count]
+  for edit coins in give { coins = rng.between(0, 3) }
   Rival { character, plan: Plan(), give, offended_over: Set() }
 }
 
