@@ -12,3 +12,17 @@
 5. A rival only accepts an errand with a plan that reaches the window in time, and then keeps to it.
 6. A rival asks for more when you can't catch up, but never for the whole price.
 7. Rivals walk no faster than you, and like you they either walk or deal in a turn.
+
+## Other rules
+- A passenger takes the bag 2 to 8 turns after an offer. Nobody else can deal there meanwhile, and then the offer lapses at no cost.
+- You move before the rivals, so you win a tie for a window.
+- Asking, hiring, accepting and a refused command take no time. Sellers can bargain at any distance.
+- A runner can be hired only after the handover, for a cut from 1 to the price. After that, only the runner can collect, and can't pass the errand on.
+- A fair cut grows with the price and the rival's detour, up to two fifths of the price. A rival secretly settles for 0 to 3 coins less, but at least 1.
+- If the seller can't catch up, Tunde asks 55% of the price, Mansa 65% and Kofi 75%, rounded down.
+- After a bid that's too low, that rival wants one coin more for that errand, and won't haggle over it.
+- A rival never moves an appointment to make room for an errand, and only starts sales within 16 paces.
+- A rival who needs a runner calls you first, if you can catch up, and hires the cheapest rival if you spend a turn without accepting. The cut is that rival's price, or half the bag's if there's nobody else.
+- A new call interrupts a chase, a walk or a wait.
+- If you let a rival's money ride off, nobody calls you again.
+- Quitting, or the end of the input, shows the purses but names no winner. Equal purses tie.
