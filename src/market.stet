@@ -1,6 +1,5 @@
 // The referee. It knows where everyone stands and how far each sale has got, and it holds you and
 // the rivals to the same rules.
-import arrays
 import random
 import ./road { Place, Road, Window, window_count }
 import ./sale { Errand, Passenger, Sale, Seller, Step }
@@ -43,9 +42,7 @@ pub fn Market.new(
 
 pub fn Market.draw(edit rng: random.Rng) -> Market {
   traffic = Road(edit rng)
-  passengers: [Passenger; window_count] =
-    arrays.filled_by(window => { draw_passenger(traffic, window, edit rng) })
-
+  passengers = List.filled_by(window_count, window => draw_passenger(traffic, window, edit rng))
   Market(traffic, passengers, [12, 17, 54, 39])
 }
 
