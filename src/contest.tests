@@ -1,5 +1,6 @@
-import ./fixtures { one_stop }
+import ./fixtures { asleep, one_stop, usual }
 import ./plan
+import ./sale { Passenger }
 
 // What a generated player tries.
 type Try = stand | walk(Place) | pursue | deal(Step, Window) | hire(Seller, cut: u8) | accept
@@ -117,6 +118,41 @@ test "a rival calls you first, and turns to another if you don't answer" {
 
 test "nobody calls you to a window that you can't reach" {
   expect mansa_stranded([0, 9, 61, 39], Character.all).calls.is_empty()
+}
+
+test "you accept just the window that you name, at the cut that was shouted for it" {
+  var rng = random.new(1)
+  market = one_stop(3, [30, 9, 0, 12], [Passenger { ..usual, price: 16 }, asleep, usual])
+  var contest = Contest(market, [:mansa, :tunde], edit rng)
+  for _ in 0..3 { contest.stand() }
+
+  // Both rivals are behind the bus, so each offers half of the price.
+  calls = [Call { seller: :mansa, window: 0, cut: 8 }, Call { seller: :tunde, window: 2, cut: 6 }]
+  expect contest.calls == calls
+  expect contest.accept(each(1, 3)) fails NoCall {}
+
+  chosen = each(0, 1)
+  call = calls[chosen]
+  other = calls[1 - chosen]
+  contest.accept(call.window)
+  expect contest.market.sales[call.window].bag()?.errand == Errand { runner: :you, cut: call.cut }
+  expect contest.market.sales[other.window].bag()?.errand is none
+  expect contest.calls == [other]
+  expect contest.accept(call.window) fails NoCall {}
+}
+
+test "a rival who finds no runner goes after the money" {
+  // A1 is so slow that Mansa counts on a runner, but she has no other rival to hire.
+  var rng = random.new(1)
+  market = one_stop(15, [0, 9, 0, 0], [Passenger { ..usual, fumbling: 10 }])
+  var contest = Contest(market, [:mansa], edit rng)
+  for _ in 0..3 { contest.stand() }
+  expect contest.market.sales[0].stage is :owing(_) and contest.rivals[0].plan.stops.is_empty()
+
+  while not contest.market.is_closed() { contest.stand() }
+  expect contest.news.last()
+    == News { turn: 12, event: :collected(Bag { seller: :mansa, money_at: 12 }, 0) }
+  expect contest.market.purse(:mansa) == 9
 }
 
 test "after you fail a rival, the calls stop" (seed: u32) {

@@ -1,4 +1,5 @@
-import ./fixtures { one_stop, open_road }
+import ./fixtures { one_stop, open_road, usual }
+import ./sale { Step }
 
 fn new_rival(character: Character) -> Rival {
   Rival { character, plan: Plan(), give: [2; window_count], offended_over: Set() }
@@ -59,4 +60,21 @@ test "a bid that's too low puts the price up, once" {
   expect kofi.consider(edit market, :you, 0, 1) fails :too_little(5)
   expect kofi.consider(edit market, :you, 0, 4) fails :too_little(5)
   kofi.consider(edit market, :you, 0, 5)
+}
+
+test "a low bid only offends a rival over that window" {
+  // You hand bags to A1 and A2, from between them.
+  var market = one_stop(12, [9, 0, 61, 0], [usual, usual]), kofi = new_rival(:kofi)
+  for step in [Step.offer, :hand] {
+    for window in 0..2 {
+      market.deal(:you, step, window)
+      market.end_turn()
+    }
+  }
+
+  insulted = each(0, 1)
+  other = 1 - insulted
+  expect kofi.consider(edit market, :you, insulted, 1) fails :too_little(5)
+  expect kofi.quote(market, other, market.sales[other].bag_to_delegate(:you))?.asking() == 4
+  kofi.consider(edit market, :you, other, 2)
 }

@@ -1,8 +1,8 @@
 import random
-import ./fixtures { one_stop, open_road }
+import ./fixtures { asleep, one_stop, open_road, usual }
 import ./market { Market }
 import ./rival { Character }
-import ./sale { Seller }
+import ./sale { Passenger, Seller }
 
 fn session_on(market: Market, rivals: [Character] = []) -> Session {
   var rng = random.new(1)
@@ -99,6 +99,31 @@ test "a call interrupts a wait, and you earn exactly what was shouted" {
   expect session.respond("hire tunde a1 5") == ["A1 doesn't owe you for a bag of yours."]
   expect session.respond("a1")[0] == "Turn 8: You collected 12 from A1, kept 6 and gave Mansa 6."
   expect Seller.all.map(seller => session.contest.market.purse(seller)) == [6, 3, 0, 0]
+}
+
+test "a call interrupts a walk" {
+  var session = session_on(one_stop(3, [30, 9, 61, 39]), [:mansa, :tunde])
+  expect session.respond("walk 60")
+    .has(`Turn 3: Mansa shouts: "6 coins if you'll collect at A1 for me!"`)
+  expect (session.contest.market.turn, session.contest.market.place(:you)) == (3, 36)
+}
+
+test "a call interrupts a chase" {
+  // Mansa doesn't start on A3, which isn't hungry until she has made her offer to A1.
+  riders = [usual, asleep, Passenger { ..usual, hungry_at: 1 }]
+  var session = session_on(one_stop(3, [30, 9, 61, 39], riders), [:mansa])
+  _ = session.respond("wait")
+  expect session.respond("a3")
+    .has(`Turn 3: Mansa shouts: "6 coins if you'll collect at A1 for me!"`)
+  expect session.contest.market.turn == 3
+  expect session.contest.market.sales[2].stage == :open
+}
+
+test "a call that's only repeated doesn't interrupt" {
+  var session = session_on(one_stop(3, [60, 9, 0, 0]), [:mansa])
+  _ = session.respond("wait 3")
+  _ = session.respond("wait 5")
+  expect session.contest.market.turn == 8 and session.contest.calls.size == 1
 }
 
 test "the table warns of a sale that you couldn't finish alone" {
