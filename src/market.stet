@@ -2,7 +2,7 @@
 // the rivals to the same rules.
 import random
 import ./road { Place, Road, Window, window_count }
-import ./sale { Errand, Passenger, Sale, Seller, Step }
+import ./sale { Bag, Errand, Passenger, Sale, Seller, Step }
 
 pub const pace = 2  // how far a seller walks in a turn
 
@@ -22,6 +22,12 @@ pub type Market {
       if (old @sales)[window].stage is :paid(_) { @sales[window] == (old @sales)[window] }
     }
   }
+
+  // Only a walk moves a seller, and only a deal or an errand changes a sale.
+  claim every pub method except [walk] { @places == old @places }
+  claim every pub method except [deal, delegate] { @sales == old @sales }
+  claim every pub method except [end_turn] { @turn == old @turn }
+  claim every pub method { @road == old @road }
 
   // No purse changes except by a deal.
   claim every pub method except [deal] {
@@ -70,15 +76,23 @@ pub fn Market.purse(self, seller: Seller) -> Int { @sales.sum(each => each.profi
 
 // Takes one turn's walk toward the goal.
 pub fn Market.walk(edit self, seller: Seller, goal: Place) {
-  claim (@place(seller) - (old self).place(seller)).abs() <= 2
+  spec start = (old self).place(seller)
+  claim (@place(seller) - start).abs() <= 2
+  claim @place(seller) == start + min(max(goal - start, -2), 2)
+  claim every other: Seller { other == seller or @place(other) == (old self).place(other) }
 
   from = @place(seller)
   @places[Int(seller)] = goal.clamp(from - pace, from + pace)
 }
 
 pub fn Market.deal(edit self, seller: Seller, step: Step, window: Window) {
-  claim if succeeds { @road.is_within_reach(@place(seller), window, @turn) }
+  spec earlier = (old @sales)[window]
+  claim succeeds
+    == (@road.is_within_reach(@place(seller), window, @turn)
+      and earlier.allows(seller, step, @turn))
+  claim if succeeds { @sales[window].is_step_from(earlier, seller, step, @turn) }
   claim if fails { identical(self, old self) }
+  claim every other in 0..window_count { other == window or @sales[other] == (old @sales)[other] }
 
   // A collection pays the runner exactly the cut, the seller exactly the rest, and nobody else.
   claim if succeeds and step == :collect {
@@ -106,9 +120,27 @@ pub fn Market.deal(edit self, seller: Seller, step: Step, window: Window) {
   @sales[window].advance(seller, step, @turn)
 }
 
+// This market is the earlier one, with that errand agreed and nothing else changed.
+pub spec fn Market.is_errand_from(self, earlier: Market, window: Window, errand: Errand) -> Bool {
+  @road == earlier.road
+    and @turn == earlier.turn
+    and @places == earlier.places
+    and @sales[window].passenger == earlier.sales[window].passenger
+    and earlier.sales[window].stage is :owing(bag)
+    and @sales[window].stage == :owing(Bag { ..bag, errand })
+    and every other in 0..window_count { other == window or @sales[other] == earlier.sales[other] }
+}
+
 // Sellers shout to each other, so agreeing an errand takes no time and works at any distance.
 pub fn Market.delegate(edit self, seller: Seller, window: Window, errand: Errand) {
+  claim succeeds == (old @sales)[window].allows_errand(seller, errand)
+  claim if succeeds { @is_errand_from(old self, window, errand) } else { identical(self, old self) }
+
   @sales[window].delegate(seller, errand)
 }
 
-pub fn Market.end_turn(edit self) { @turn += 1 }
+pub fn Market.end_turn(edit self) {
+  claim @turn == old @turn + 1
+
+  @turn += 1
+}

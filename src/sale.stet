@@ -95,26 +95,46 @@ pub fn Sale.next_visit(self, seller: Seller, turn: Int) -> Visit {
   }
 }
 
-pub fn Sale.advance(edit self, seller: Seller, step: Step, turn: Int) {
-  claim if fails { @stage == old @stage }
+// The rules for a step, with the figures from NOTES.md. Each step needs the one before it, an offer
+// keeps everyone else away for 8 turns, and only a runner can take over.
+pub spec fn Sale.allows(self, seller: Seller, step: Step, turn: Int) -> Bool {
+  match step {
+    :offer => turn >= @passenger.hungry_at
+      and (@stage is :open or (@stage is :offered(offer) and turn > offer.made_at + 8))
+    :hand => @stage is :offered(offer) and offer.seller == seller and 2 <= turn - offer.made_at <= 8
+    :collect => @stage is :owing(bag)
+      and seller == (bag.errand?.runner else bag.seller)
+      and turn >= bag.money_at
+  }
+}
 
-  // Each step needs the one before it, on an earlier turn, and only a runner can take over.
+// This sale is what the earlier one becomes when the step is taken.
+pub spec fn Sale.is_step_from(self, earlier: Sale, seller: Seller, step: Step, turn: Int) -> Bool {
+  @passenger == earlier.passenger and match step {
+    :offer => @stage is :offered(offer) and offer.seller == seller and offer.made_at == turn
+    :hand => @stage is :owing(bag)
+      and bag.seller == seller
+      and bag.money_at == turn + @passenger.fumbling
+      and bag.errand is none
+    :collect => earlier.stage is :owing(bag) and @stage == :paid(bag)
+  }
+}
+
+pub fn Sale.advance(edit self, seller: Seller, step: Step, turn: Int) {
+  claim succeeds == (old self).allows(seller, step, turn)
+  claim if succeeds { @is_step_from(old self, seller, step, turn) } else { self == old self }
+
+  // No two steps share a turn, and a bag that's been handed over can only be paid for.
   claim if succeeds {
-    match step {
-      :offer =>
-        old @stage is :open | :offered(_) and @stage == :offered(Offer { seller, made_at: turn })
-      :hand => old @stage is :offered(offer)
-        and offer.seller == seller
-        and offer.made_at < turn
-        and @stage is :owing(bag)
-        and bag.seller == seller
-        and turn < bag.money_at
-      :collect => old @stage is :owing(bag)
-        and bag.collector() == seller
-        and bag.money_at <= turn
-        and @stage == :paid(bag)
+    match old @stage {
+      :open => step == :offer
+      :offered(offer) => offer.made_at < turn
+      :owing(bag) => bag.money_at <= turn and @stage == :paid(bag)
+      :paid(_) => false
     }
   }
+
+  claim if succeeds and @stage is :owing(bag) { turn < bag.money_at }
 
   visit = @next_visit(seller, turn)
   if step != visit.step { fail Refusal.wrong_step(visit.step) }
@@ -141,7 +161,17 @@ pub fn Sale.check_errand(self, seller: Seller, errand: Errand) -> Bag {
   bag
 }
 
+// The seller is owed for a bag that has no runner, and the cut is one that the price can pay.
+pub spec fn Sale.allows_errand(self, seller: Seller, errand: Errand) -> Bool {
+  @stage is :owing(bag)
+    and bag.seller == seller
+    and bag.errand is none
+    and errand.runner != seller
+    and 1 <= errand.cut <= @passenger.price
+}
+
 pub fn Sale.delegate(edit self, seller: Seller, errand: Errand) {
+  claim succeeds == (old self).allows_errand(seller, errand)
   claim if fails { @stage == old @stage }
   claim if succeeds {
     old @stage is :owing(bag) and bag.seller == seller and @stage == :owing(Bag { ..bag, errand })
