@@ -57,6 +57,21 @@ pub fn Contest.draw(seed: u32) -> Contest {
 
 // Has a rival consider a seller's bid. It takes no time.
 pub fn Contest.hire(edit self, seller: Seller, window: Window, errand: Errand) {
+  claim if succeeds {
+    @market.is_errand_from(old @market, window, errand)
+  } else {
+    @market == old @market
+  }
+
+  // A rival honors their quote.
+  claim every rival in old @rivals {
+    if rival.seller() == errand.runner
+        and rival.asks(old @market, window, errand.cut)
+        and (old @market).sales[window].allows_errand(seller, errand) {
+      succeeds
+    }
+  }
+
   index = @rivals.find_where(rival => rival.seller() == errand.runner) else fail Declined.no_route
   @rivals[index].consider(edit @market, seller, window, errand.cut)
   @report(:hired(seller, errand, window))

@@ -120,6 +120,11 @@ pub fn Plan.fit(edit self, road: Road, start: Spot, window: Window, visit: Visit
 
   claim if result is none { self == old self } else { @has_stop(window, visit.step, visit.from) }
   claim @builds_on(old self)
+  claim if result is some(turn) {
+    any stop in @stops {
+      stop.window == window and stop.step == visit.step and stop.spot.turn == turn
+    }
+  }
 
   for gap in 0..=@stops.size {
     from = if gap == 0 { start } else { @stops[gap - 1].spot.after_deal() }

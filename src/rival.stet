@@ -146,6 +146,22 @@ pub fn Rival.quote(self, market: Market, window: Window, bag: Bag) -> Quote? {
     }
   }
 
+  // It's this rival's price for this bag, and it leaves the seller something.
+  claim if result is some(quote) {
+    quote.runner == @seller()
+      and 1 <= quote.asking() < market.sales[window].passenger.price
+      and quote.situation.price == market.sales[window].passenger.price
+      and quote.situation.greed == @character.greed
+      and quote.situation.is_offended == @offended_over.has(window)
+  }
+
+  // The turn that it names is in the plan that it would take on.
+  claim if result is some(quote) {
+    any stop in quote.plan.stops {
+      stop.window == window and stop.step == :collect and stop.spot.turn == quote.collects_on
+    }
+  }
+
   start = spot_of(market, @seller())
   var extended = @plan
   collects_on = try extended.fit(market.road, start, window, bag.collection())
@@ -163,6 +179,13 @@ pub fn Rival.quote(self, market: Market, window: Window, bag: Bag) -> Quote? {
 
 pub type Declined = no_route | too_little(asking: Int)
 
+// The rival would name this price for collecting the money that's owed at the window.
+pub spec fn Rival.asks(self, market: Market, window: Window, cut: Int) -> Bool {
+  market.sales[window].stage is :owing(bag)
+    and @quote(market, window, bag) is some(quote)
+    and quote.asking() == cut
+}
+
 // Takes on the errand if the bid is enough.
 pub fn Rival.consider(edit self, edit market: Market, seller: Seller, window: Window, cut: Int) {
   // The errand is recorded at the cut that was bid, and its collection joins the plan.
@@ -172,7 +195,29 @@ pub fn Rival.consider(edit self, edit market: Market, seller: Seller, window: Wi
       and @plan.has_stop(window, :collect, bag.money_at)
   }
 
-  claim if fails { identical(market, old market) }
+  claim if succeeds {
+    market.is_errand_from(old market, window, Errand { runner: @seller(), cut })
+  }
+
+  claim if succeeds {
+    (old market).sales[window].allows_errand(seller, Errand { runner: @seller(), cut })
+  }
+
+  // A bid of the asking price or more is accepted, and a seller who can't catch up can't haggle.
+  claim if (old market).sales[window].allows_errand(seller, Errand { runner: @seller(), cut })
+      and (old market).sales[window].stage is :owing(bag)
+      and (old self).quote(old market, window, bag) returns some(quote) {
+    if cut >= quote.asking() { succeeds } else if quote.is_hard() { fails }
+  }
+
+  // After a low bid, the price that the rival names is their new asking price, for this window
+  // only.
+  claim if fails Declined(:too_little(asking)) { cut < asking and @asks(market, window, asking) }
+  claim every other: Window {
+    other == window or @offended_over.has(other) == (old @offended_over).has(other)
+  }
+
+  claim if fails { identical(market, old market) and @plan == old @plan }
   claim every other in 0..window_count {
     other == window or market.sales[other] == (old market).sales[other]
   }
