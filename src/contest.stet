@@ -9,6 +9,17 @@ import ./sale { Bag, Errand, Seller, Step }
 // A rival's call for you to collect at a window. It's open until you next spend a turn.
 pub data Call { seller: Seller, window: Window, cut: Int }
 
+pub spec fn Call.errand(self) -> Errand { Errand { runner: :you, cut: @cut } }
+
+// The errand could be agreed now, it leaves the seller something, and you can get to the money.
+pub spec fn Call.is_honest(self, market: Market) -> Bool {
+  sale = market.sales[@window]
+  sale.allows_errand(@seller, @errand())
+    and @cut < sale.passenger.price
+    and sale.stage is :owing(bag)
+    and plan.can_catch(market, :you, @window, bag.collection())
+}
+
 pub type NoCall {}
 
 pub type Event =
@@ -33,6 +44,12 @@ pub type Contest {
   // A rival never holds an errand without an appointment to collect.
   claim every rival in @rivals { rival.plans_every_errand(@market) }
 
+  // You can answer any call that's open, and a window has at most one.
+  claim every call in @calls { call.is_honest(@market) }
+  claim every at, call in @calls {
+    every other in 0..at { @calls[other].window != call.window }
+  }
+
   // No two rivals are the same seller.
   claim every at, rival in @rivals {
     every other in 0..at { @rivals[other].character != rival.character }
@@ -55,8 +72,31 @@ pub fn Contest.draw(seed: u32) -> Contest {
   Contest(market, Character.all, edit rng)
 }
 
-// Has a rival consider a seller's bid. It takes no time.
-pub fn Contest.hire(edit self, seller: Seller, window: Window, errand: Errand) {
+// Has a rival consider your bid. It takes no time.
+pub fn Contest.hire(edit self, window: Window, errand: Errand) {
+  claim if succeeds {
+    @market.is_errand_from(old @market, window, errand)
+  } else {
+    @market == old @market
+  }
+
+  claim if succeeds { (old @market).sales[window].allows_errand(:you, errand) }
+  claim if (old self).is_quoted(:you, window, errand) { succeeds }
+
+  @bid(:you, window, errand)
+}
+
+// The seller may hire a runner at this window, and the runner is a rival who asks just this cut.
+pub spec fn Contest.is_quoted(self, seller: Seller, window: Window, errand: Errand) -> Bool {
+  @market.sales[window].allows_errand(seller, errand) and any rival in @rivals {
+    rival.seller() == errand.runner and rival.asks(@market, window, errand.cut)
+  }
+}
+
+fn Contest.bid(edit self, seller: Seller, window: Window, errand: Errand) {
+  proved require seller == :you or @calls.is_empty()
+  claim @calls == old @calls
+  claim if succeeds { (old @market).sales[window].allows_errand(seller, errand) }
   claim if succeeds {
     @market.is_errand_from(old @market, window, errand)
   } else {
@@ -64,13 +104,7 @@ pub fn Contest.hire(edit self, seller: Seller, window: Window, errand: Errand) {
   }
 
   // A rival honors their quote.
-  claim every rival in old @rivals {
-    if rival.seller() == errand.runner
-        and rival.asks(old @market, window, errand.cut)
-        and (old @market).sales[window].allows_errand(seller, errand) {
-      succeeds
-    }
-  }
+  claim if (old self).is_quoted(seller, window, errand) { succeeds }
 
   index = @rivals.find_where(rival => rival.seller() == errand.runner) else fail Declined.no_route
   @rivals[index].consider(edit @market, seller, window, errand.cut)
@@ -78,6 +112,18 @@ pub fn Contest.hire(edit self, seller: Seller, window: Window, errand: Errand) {
 }
 
 pub fn Contest.accept(edit self, window: Window) {
+  // It agrees exactly the window and the cut that were shouted, and closes just that call.
+  claim succeeds == any call in old @calls { call.window == window }
+  claim every call in old @calls {
+    if call.window == window {
+      @market.is_errand_from(old @market, window, call.errand())
+    } else {
+      @calls.has(call)
+    }
+  }
+
+  claim if fails { identical(self, old self) }
+
   call = @calls.remove(@calls.find_where(each => each.window == window) else fail NoCall {})
   errand = Errand { runner: :you, cut: call.cut }
   @market.delegate(call.seller, window, errand) catch _ { panic("a call is for a loose bag") }
@@ -85,22 +131,27 @@ pub fn Contest.accept(edit self, window: Window) {
 }
 
 // These three are the ways in which you can spend a turn.
-pub fn Contest.stand(edit self) { @finish_turn() }
+pub fn Contest.stand(edit self) { @finish_turn(@close_calls()) }
 
 pub fn Contest.walk(edit self, goal: Place) {
+  unanswered = @close_calls()
   @market.walk(:you, goal)
-  @finish_turn()
+  @finish_turn(unanswered)
 }
 
 // If the deal is refused, the turn doesn't pass.
 pub fn Contest.deal(edit self, step: Step, window: Window) {
   @market.deal(:you, step, window)
   @news.push(news_of_deal(@market, window))
-  @finish_turn()
+  @finish_turn(@close_calls())
 }
 
+fn Contest.close_calls(edit self) -> List<Call> { replace(edit @calls, []) }
+
 // You have moved, so you win any tie for a window. Now the rivals move, and then the buses.
-fn Contest.finish_turn(edit self) {
+fn Contest.finish_turn(edit self, unanswered: [Call]) {
+  proved require @calls.is_empty()
+
   @find_runners()
   for index in 0..@rivals.size {
     invariant every at, rival in @rivals {
@@ -114,18 +165,18 @@ fn Contest.finish_turn(edit self) {
 
   @market.end_turn()
   @report_losses()
-  @renew_calls()
+  @renew_calls(unanswered)
 }
 
 // Each rival with a loose bag hires the cheapest of the others, at their asking price.
 fn Contest.find_runners(edit self) {
+  proved require @calls.is_empty()
+
   for index in 0..@rivals.size {
     for window in 0..window_count {
       bag = @rivals[index].loose_bag(@market, window) else continue
       match @cheapest_errand(window, bag) {
-        some(errand) => @hire(bag.seller, window, errand) catch _ {
-          panic("a rival honors a quote")
-        }
+        some(errand) => @bid(bag.seller, window, errand) catch _ { panic("a rival honors a quote") }
         none => @rivals[index].go_after(@market, window, bag)
       }
     }
@@ -134,10 +185,13 @@ fn Contest.find_runners(edit self) {
 
 // Rivals try you first, for what another rival would cost. If they have nobody else,
 // they offer half the price.
-fn Contest.renew_calls(edit self) {
-  earlier = replace(edit @calls, [])
+fn Contest.renew_calls(edit self, earlier: [Call]) {
+  proved require @calls.is_empty()
+
   if @have_you_failed() { return }
   for window in 0..window_count {
+    invariant every call in @calls { call.window < window }
+
     bag = @rivals.filter_map(rival => rival.loose_bag(@market, window)).first() else continue
     if plan.chase(@market, :you, window, bag.collection()) is none { continue }
     cut = match @cheapest_errand(window, bag) {
@@ -157,6 +211,11 @@ fn Contest.have_you_failed(self) -> Bool {
 }
 
 fn Contest.cheapest_errand(self, window: Window, bag: Bag) -> Errand? {
+  proved require @market.sales[window].stage == :owing(bag) and bag.errand is none
+  claim if result is some(errand) {
+    @is_quoted(bag.seller, window, errand) and errand.cut < @market.sales[window].passenger.price
+  }
+
   @rivals
     .filter(rival => rival.seller() != bag.seller)
     .filter_map(rival => rival.quote(@market, window, bag))

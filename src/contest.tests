@@ -11,7 +11,7 @@ fn Contest.attempt(edit self, action: Try) {
     :walk(goal) => @walk(goal)
     :deal(step, window) => @deal(step, window) catch _ {}
     :hire(runner, cut) => for window in 0..window_count {
-      @hire(:you, window, Errand { runner, cut: cut % 22 }) catch _ {}
+      @hire(window, Errand { runner, cut: cut % 22 }) catch _ {}
     }
     :accept => for call in copy @calls { @accept(call.window) }
     :pursue => @pursue()

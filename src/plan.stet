@@ -68,8 +68,16 @@ pub fn intercept(
   none
 }
 
+pub spec fn can_catch(market: Market, seller: Seller, window: Window, visit: Visit) -> Bool {
+  any spot: Spot {
+    is_meeting(market.road, spot_of(market, seller), window, visit, none, spot)
+  }
+}
+
 // The earliest meeting for a seller who drops everything else.
 pub fn chase(market: Market, seller: Seller, window: Window, visit: Visit) -> Spot? {
+  claim (result is not none) == can_catch(market, seller, window, visit)
+
   intercept(market.road, spot_of(market, seller), window, visit)
 }
 

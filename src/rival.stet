@@ -134,16 +134,7 @@ pub fn Quote.is_hard(self) -> Bool { @situation.is_stranded }
 pub fn Rival.quote(self, market: Market, window: Window, bag: Bag) -> Quote? {
   // It bargains hard exactly when the seller has no way to reach the money.
   claim if result is some(quote) {
-    quote.is_hard() == not any spot: Spot {
-      plan.is_meeting(
-        market.road,
-        spot_of(market, bag.seller),
-        window,
-        bag.collection(),
-        none,
-        spot,
-      )
-    }
+    quote.is_hard() == not plan.can_catch(market, bag.seller, window, bag.collection())
   }
 
   // It's this rival's price for this bag, and it leaves the seller something.

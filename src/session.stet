@@ -124,7 +124,7 @@ fn Session.ask(self, window: Window) -> List<Text> {
 }
 
 fn Session.hire(edit self, window: Window, errand: Errand) {
-  @contest.hire(:you, window, errand) catch failure {
+  @contest.hire(window, errand) catch failure {
     message = match failure {
       BadErrand(reason) => words.bad_errand(@contest.market, reason, window)
       Declined(reason) => words.declined(errand.runner, reason, window)
