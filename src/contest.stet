@@ -41,6 +41,9 @@ pub type Contest {
   // Every rival can always keep every appointment in their plan.
   claim every rival in @rivals { rival.is_on_track(@market, @market.turn) }
 
+  // The referee will allow every step that a rival has planned, whatever the others do.
+  claim every rival in @rivals { rival.plans_legally(@market) }
+
   // A rival never holds an errand without an appointment to collect.
   claim every rival in @rivals { rival.plans_every_errand(@market) }
 
@@ -48,6 +51,11 @@ pub type Contest {
   claim every call in @calls { call.is_honest(@market) }
   claim every at, call in @calls {
     every other in 0..at { @calls[other].window != call.window }
+  }
+
+  // Nobody calls for a runner at a window that a rival plans to visit.
+  claim every call in @calls {
+    every rival in @rivals { not rival.plan.visits(call.window) }
   }
 
   // No two rivals are the same seller.
@@ -95,6 +103,10 @@ pub spec fn Contest.is_quoted(self, seller: Seller, window: Window, errand: Erra
 
 fn Contest.bid(edit self, seller: Seller, window: Window, errand: Errand) {
   proved require seller == :you or @calls.is_empty()
+  proved require every rival in @rivals {
+    rival.seller() != seller or not rival.plan.visits(window)
+  }
+
   claim @calls == old @calls
   claim if succeeds { (old @market).sales[window].allows_errand(seller, errand) }
   claim if succeeds {

@@ -86,6 +86,9 @@ pub data Stop { spot: Spot, step: Step, window: Window }
 
 // A seller's appointments, in order. New ones go in the gaps, so that none is ever moved.
 pub type Plan { pub readonly stops: List<Stop> }
+  claim every at, stop in @stops {
+    every earlier in 0..at { @stops[earlier].spot.turn < stop.spot.turn }
+  }
 
 pub fn Plan.new() -> Plan { Plan { stops: [] } }
 
@@ -120,6 +123,50 @@ pub spec fn Plan.has_stop(self, window: Window, step: Step, from: Int) -> Bool {
   }
 }
 
+pub spec fn Plan.visits(self, window: Window) -> Bool {
+  any stop in @stops { stop.window == window }
+}
+
+// The referee will allow the step on that turn, as the sale stands or as a stop will leave it.
+pub spec fn Plan.prepares(
+  self,
+  market: Market,
+  seller: Seller,
+  window: Window,
+  step: Step,
+  turn: Int,
+) -> Bool {
+  sale = market.sales[window]
+  sale.allows(seller, step, turn) or any stop in @stops {
+    stop.window == window and match step {
+      :offer => false
+      :hand => stop.step == :offer and 2 <= turn - stop.spot.turn <= 8
+      :collect => stop.step == :hand and turn - stop.spot.turn >= sale.passenger.fumbling
+    }
+  }
+}
+
+// Every step is planned just once, and for a turn when it will be allowed.
+pub spec fn Plan.is_legal(self, market: Market, seller: Seller) -> Bool {
+  every stop in @stops {
+    @prepares(market, seller, stop.window, stop.step, stop.spot.turn) and every other in @stops {
+      if other.window == stop.window and other.step == stop.step { other == stop }
+    }
+  }
+}
+
+pub spec fn Stop.is_for(self, window: Window, step: Step, turn: Int) -> Bool {
+  @window == window and @step == step and @spot.turn == turn
+}
+
+// This plan is the earlier one with that one stop added.
+pub spec fn Plan.adds_to(self, earlier: Plan, window: Window, step: Step, turn: Int) -> Bool {
+  (every stop in earlier.stops { @stops.has(stop) }) and any added in @stops {
+    added.is_for(window, step, turn)
+      and every stop in @stops { stop == added or earlier.stops.has(stop) }
+  }
+}
+
 // Adds the visit in the first gap that has room for it, and returns its turn.
 pub fn Plan.fit(edit self, road: Road, start: Spot, window: Window, visit: Visit) -> Int? {
   claim if (old self).is_walkable(road, start.turn, start.place) {
@@ -129,9 +176,7 @@ pub fn Plan.fit(edit self, road: Road, start: Spot, window: Window, visit: Visit
   claim if result is none { self == old self } else { @has_stop(window, visit.step, visit.from) }
   claim @builds_on(old self)
   claim if result is some(turn) {
-    any stop in @stops {
-      stop.window == window and stop.step == visit.step and stop.spot.turn == turn
-    }
+    visit.from <= turn <= visit.until and @adds_to(old self, window, visit.step, turn)
   }
 
   for gap in 0..=@stops.size {
@@ -154,4 +199,20 @@ pub fn Plan.paces(self, start: Place) -> Int {
   }
 
   total
+}
+
+// A legal plan stays legal when it gains a step that it prepares for.
+pub proof fn stays_legal(
+  earlier: Plan,
+  later: Plan,
+  market: Market,
+  seller: Seller,
+  window: Window,
+  step: Step,
+  turn: Int,
+) {
+  require earlier.is_legal(market, seller) and later.adds_to(earlier, window, step, turn)
+  require earlier.prepares(market, seller, window, step, turn)
+  require every stop in earlier.stops { stop.window != window or stop.step != step }
+  claim later.is_legal(market, seller)
 }

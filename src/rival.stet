@@ -2,9 +2,9 @@
 import random
 import ./bargain { Give, Greed, Situation }
 import ./market { Market }
-import ./plan { Plan, Spot, intercept, spot_of }
+import ./plan { Plan, Spot, intercept, spot_of, stays_legal }
 import ./road { Place, Window, window_count }
-import ./sale { Bag, Errand, Offer, Seller, Visit, bag_cost }
+import ./sale { Bag, Errand, Offer, Seller, Step, Visit, bag_cost }
 
 // A rival with nothing to do goes back to `home`, where buses queue for one of the lights.
 pub table Character | seller: Seller | home: Place | greed: Greed {
@@ -48,9 +48,32 @@ pub spec fn Rival.plans_every_errand(self, market: Market) -> Bool {
   }
 }
 
+// The referee will allow each planned step. No offer is among them, since anyone could get in
+// first.
+pub spec fn Rival.plans_legally(self, market: Market) -> Bool {
+  @plan.is_legal(market, @seller()) and every stop in @plan.stops { stop.step != :offer }
+}
+
 // Walks or deals, and returns the window if it dealt.
 pub fn Rival.take_turn(edit self, edit market: Market) -> Window? {
-  claim if (old self).is_on_track(old market, market.turn) { @is_on_track(market, market.turn + 1) }
+  proved require @is_on_track(market, market.turn) and @plans_legally(market)
+  claim @is_on_track(market, market.turn + 1) and @plans_legally(market)
+
+  // The referee never refuses its deal.
+  claim Market.deal never failed
+
+  // It takes at most one step, which the sale allowed.
+  claim every window in 0..window_count {
+    earlier = (old market).sales[window]
+    if result == window {
+      any step: Step {
+        earlier.allows(@seller(), step, market.turn)
+          and market.sales[window].is_step_from(earlier, @seller(), step, market.turn)
+      }
+    } else {
+      market.sales[window] == earlier
+    }
+  }
 
   // An appointment only leaves the plan by being kept.
   claim every stop in old @plan.stops {
@@ -113,7 +136,9 @@ pub fn Rival.loose_bag(self, market: Market, window: Window) -> Bag? {
 
 // A rival who can't find a runner goes after the money, if there's still time.
 pub fn Rival.go_after(edit self, market: Market, window: Window, bag: Bag) {
+  proved require @loose_bag(market, window) == bag
   claim (old self).could_adopt(market, @plan)
+  claim if (old self).plans_legally(market) { @plans_legally(market) }
 
   _ = @plan.fit(market.road, spot_of(market, @seller()), window, bag.collection())
 }
@@ -148,9 +173,8 @@ pub fn Rival.quote(self, market: Market, window: Window, bag: Bag) -> Quote? {
 
   // The turn that it names is in the plan that it would take on.
   claim if result is some(quote) {
-    any stop in quote.plan.stops {
-      stop.window == window and stop.step == :collect and stop.spot.turn == quote.collects_on
-    }
+    quote.collects_on >= bag.money_at
+      and quote.plan.adds_to(@plan, window, :collect, quote.collects_on)
   }
 
   start = spot_of(market, @seller())
@@ -216,6 +240,8 @@ pub fn Rival.consider(edit self, edit market: Market, seller: Seller, window: Wi
   claim if (old self).plans_every_errand(old market) { @plans_every_errand(market) }
   claim if (old self).is_on_track(old market, market.turn) { @is_on_track(market, market.turn) }
   claim every stop in old @plan.stops { @plan.stops.has(stop) }
+  claim if (old self).plans_legally(old market) { @plans_legally(market) }
+  claim every stop in @plan.stops { stop.window == window or (old @plan.stops).has(stop) }
 
   errand = Errand { runner: @seller(), cut }
   bag = market.sales[window].check_errand(seller, errand)
@@ -228,11 +254,26 @@ pub fn Rival.consider(edit self, edit market: Market, seller: Seller, window: Wi
   }
 
   market.delegate(seller, window, errand)
+  prove if @plans_legally(old market) { quote.plan.is_legal(market, @seller()) } by {
+    prove not @plan.visits(window)
+    prove @plan.is_legal(market, @seller())
+    stays_legal(@plan, quote.plan, market, @seller(), window, :collect, quote.collects_on)
+  }
+
   @plan = quote.plan
 }
 
 // The rival's plan with one more sale in it.
 data Prospect { plan: Plan, appeal: Int }
+
+// The other plan is legal, and starts a sale at no more than one window.
+spec fn Rival.could_start(self, market: Market, other: Plan) -> Bool {
+  other.is_legal(market, @seller()) and every a in other.stops {
+    every b in other.stops {
+      if a.step == :offer and b.step == :offer { a == b }
+    }
+  }
+}
 
 spec fn Rival.could_adopt(self, market: Market, other: Plan) -> Bool {
   other.builds_on(@plan)
@@ -242,17 +283,24 @@ spec fn Rival.could_adopt(self, market: Market, other: Plan) -> Bool {
 }
 
 fn Rival.best_prospect(self, market: Market) -> Prospect? {
-  claim if result is some(best) { @could_adopt(market, best.plan) }
+  proved require @is_on_track(market, market.turn) and @plans_legally(market)
+  claim if result is some(best) {
+    @could_adopt(market, best.plan) and @could_start(market, best.plan)
+  }
 
   var prospects = List<Prospect>()
   for window in 0..window_count {
-    invariant every each in prospects { @could_adopt(market, each.plan) }
+    invariant every each in prospects {
+      @could_adopt(market, each.plan) and @could_start(market, each.plan)
+    }
 
     if not @notices(market, window) { continue }
 
     // Meeting a bus at once can be worse than letting it come to a red light.
     for delay in 0..=sight {
-      invariant every each in prospects { @could_adopt(market, each.plan) }
+      invariant every each in prospects {
+        @could_adopt(market, each.plan) and @could_start(market, each.plan)
+      }
 
       if @prospect(market, window, market.turn + delay) is some(found) { prospects.push(found) }
     }
@@ -270,19 +318,29 @@ fn Rival.notices(self, market: Market, window: Window) -> Bool {
 // Tries to fit a sale around the rival's commitments. The collection is left out of the plan if it
 // looks better to pay a runner.
 fn Rival.prospect(self, market: Market, window: Window, from: Int) -> Prospect? {
-  claim if result is some(found) { @could_adopt(market, found.plan) }
+  proved require @plans_legally(market) and not @plan.visits(window)
+  proved require market.sales[window].allows(@seller(), :offer, from)
+  claim if result is some(found) {
+    @could_adopt(market, found.plan) and @could_start(market, found.plan)
+  }
 
   passenger = market.sales[window].passenger
   start = spot_of(market, @seller())
   var plan = @plan
   made_at = try plan.fit(market.road, start, window, Visit { step: :offer, from })
+  proof stays_legal(@plan, plan, market, @seller(), window, :offer, made_at)
+  spec offering = plan
   handover = Offer { seller: @seller(), made_at }.handover()
   handed_at = try plan.fit(market.road, start, window, handover)
+  proof stays_legal(offering, plan, market, @seller(), window, :hand, handed_at)
+  prove @could_start(market, plan)
   collection = passenger.collection(handed_at)
 
   var whole = plan, options = List<Prospect>()
   done_at = whole.fit(market.road, start, window, collection)
   if done_at is some(turn) {
+    proof stays_legal(plan, whole, market, @seller(), window, :collect, turn)
+    prove @could_start(market, whole)
     options.push(Prospect { plan: whole, appeal: appeal(passenger.price, turn - market.turn) })
   }
 
