@@ -47,6 +47,15 @@ pub type Contest {
   // A rival never holds an errand without an appointment to collect.
   claim every rival in @rivals { rival.plans_every_errand(@market) }
 
+  claim every sale in @market.sales {
+    if sale.bag()?.errand is some(errand) and errand.runner != :you {
+      any rival in @rivals { rival.seller() == errand.runner }
+    }
+  }
+
+  // No appointment is moved or dropped, and one to collect ends with the bag paid for.
+  claim every pub method { @keeps_appointments(old self) }
+
   // You can answer any call that's open, and a window has at most one.
   claim every call in @calls { call.is_honest(@market) }
   claim every at, call in @calls {
@@ -62,6 +71,39 @@ pub type Contest {
   claim every at, rival in @rivals {
     every other in 0..at { @rivals[other].character != rival.character }
   }
+
+pub spec fn Contest.keeps_appointments(self, earlier: Contest) -> Bool {
+  @rivals.size == earlier.rivals.size and every at, rival in earlier.rivals {
+    @rivals[at].character == rival.character and every stop in rival.plan.stops {
+      @rivals[at].plan.stops.has(stop) or stop.is_kept(earlier.market, @market)
+    }
+  }
+}
+
+// No time has passed, and every appointment still stands.
+spec fn Contest.only_adds_to(self, earlier: Contest) -> Bool {
+  @market.turn == earlier.market.turn
+    and @rivals.size == earlier.rivals.size
+    and every at, rival in earlier.rivals {
+      @rivals[at].character == rival.character
+        and every stop in rival.plan.stops { @rivals[at].plan.stops.has(stop) }
+    }
+}
+
+// A rival never lets your money, or anyone's, ride off. Until they've collected it, its window is
+// still to be on the road, so by closing they've collected it all.
+pub proof fn rivals_finish_errands(contest: Contest, window: Window) {
+  spec market = contest.market
+  spec sale = market.sales[window]
+
+  require sale.bag()?.errand is some(errand) and errand.runner != :you
+
+  claim sale.stage is :paid(_) or any turn: Int {
+    turn >= market.turn and market.road.window_place(window, turn) is not none
+  }
+
+  claim if market.is_closed() { sale.stage is :paid(_) }
+}
 
 pub fn Contest.new(take market: Market, characters: [Character], edit rng: random.Rng) -> Contest {
   require every sale in market.sales { sale.stage == :open }
@@ -107,7 +149,7 @@ fn Contest.bid(edit self, seller: Seller, window: Window, errand: Errand) {
     rival.seller() != seller or not rival.plan.visits(window)
   }
 
-  claim @calls == old @calls
+  claim @calls == old @calls and @only_adds_to(old self)
   claim if succeeds { (old @market).sales[window].allows_errand(seller, errand) }
   claim if succeeds {
     @market.is_errand_from(old @market, window, errand)
@@ -163,12 +205,15 @@ fn Contest.close_calls(edit self) -> List<Call> { replace(edit @calls, []) }
 // You have moved, so you win any tie for a window. Now the rivals move, and then the buses.
 fn Contest.finish_turn(edit self, unanswered: [Call]) {
   proved require @calls.is_empty()
+  claim @keeps_appointments(old self)
 
   @find_runners()
   for index in 0..@rivals.size {
     invariant every at, rival in @rivals {
       rival.is_on_track(@market, if at < index { @market.turn + 1 } else { @market.turn })
     }
+
+    invariant @keeps_appointments(old self)
 
     if @rivals[index].take_turn(edit @market) is some(window) {
       @news.push(news_of_deal(@market, window))
@@ -183,9 +228,16 @@ fn Contest.finish_turn(edit self, unanswered: [Call]) {
 // Each rival with a loose bag hires the cheapest of the others, at their asking price.
 fn Contest.find_runners(edit self) {
   proved require @calls.is_empty()
+  claim @calls.is_empty() and @only_adds_to(old self)
 
   for index in 0..@rivals.size {
+    invariant @calls.is_empty() and @only_adds_to(old self)
+    invariant every rival in @rivals { rival.is_on_track(@market, @market.turn) }
+
     for window in 0..window_count {
+      invariant @calls.is_empty() and @only_adds_to(old self)
+      invariant every rival in @rivals { rival.is_on_track(@market, @market.turn) }
+
       bag = @rivals[index].loose_bag(@market, window) else continue
       match @cheapest_errand(window, bag) {
         some(errand) => @bid(bag.seller, window, errand) catch _ { panic("a rival honors a quote") }
@@ -199,6 +251,7 @@ fn Contest.find_runners(edit self) {
 // they offer half the price.
 fn Contest.renew_calls(edit self, earlier: [Call]) {
   proved require @calls.is_empty()
+  claim @market == old @market and identical(@rivals, old @rivals)
 
   if @have_you_failed() { return }
   for window in 0..window_count {

@@ -159,6 +159,11 @@ pub spec fn Stop.is_for(self, window: Window, step: Step, turn: Int) -> Bool {
   @window == window and @step == step and @spot.turn == turn
 }
 
+// The stop fell on the earlier market's turn, and if it was a collection, the bag is now paid for.
+pub spec fn Stop.is_kept(self, earlier: Market, later: Market) -> Bool {
+  @spot.turn == earlier.turn and if @step == :collect { later.sales[@window].stage is :paid(_) }
+}
+
 // This plan is the earlier one with that one stop added.
 pub spec fn Plan.adds_to(self, earlier: Plan, window: Window, step: Step, turn: Int) -> Bool {
   (every stop in earlier.stops { @stops.has(stop) }) and any added in @stops {

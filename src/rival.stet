@@ -77,7 +77,7 @@ pub fn Rival.take_turn(edit self, edit market: Market) -> Window? {
 
   // An appointment only leaves the plan by being kept.
   claim every stop in old @plan.stops {
-    @plan.stops.has(stop) or (result == stop.window and stop.spot.turn <= market.turn)
+    @plan.stops.has(stop) or (result == stop.window and stop.is_kept(old market, market))
   }
 
   claim if (old self).plans_every_errand(old market) { @plans_every_errand(market) }
