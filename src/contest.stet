@@ -56,6 +56,17 @@ pub type Contest {
   // No appointment is moved or dropped, and one to collect ends with the bag paid for.
   claim every pub method { @keeps_appointments(old self) }
 
+  // Everyone gets one move a turn, and nobody moves between turns.
+  claim every pub method {
+    every seller: Seller {
+      if @market.turn == old @market.turn {
+        @market.is_idle(old @market, seller)
+      } else {
+        @market.turn == old @market.turn + 1 and @market.is_one_move(old @market, seller)
+      }
+    }
+  }
+
   // You can answer any call that's open, and a window has at most one.
   claim every call in @calls { call.is_honest(@market) }
   claim every at, call in @calls {
@@ -80,9 +91,11 @@ pub spec fn Contest.keeps_appointments(self, earlier: Contest) -> Bool {
   }
 }
 
-// No time has passed, and every appointment still stands.
+// No time has passed, nobody has moved, and every appointment still stands.
 spec fn Contest.only_adds_to(self, earlier: Contest) -> Bool {
   @market.turn == earlier.market.turn
+    and @market.road == earlier.market.road
+    and (every seller: Seller { @market.is_idle(earlier.market, seller) })
     and @rivals.size == earlier.rivals.size
     and every at, rival in earlier.rivals {
       @rivals[at].character == rival.character
@@ -185,9 +198,17 @@ pub fn Contest.accept(edit self, window: Window) {
 }
 
 // These three are the ways in which you can spend a turn.
-pub fn Contest.stand(edit self) { @finish_turn(@close_calls()) }
+pub fn Contest.stand(edit self) {
+  claim @market.turn == old @market.turn + 1 and @market.is_idle(old @market, :you)
+
+  @finish_turn(@close_calls())
+}
 
 pub fn Contest.walk(edit self, goal: Place) {
+  spec start = (old @market).place(:you)
+  claim @market.turn == old @market.turn + 1
+  claim @market.place(:you) == start + min(max(goal - start, -2), 2)
+
   unanswered = @close_calls()
   @market.walk(:you, goal)
   @finish_turn(unanswered)
@@ -195,6 +216,12 @@ pub fn Contest.walk(edit self, goal: Place) {
 
 // If the deal is refused, the turn doesn't pass.
 pub fn Contest.deal(edit self, step: Step, window: Window) {
+  spec earlier = old @market
+  claim succeeds
+    == (earlier.road.is_within_reach(earlier.place(:you), window, earlier.turn)
+      and earlier.sales[window].allows(:you, step, earlier.turn))
+  claim if succeeds { @market.turn == earlier.turn + 1 } else { identical(self, old self) }
+
   @market.deal(:you, step, window)
   @news.push(news_of_deal(@market, window))
   @finish_turn(@close_calls())
@@ -206,6 +233,9 @@ fn Contest.close_calls(edit self) -> List<Call> { replace(edit @calls, []) }
 fn Contest.finish_turn(edit self, unanswered: [Call]) {
   proved require @calls.is_empty()
   claim @keeps_appointments(old self)
+  claim @market.turn == old @market.turn + 1 and @market.road == old @market.road
+  claim @market.is_idle(old @market, :you)
+  claim every seller: Seller { @market.is_one_move(old @market, seller) }
 
   @find_runners()
   for index in 0..@rivals.size {
@@ -214,6 +244,11 @@ fn Contest.finish_turn(edit self, unanswered: [Call]) {
     }
 
     invariant @keeps_appointments(old self)
+    invariant @market.turn == old @market.turn and @market.road == old @market.road
+    invariant every seller: Seller { @market.is_one_move(old @market, seller) }
+    invariant every seller: Seller {
+      @market.is_idle(old @market, seller) or any at in 0..index { @rivals[at].seller() == seller }
+    }
 
     if @rivals[index].take_turn(edit @market) is some(window) {
       @news.push(news_of_deal(@market, window))

@@ -74,6 +74,38 @@ pub fn Market.is_closed(self) -> Bool { @turn >= @road.closing_turn() }
 // Purses aren't stored, so they can't disagree with the sales.
 pub fn Market.purse(self, seller: Seller) -> Int { @sales.sum(each => each.profit(seller)) }
 
+pub spec fn Market.has_dealt(self, earlier: Market, seller: Seller, window: Window) -> Bool {
+  @sales[window].shows_new_step(earlier.sales[window], seller)
+}
+
+// Since the earlier market, the seller has neither walked nor dealt.
+pub spec fn Market.is_idle(self, earlier: Market, seller: Seller) -> Bool {
+  @place(seller) == earlier.place(seller)
+    and every window in 0..window_count { not @has_dealt(earlier, seller, window) }
+}
+
+// Since the earlier market, the seller has at most walked two paces, or else stood still and dealt
+// at one window that was within reach.
+pub spec fn Market.is_one_move(self, earlier: Market, seller: Seller) -> Bool {
+  (@place(seller) - earlier.place(seller)).abs() <= 2 and every window in 0..window_count {
+    if @has_dealt(earlier, seller, window) {
+      @place(seller) == earlier.place(seller)
+        and earlier.road.is_within_reach(earlier.place(seller), window, earlier.turn)
+        and every other in 0..window_count {
+          other == window or not @has_dealt(earlier, seller, other)
+        }
+    }
+  }
+}
+
+// Within one turn, this seller has made at most one move, and nobody else has made any.
+pub spec fn Market.is_move_by(self, earlier: Market, seller: Seller) -> Bool {
+  @road == earlier.road
+    and @turn == earlier.turn
+    and @is_one_move(earlier, seller)
+    and every other: Seller { other == seller or @is_idle(earlier, other) }
+}
+
 // Takes one turn's walk toward the goal.
 pub fn Market.walk(edit self, seller: Seller, goal: Place) {
   spec start = (old self).place(seller)
@@ -92,6 +124,7 @@ pub fn Market.deal(edit self, seller: Seller, step: Step, window: Window) {
       and earlier.allows(seller, step, @turn))
   claim if succeeds { @sales[window].is_step_from(earlier, seller, step, @turn) }
   claim if fails { identical(self, old self) }
+  claim @is_move_by(old self, seller)
   claim every other in 0..window_count { other == window or @sales[other] == (old @sales)[other] }
 
   // A collection pays the runner exactly the cut, the seller exactly the rest, and nobody else.

@@ -95,6 +95,7 @@ pub fn Rival.take_turn(edit self, edit market: Market) -> Window? {
     if other != @seller() or result is not none { market.place(other) == (old market).place(other) }
   }
 
+  claim market.is_move_by(old market, @seller())
   claim @character == old @character
 
   if @best_prospect(market) is some(prospect) and prospect.plan.stops[0].step == :offer {

@@ -120,6 +120,13 @@ pub spec fn Sale.is_step_from(self, earlier: Sale, seller: Seller, step: Step, t
   }
 }
 
+// The sale shows an offer, a handover or a collection by this seller that the earlier one doesn't.
+pub spec fn Sale.shows_new_step(self, earlier: Sale, seller: Seller) -> Bool {
+  (@stage is :offered(offer) and offer.seller == seller and earlier.stage != @stage)
+    or (@bag()?.seller == seller and earlier.bag()?.seller != seller)
+    or (@stage is :paid(bag) and bag.collector() == seller and earlier.stage != @stage)
+}
+
 pub fn Sale.advance(edit self, seller: Seller, step: Step, turn: Int) {
   claim succeeds == (old self).allows(seller, step, turn)
   claim if succeeds { @is_step_from(old self, seller, step, turn) } else { self == old self }
