@@ -1,6 +1,6 @@
 // Works out where and when a seller can meet a moving window.
 import ./market { Market, pace }
-import ./road { Place, Road, Window, reach, road_end }
+import ./road { Place, Road, Window, reach, road_end, window_count }
 import ./sale { Seller, Step, Visit }
 
 // Being at a place when a turn begins.
@@ -220,4 +220,34 @@ pub proof fn stays_legal(
   require earlier.prepares(market, seller, window, step, turn)
   require every stop in earlier.stops { stop.window != window or stop.step != step }
   claim later.is_legal(market, seller)
+}
+
+// Taking a legal plan's first step leaves the rest of it legal.
+pub proof fn stays_legal_after_deal(
+  earlier: Plan,
+  later: Plan,
+  was: Market,
+  now: Market,
+  seller: Seller,
+) {
+  require earlier.stops.size > 0
+    and later.stops == earlier.stops[1..]
+    and earlier.is_legal(was, seller)
+
+  spec first = earlier.stops[0]
+
+  require was.sales[first.window].allows(seller, first.step, first.spot.turn)
+  require now.sales[first.window].is_step_from(
+    was.sales[first.window],
+    seller,
+    first.step,
+    first.spot.turn,
+  )
+  require every other in 0..window_count {
+    other == first.window or now.sales[other] == was.sales[other]
+  }
+
+  require every stop in later.stops { stop.step != :offer }
+
+  claim later.is_legal(now, seller)
 }

@@ -2,7 +2,7 @@
 import random
 import ./bargain { Give, Greed, Situation }
 import ./market { Market }
-import ./plan { Plan, Spot, intercept, spot_of, stays_legal }
+import ./plan { Plan, Spot, intercept, spot_of, stays_legal, stays_legal_after_deal }
 import ./road { Place, Window, window_count }
 import ./sale { Bag, Errand, Offer, Seller, Step, Visit, bag_cost }
 
@@ -118,11 +118,16 @@ pub fn Rival.take_turn(edit self, edit market: Market) -> Window? {
     return none
   }
 
+  spec before = market
+  spec planned = @plan
   market.deal(@seller(), next.step, next.window) catch _ {
     panic("a rival's plan follows the rules")
   }
 
   @plan.finish_first()
+
+  // Without this, the search for a proof that the rest of the plan is legal is slow.
+  proof stays_legal_after_deal(planned, @plan, before, market, @seller())
   next.window
 }
 

@@ -24,11 +24,15 @@ type Phase = Int where 1 <= it <= 20
 // A light is red for `red` turns and then green for `green`. Buses stop just before its place.
 pub data Light { place: Place, red: Phase, green: Phase, head_start: Phase }
 
-pub fn Light.is_red(self, turn: Int) -> Bool {
+spec fn Light.shows_red(self, turn: Int) -> Bool { (turn + @head_start) % (@red + @green) < @red }
+
+pub fn Light.is_red(self, turn: Size) -> Bool {
+  claim result == @shows_red(turn)
+
   (turn + @head_start).floor_mod(@red + @green) < @red
 }
 
-pub fn Light.turns_until_change(self, turn: Int) -> Int {
+pub fn Light.turns_until_change(self, turn: Size) -> Int {
   elapsed = (turn + @head_start).floor_mod(@red + @green)
   if elapsed < @red { @red - elapsed } else { @red + @green - elapsed }
 }
@@ -37,6 +41,27 @@ pub fn Light.turns_until_change(self, turn: Int) -> Int {
 type Fronts = [Int; bus_count]
 
 pub type Road { pub readonly lights: List<Light>, timetable: List<Fronts> }
+  claim every fronts in @timetable { are_apart(fronts) }
+  claim every turn in 1..@timetable.size {
+    is_fair_drive(@timetable[turn - 1], @timetable[turn], @lights, turn - 1)
+  }
+
+  // The day doesn't end until the last bus is leaving.
+  claim if @timetable.last() is some(fronts) { fronts[bus_count - 1] >= 76 }
+
+// The buses are in order, with at least a pace between one's back and the next one's front.
+spec fn are_apart(fronts: Fronts) -> Bool {
+  every bus in 1..bus_count { fronts[bus - 1] - fronts[bus] >= 10 }
+}
+
+// No bus goes backward, drives more than 3 paces, or reaches a light that's red.
+spec fn is_fair_drive(was: Fronts, now: Fronts, lights: [Light], turn: Int) -> Bool {
+  every bus in 0..bus_count {
+    0 <= now[bus] - was[bus] <= 3 and every light in lights {
+      if was[bus] < light.place <= now[bus] { not light.shows_red(turn) }
+    }
+  }
+}
 
 pub fn Road.new(edit rng: random.Rng) -> Road {
   var lights = List<Light>()
@@ -57,8 +82,19 @@ pub fn Road.new(edit rng: random.Rng) -> Road {
 
 // Drives the buses from where they start until the last one has left.
 pub fn Road.with_traffic(take lights: List<Light>, start: Fronts) -> Road {
+  proved require are_apart(start)
+
   var timetable = List<Fronts>(), fronts = start
   while fronts[bus_count - 1] - bus_length < road_end {
+    invariant are_apart(fronts) and every each in timetable { are_apart(each) }
+    invariant if timetable.last() is some(last) {
+      is_fair_drive(last, fronts, lights, timetable.size - 1)
+    }
+
+    invariant every turn in 1..timetable.size {
+      is_fair_drive(timetable[turn - 1], timetable[turn], lights, turn - 1)
+    }
+
     next = creep(fronts, lights, timetable.size)
     timetable.push(fronts)
     fronts = next
@@ -68,7 +104,10 @@ pub fn Road.with_traffic(take lights: List<Light>, start: Fronts) -> Road {
 }
 
 // Moves each bus as far as its speed, the bus ahead and the red lights allow.
-fn creep(fronts: Fronts, lights: [Light], turn: Int) -> Fronts {
+fn creep(fronts: Fronts, lights: [Light], turn: Size) -> Fronts {
+  proved require are_apart(fronts)
+  claim are_apart(result) and is_fair_drive(fronts, result, lights, turn)
+
   var next = fronts
   for bus, front in fronts {
     var limit = front + bus_speed
@@ -101,6 +140,14 @@ pub fn paces_behind_front(window: Window) -> Int { 5 - 2 * (window % windows_per
 
 // Returns none if the window hasn't reached the road by that turn, or has left it.
 pub fn Road.window_place(self, window: Window, turn: Int) -> Place? {
+  // A bus's three windows are 5, 3 and 1 paces behind its front.
+  claim if @timetable.get(turn) is some(fronts) {
+    at = fronts[window / 3] - [5, 3, 1][window % 3]
+    if 0 <= at <= 70 { result is some(place) and place == at } else { result is none }
+  } else {
+    result is none
+  }
+
   Place.of((try @front(bus_of(window), turn)) - paces_behind_front(window))
 }
 
