@@ -24,6 +24,8 @@ pub fn draw(contest: Contest) -> List<Text> {
 }
 
 fn call_row(market: Market, call: Call) -> Text {
+  proved require call.is_honest(market)
+
   name = window_name(call.window)
   bag = market.sales[call.window].bag() else panic("a call is for a bag")
   meeting = plan.chase(market, :you, call.window, bag.collection())
@@ -38,7 +40,10 @@ fn forecast(market: Market, bus: Bus) -> Text {
   })
 
   var stops = List<Text>(), turn = market.turn
-  for run in fronts.chunks_by(front => front) {
+  runs = fronts.chunks_by(front => front)
+  for at, run in runs {
+    invariant turn == market.turn + runs[..at].sum(each => each.size)
+
     rear = run[0] - road.paces_behind_front(0)
     if rear > road_end { break }
     if run.size > 1 {

@@ -30,6 +30,11 @@ pub type Event =
   | hired(Seller, Errand, Window)
   | lost(Bag, Window)
 
+// If it tells of a collection, that's the bag which was paid for, with the same runner and cut.
+pub spec fn Event.agrees_with(self, market: Market) -> Bool {
+  if self is :collected(bag, window) { market.sales[window].stage == :paid(bag) }
+}
+
 pub data News { turn: Int, event: Event }
 
 pub type Contest {
@@ -77,6 +82,8 @@ pub type Contest {
   claim every call in @calls {
     every rival in @rivals { not rival.plan.visits(call.window) }
   }
+
+  claim every item in @news { item.event.agrees_with(@market) }
 
   // No two rivals are the same seller.
   claim every at, rival in @rivals {
@@ -199,12 +206,14 @@ pub fn Contest.accept(edit self, window: Window) {
 
 // These three are the ways in which you can spend a turn.
 pub fn Contest.stand(edit self) {
+  proved require not @market.is_closed()
   claim @market.turn == old @market.turn + 1 and @market.is_idle(old @market, :you)
 
   @finish_turn(@close_calls())
 }
 
 pub fn Contest.walk(edit self, goal: Place) {
+  proved require not @market.is_closed()
   spec start = (old @market).place(:you)
   claim @market.turn == old @market.turn + 1
   claim @market.place(:you) == start + min(max(goal - start, -2), 2)
@@ -216,6 +225,7 @@ pub fn Contest.walk(edit self, goal: Place) {
 
 // If the deal is refused, the turn doesn't pass.
 pub fn Contest.deal(edit self, step: Step, window: Window) {
+  proved require not @market.is_closed()
   spec earlier = old @market
   claim succeeds
     == (earlier.road.is_within_reach(earlier.place(:you), window, earlier.turn)
@@ -231,6 +241,7 @@ fn Contest.close_calls(edit self) -> List<Call> { replace(edit @calls, []) }
 
 // You have moved, so you win any tie for a window. Now the rivals move, and then the buses.
 fn Contest.finish_turn(edit self, unanswered: [Call]) {
+  proved require not @market.is_closed()
   proved require @calls.is_empty()
   claim @keeps_appointments(old self)
   claim @market.turn == old @market.turn + 1 and @market.road == old @market.road
@@ -316,14 +327,24 @@ fn Contest.cheapest_errand(self, window: Window, bag: Bag) -> Errand? {
     @is_quoted(bag.seller, window, errand) and errand.cut < @market.sales[window].passenger.price
   }
 
-  @rivals
+  quotes = @rivals
     .filter(rival => rival.seller() != bag.seller)
     .filter_map(rival => rival.quote(@market, window, bag))
-    .map(quote => Errand { runner: quote.runner, cut: quote.asking() })
-    .min_by(errand => errand.cut)
+  prove every quote in quotes {
+    quote.runner != bag.seller
+      and 1 <= quote.asking() < @market.sales[window].passenger.price
+      and any rival in @rivals {
+        rival.seller() == quote.runner and rival.asks(@market, window, quote.asking())
+      }
+  }
+
+  cheapest = try quotes.min_by(quote => quote.asking())
+  Errand { runner: cheapest.runner, cut: cheapest.asking() }
 }
 
 fn news_of_deal(market: Market, window: Window) -> News {
+  proved require market.sales[window].stage != :open
+
   event: Event = match market.sales[window].stage {
     :open => panic("a deal leaves no sale open")
     :offered(offer) => :offered(offer.seller, window)
@@ -342,4 +363,8 @@ fn Contest.report_losses(edit self) {
   }
 }
 
-fn Contest.report(edit self, event: Event) { @news.push(News { turn: @market.turn, event }) }
+fn Contest.report(edit self, event: Event) {
+  proved require event.agrees_with(@market)
+
+  @news.push(News { turn: @market.turn, event })
+}

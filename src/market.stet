@@ -12,10 +12,12 @@ pub type OutOfReach {}
 
 pub type Market {
   pub readonly road: Road,
-  pub readonly turn: Int,
+  pub readonly turn: Size,
   pub readonly places: [Place; seller_count],
   pub readonly sales: [Sale; window_count],
 }
+  claim @turn <= @road.closing_turn()
+
   // Nothing reopens a sale that's paid for, or moves its money.
   claim every pub method {
     every window in 0..window_count {
@@ -40,6 +42,7 @@ pub fn Market.new(
   places: [Place; seller_count],
 ) -> Market {
   require passengers.size == window_count
+  claim every sale in result.sales { sale.stage == :open }
 
   var sales = [Sale(passengers[0]); window_count]
   for window, passenger in passengers { sales[window] = Sale(passenger) }
@@ -47,6 +50,8 @@ pub fn Market.new(
 }
 
 pub fn Market.draw(edit rng: random.Rng) -> Market {
+  claim every sale in result.sales { sale.stage == :open }
+
   traffic = Road(edit rng)
   passengers = List.filled_by(window_count, window => draw_passenger(traffic, window, edit rng))
   Market(traffic, passengers, [12, 17, 54, 39])
@@ -55,9 +60,14 @@ pub fn Market.draw(edit rng: random.Rng) -> Market {
 // Passengers get hungry at different points of the road, so that there's trade at every light.
 // Those who take longer to find their money tend to pay more.
 fn draw_passenger(traffic: Road, window: Window, edit rng: random.Rng) -> Passenger {
+  // Every passenger gets hungry on the road.
+  claim traffic.window_place(window, result.hungry_at) is not none
+
   hungry_place = max(rng.between(-20, 45), 0)
   var hungry_at = 0
   while not (traffic.window_place(window, hungry_at) is some(at) and at >= hungry_place) {
+    invariant traffic.front(road.bus_of(window), hungry_at) is some(front) and front <= 55
+
     hungry_at += 1
   }
 
@@ -173,6 +183,7 @@ pub fn Market.delegate(edit self, seller: Seller, window: Window, errand: Errand
 }
 
 pub fn Market.end_turn(edit self) {
+  proved require not @is_closed()
   claim @turn == old @turn + 1
 
   @turn += 1

@@ -9,6 +9,8 @@ type Strip { cells: [Char; road_end + 1] }
 fn Strip.new(fill: Char) -> Strip { Strip { cells: [fill; road_end + 1] } }
 
 fn Strip.draw(edit self, from: Int, text: Str) {
+  proved require from <= 1 << 50
+
   for offset, char in text.char_list() {
     if 0 <= from + offset <= road_end { @cells[from + offset] = char }
   }

@@ -4,14 +4,18 @@ import ./road { Place, Road, Window, reach, road_end, window_count }
 import ./sale { Seller, Step, Visit }
 
 // Being at a place when a turn begins.
-pub data Spot { turn: Int, place: Place }
+pub data Spot { turn: Size, place: Place }
 
 pub fn spot_of(market: Market, seller: Seller) -> Spot {
   Spot { turn: market.turn, place: market.place(seller) }
 }
 
 // A deal takes the whole turn.
-pub fn Spot.after_deal(self) -> Spot { Spot { turn: @turn + 1, place: @place } }
+pub fn Spot.after_deal(self) -> Spot {
+  proved require @turn < 1 << 56
+
+  Spot { turn: @turn + 1, place: @place }
+}
 
 // A seller at `start` can walk to `spot`, make the visit there, and still get to `next` in time.
 pub spec fn is_meeting(
@@ -173,10 +177,13 @@ pub spec fn Plan.adds_to(self, earlier: Plan, window: Window, step: Step, turn: 
 }
 
 // Adds the visit in the first gap that has room for it, and returns its turn.
-pub fn Plan.fit(edit self, road: Road, start: Spot, window: Window, visit: Visit) -> Int? {
-  claim if (old self).is_walkable(road, start.turn, start.place) {
-    @is_walkable(road, start.turn, start.place)
-  }
+pub fn Plan.fit(edit self, road: Road, start: Spot, window: Window, visit: Visit) -> Size? {
+  proved require @is_walkable(road, start.turn, start.place)
+  claim @is_walkable(road, start.turn, start.place)
+  claim if result is some(turn) { start.turn <= turn < road.closing_turn() }
+
+  // A detour is never a shortcut.
+  claim paces_along(@stops, start.place) >= paces_along(old @stops, start.place)
 
   claim if result is none { self == old self } else { @has_stop(window, visit.step, visit.from) }
   claim @builds_on(old self)
@@ -187,6 +194,7 @@ pub fn Plan.fit(edit self, road: Road, start: Spot, window: Window, visit: Visit
   for gap in 0..=@stops.size {
     from = if gap == 0 { start } else { @stops[gap - 1].spot.after_deal() }
     spot = intercept(road, from, window, visit, @stops.get(gap)?.spot) else continue
+    proof detour_adds_paces(@stops, start.place, gap, Stop { spot, step: visit.step, window })
     @stops.insert(gap, Stop { spot, step: visit.step, window })
     return spot.turn
   }
@@ -194,11 +202,39 @@ pub fn Plan.fit(edit self, road: Road, start: Spot, window: Window, visit: Visit
   none
 }
 
-pub fn Plan.finish_first(edit self) { _ = @stops.remove(0) }
+pub fn Plan.finish_first(edit self) {
+  proved require @stops.size > 0
 
-pub fn Plan.paces(self, start: Place) -> Int {
+  _ = @stops.remove(0)
+}
+
+pub spec fn paces_along(stops: [Stop], start: Int) -> Int {
+  first = stops.first() else return 0
+  (first.spot.place - start).abs() + paces_along(stops[1..], first.spot.place)
+}
+
+proof fn detour_adds_paces(stops: [Stop], start: Int, gap: Int, stop: Stop) {
+  require 0 <= gap <= stops.size
+
+  spec longer = stops[..gap] + [stop] + stops[gap..]
+  claim paces_along(longer, start) >= paces_along(stops, start)
+
+  if gap > 0 {
+    detour_adds_paces(stops[1..], stops[0].spot.place, gap - 1, stop)
+    prove longer[1..] == stops[1..][..gap - 1] + [stop] + stops[1..][gap - 1..]
+  } else {
+    prove longer[1..] == stops
+  }
+}
+
+pub fn Plan.paces(self, start: Place) -> Size {
+  claim result == paces_along(@stops, start)
+
   var total = 0, place = start
-  for stop in @stops {
+  for at, stop in @stops {
+    invariant total <= road_end * at
+    invariant total + paces_along(@stops[at..], place) == paces_along(@stops, start)
+
     total += (stop.spot.place - place).abs()
     place = stop.spot.place
   }

@@ -142,7 +142,7 @@ pub fn Rival.loose_bag(self, market: Market, window: Window) -> Bag? {
 
 // A rival who can't find a runner goes after the money, if there's still time.
 pub fn Rival.go_after(edit self, market: Market, window: Window, bag: Bag) {
-  proved require @loose_bag(market, window) == bag
+  proved require @is_on_track(market, market.turn) and @loose_bag(market, window) == bag
   claim (old self).could_adopt(market, @plan)
   claim if (old self).plans_legally(market) { @plans_legally(market) }
 
@@ -163,6 +163,8 @@ pub fn Quote.is_hard(self) -> Bool { @situation.is_stranded }
 
 // Returns none if the rival can't reach the window without missing an appointment.
 pub fn Rival.quote(self, market: Market, window: Window, bag: Bag) -> Quote? {
+  proved require @is_on_track(market, market.turn)
+
   // It bargains hard exactly when the seller has no way to reach the money.
   claim if result is some(quote) {
     quote.is_hard() == not plan.can_catch(market, bag.seller, window, bag.collection())
@@ -202,13 +204,16 @@ pub type Declined = no_route | too_little(asking: Int)
 
 // The rival would name this price for collecting the money that's owed at the window.
 pub spec fn Rival.asks(self, market: Market, window: Window, cut: Int) -> Bool {
-  market.sales[window].stage is :owing(bag)
+  @is_on_track(market, market.turn)
+    and market.sales[window].stage is :owing(bag)
     and @quote(market, window, bag) is some(quote)
     and quote.asking() == cut
 }
 
 // Takes on the errand if the bid is enough.
 pub fn Rival.consider(edit self, edit market: Market, seller: Seller, window: Window, cut: Int) {
+  proved require @is_on_track(market, market.turn)
+
   // The errand is recorded at the cut that was bid, and its collection joins the plan.
   claim if succeeds {
     market.sales[window].stage is :owing(bag)
@@ -244,7 +249,7 @@ pub fn Rival.consider(edit self, edit market: Market, seller: Seller, window: Wi
   }
 
   claim if (old self).plans_every_errand(old market) { @plans_every_errand(market) }
-  claim if (old self).is_on_track(old market, market.turn) { @is_on_track(market, market.turn) }
+  claim @is_on_track(market, market.turn)
   claim every stop in old @plan.stops { @plan.stops.has(stop) }
   claim if (old self).plans_legally(old market) { @plans_legally(market) }
   claim every stop in @plan.stops { stop.window == window or (old @plan.stops).has(stop) }
@@ -274,39 +279,33 @@ data Prospect { plan: Plan, appeal: Int }
 
 // The other plan is legal, and starts a sale at no more than one window.
 spec fn Rival.could_start(self, market: Market, other: Plan) -> Bool {
-  other.is_legal(market, @seller()) and every a in other.stops {
-    every b in other.stops {
-      if a.step == :offer and b.step == :offer { a == b }
+  other.stops.size > 0
+    and @could_adopt(market, other)
+    and other.is_legal(market, @seller())
+    and every a in other.stops {
+      every b in other.stops {
+        if a.step == :offer and b.step == :offer { a == b }
+      }
     }
-  }
 }
 
 spec fn Rival.could_adopt(self, market: Market, other: Plan) -> Bool {
-  other.builds_on(@plan)
-    and if @is_on_track(market, market.turn) {
-      other.is_walkable(market.road, market.turn, market.place(@seller()))
-    }
+  other.builds_on(@plan) and other.is_walkable(market.road, market.turn, market.place(@seller()))
 }
 
 fn Rival.best_prospect(self, market: Market) -> Prospect? {
   proved require @is_on_track(market, market.turn) and @plans_legally(market)
-  claim if result is some(best) {
-    @could_adopt(market, best.plan) and @could_start(market, best.plan)
-  }
+  claim if result is some(best) { @could_start(market, best.plan) }
 
   var prospects = List<Prospect>()
   for window in 0..window_count {
-    invariant every each in prospects {
-      @could_adopt(market, each.plan) and @could_start(market, each.plan)
-    }
+    invariant every each in prospects { @could_start(market, each.plan) }
 
     if not @notices(market, window) { continue }
 
     // Meeting a bus at once can be worse than letting it come to a red light.
     for delay in 0..=sight {
-      invariant every each in prospects {
-        @could_adopt(market, each.plan) and @could_start(market, each.plan)
-      }
+      invariant every each in prospects { @could_start(market, each.plan) }
 
       if @prospect(market, window, market.turn + delay) is some(found) { prospects.push(found) }
     }
@@ -324,11 +323,11 @@ fn Rival.notices(self, market: Market, window: Window) -> Bool {
 // Tries to fit a sale around the rival's commitments. The collection is left out of the plan if it
 // looks better to pay a runner.
 fn Rival.prospect(self, market: Market, window: Window, from: Int) -> Prospect? {
-  proved require @plans_legally(market) and not @plan.visits(window)
+  proved require @is_on_track(market, market.turn)
+    and @plans_legally(market)
+    and not @plan.visits(window)
   proved require market.sales[window].allows(@seller(), :offer, from)
-  claim if result is some(found) {
-    @could_adopt(market, found.plan) and @could_start(market, found.plan)
-  }
+  claim if result is some(found) { @could_start(market, found.plan) }
 
   passenger = market.sales[window].passenger
   start = spot_of(market, @seller())
@@ -364,4 +363,4 @@ fn Rival.prospect(self, market: Market, window: Window, from: Int) -> Prospect? 
   options.max_by(option => option.appeal)
 }
 
-fn appeal(takings: Int, turns: Int) -> Int { (takings - bag_cost) * turns_per_coin - turns }
+fn appeal(takings: Size, turns: Size) -> Int { (takings - bag_cost) * turns_per_coin - turns }

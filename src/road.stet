@@ -41,17 +41,22 @@ pub fn Light.turns_until_change(self, turn: Size) -> Int {
 type Fronts = [Int; bus_count]
 
 pub type Road { pub readonly lights: List<Light>, timetable: List<Fronts> }
-  claim every fronts in @timetable { are_apart(fronts) }
+  claim every turn, fronts in @timetable { are_apart(fronts) and are_bounded(fronts, turn) }
   claim every turn in 1..@timetable.size {
     is_fair_drive(@timetable[turn - 1], @timetable[turn], @lights, turn - 1)
   }
 
   // The day doesn't end until the last bus is leaving.
-  claim if @timetable.last() is some(fronts) { fronts[bus_count - 1] >= 76 }
+  claim @timetable.last() is some(fronts) and fronts[bus_count - 1] >= 76
 
 // The buses are in order, with at least a pace between one's back and the next one's front.
 spec fn are_apart(fronts: Fronts) -> Bool {
   every bus in 1..bus_count { fronts[bus - 1] - fronts[bus] >= 10 }
+}
+
+// Buses start short of the first light, and not so far back that a position could overflow.
+spec fn are_bounded(fronts: Fronts, turn: Int) -> Bool {
+  every bus in 0..bus_count { -1000 <= fronts[bus] < 20 + 3 * turn }
 }
 
 // No bus goes backward, drives more than 3 paces, or reaches a light that's red.
@@ -82,11 +87,12 @@ pub fn Road.new(edit rng: random.Rng) -> Road {
 
 // Drives the buses from where they start until the last one has left.
 pub fn Road.with_traffic(take lights: List<Light>, start: Fronts) -> Road {
-  proved require are_apart(start)
+  proved require are_apart(start) and are_bounded(start, 0)
 
   var timetable = List<Fronts>(), fronts = start
   while fronts[bus_count - 1] - bus_length < road_end {
-    invariant are_apart(fronts) and every each in timetable { are_apart(each) }
+    invariant are_apart(fronts) and are_bounded(fronts, timetable.size)
+    invariant every turn, each in timetable { are_apart(each) and are_bounded(each, turn) }
     invariant if timetable.last() is some(last) {
       is_fair_drive(last, fronts, lights, timetable.size - 1)
     }
@@ -105,7 +111,7 @@ pub fn Road.with_traffic(take lights: List<Light>, start: Fronts) -> Road {
 
 // Moves each bus as far as its speed, the bus ahead and the red lights allow.
 fn creep(fronts: Fronts, lights: [Light], turn: Size) -> Fronts {
-  proved require are_apart(fronts)
+  proved require are_apart(fronts) and are_bounded(fronts, turn)
   claim are_apart(result) and is_fair_drive(fronts, result, lights, turn)
 
   var next = fronts
@@ -123,9 +129,13 @@ fn creep(fronts: Fronts, lights: [Light], turn: Size) -> Fronts {
 }
 
 // Turns count from 0, and on this one every bus has gone.
-pub fn Road.closing_turn(self) -> Int { @timetable.size }
+pub fn Road.closing_turn(self) -> Size { @timetable.size }
 
-pub fn Road.front(self, bus: Bus, turn: Int) -> Int? { (try @timetable.get(turn))[bus] }
+pub fn Road.front(self, bus: Bus, turn: Int) -> Int? {
+  claim if result is some(front) { -1000 <= front <= 1 << 50 }
+
+  (try @timetable.get(turn))[bus]
+}
 
 pub fn bus_of(window: Window) -> Bus { window / windows_per_bus }
 

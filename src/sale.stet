@@ -13,12 +13,13 @@ pub table Seller | title: Str | mark: Char {
 
 pub type Step = offer | hand | collect
 pub type Price = Int where 8 <= it <= 20
+pub type Profit = Int where -bag_cost <= it <= 20
 pub type Fumbling = Int where 1 <= it <= 20
 
 // `fumbling` is the number of turns from the handover until the passenger has found the money.
 pub data Passenger { price: Price, hungry_at: Int, fumbling: Fumbling }
 
-pub data Offer { seller: Seller, made_at: Int }
+pub data Offer { seller: Seller, made_at: Size }
 
 // The runner collects in the seller's place, and keeps the cut.
 pub data Errand { runner: Seller, cut: Int }
@@ -66,7 +67,7 @@ pub fn Sale.bag(self) -> Bag? {
 // The only seller whom the passenger will pay.
 pub fn Bag.collector(self) -> Seller { @errand?.runner else @seller }
 
-pub fn Passenger.collection(self, handed_at: Int) -> Visit {
+pub fn Passenger.collection(self, handed_at: Size) -> Visit {
   Visit { step: :collect, from: handed_at + @fumbling }
 }
 
@@ -127,7 +128,7 @@ pub spec fn Sale.shows_new_step(self, earlier: Sale, seller: Seller) -> Bool {
     or (@stage is :paid(bag) and bag.collector() == seller and earlier.stage != @stage)
 }
 
-pub fn Sale.advance(edit self, seller: Seller, step: Step, turn: Int) {
+pub fn Sale.advance(edit self, seller: Seller, step: Step, turn: Size) {
   claim succeeds == (old self).allows(seller, step, turn)
   claim if succeeds { @is_step_from(old self, seller, step, turn) } else { self == old self }
 
@@ -189,7 +190,7 @@ pub fn Sale.delegate(edit self, seller: Seller, errand: Errand) {
 }
 
 // What this sale has put in a seller's purse, after paying the fryer.
-pub fn Sale.profit(self, seller: Seller) -> Int {
+pub fn Sale.profit(self, seller: Seller) -> Profit {
   bag = @bag() else return 0
   cost = if seller == bag.seller { bag_cost } else { 0 }
   takings = if @stage is :paid(_) { bag.share(@passenger.price, seller) } else { 0 }
@@ -197,6 +198,8 @@ pub fn Sale.profit(self, seller: Seller) -> Int {
 }
 
 pub fn Bag.share(self, price: Price, seller: Seller) -> Int {
+  proved require if @errand is some(errand) { 1 <= errand.cut <= price }
+
   cut = @errand?.cut else 0
   if seller == @seller { price - cut } else if seller == @collector() { cut } else { 0 }
 }

@@ -35,6 +35,8 @@ pub fn Session.closing(self) -> List<Text> {
 
 // The reply is the news, then the command's own answer, and then the board if time has passed.
 pub fn Session.respond(edit self, line: Str) -> List<Text> {
+  proved require not @is_over()
+
   order = command.parse(line) catch mistake { return [mistake.message] }
   turn_before = @contest.market.turn
   news_before = @contest.news.size
@@ -51,6 +53,8 @@ pub fn Session.respond(edit self, line: Str) -> List<Text> {
 }
 
 fn Session.obey(edit self, order: Command) -> List<Text> {
+  proved require not @is_over()
+
   match order {
     :deal(step, window) => @deal(step, window)
     :chase(window) => @chase(window)
@@ -85,6 +89,8 @@ fn Session.should_pause(self) -> Bool {
 }
 
 fn Session.deal(edit self, step: Step, window: Window) {
+  proved require not @is_over()
+
   @contest.deal(step, window) catch failure {
     message = match failure {
       OutOfReach(_) => words.out_of_reach(@contest.market, window)
@@ -97,6 +103,8 @@ fn Session.deal(edit self, step: Step, window: Window) {
 
 // Runs to the earliest meeting and takes the next step there, unless someone else gets in first.
 fn Session.chase(edit self, window: Window) {
+  proved require not @is_over()
+
   loop {
     market = @contest.market
     visit = market.sales[window].next_visit(:you, market.turn) catch reason {

@@ -31,6 +31,8 @@ pub const help = """
   """
 
 pub fn event(market: Market, happened: Event) -> Text {
+  proved require happened.agrees_with(market)
+
   match happened {
     :offered(seller, window) => "{seller.title} offered chips to {window_name(window)}."
     :handed(bag, window) => "{bag.seller.title} handed a bag to {window_name(window)}."
