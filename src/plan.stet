@@ -176,11 +176,40 @@ pub spec fn Plan.adds_to(self, earlier: Plan, window: Window, step: Step, turn: 
   }
 }
 
+// There's time to make the visit at this spot, just before the stop at `gap` or after the last.
+pub spec fn Plan.has_gap(
+  self,
+  road: Road,
+  start: Spot,
+  window: Window,
+  visit: Visit,
+  gap: Int,
+  spot: Spot,
+) -> Bool {
+  0 <= gap <= @stops.size
+    and visit.from <= spot.turn <= visit.until
+    and road.is_within_reach(spot.place, window, spot.turn)
+    and (if @stops.get(gap - 1) is some(last) {
+      can_walk(last.spot.turn + 1, last.spot.place, spot)
+    } else {
+      can_walk(start.turn, start.place, spot)
+    })
+    and if @stops.get(gap) is some(next) { can_walk(spot.turn + 1, spot.place, next.spot) }
+}
+
+pub spec fn Plan.has_room(self, road: Road, start: Spot, window: Window, visit: Visit) -> Bool {
+  any gap in 0..=@stops.size {
+    any spot: Spot { @has_gap(road, start, window, visit, gap, spot) }
+  }
+}
+
 // Adds the visit in the first gap that has room for it, and returns its turn.
 pub fn Plan.fit(edit self, road: Road, start: Spot, window: Window, visit: Visit) -> Size? {
   proved require @is_walkable(road, start.turn, start.place)
   claim @is_walkable(road, start.turn, start.place)
   claim if result is some(turn) { start.turn <= turn < road.closing_turn() }
+
+  claim if (old self).has_room(road, start, window, visit) { result is not none }
 
   // A detour is never a shortcut.
   claim paces_along(@stops, start.place) >= paces_along(old @stops, start.place)
@@ -191,7 +220,11 @@ pub fn Plan.fit(edit self, road: Road, start: Spot, window: Window, visit: Visit
     visit.from <= turn <= visit.until and @adds_to(old self, window, visit.step, turn)
   }
 
-  for gap in 0..=@stops.size {
+  for gap in 0..@stops.size + 1 {
+    invariant every tried in 0..gap {
+      every other: Spot { not @has_gap(road, start, window, visit, tried, other) }
+    }
+
     from = if gap == 0 { start } else { @stops[gap - 1].spot.after_deal() }
     spot = intercept(road, from, window, visit, @stops.get(gap)?.spot) else continue
     proof detour_adds_paces(@stops, start.place, gap, Stop { spot, step: visit.step, window })

@@ -140,10 +140,19 @@ pub fn Rival.loose_bag(self, market: Market, window: Window) -> Bag? {
   market.sales[window].bag_to_delegate(@seller()) catch _ { none }
 }
 
+// The rival could collect for the bag without missing an appointment.
+pub spec fn Rival.has_time_for(self, market: Market, window: Window, bag: Bag) -> Bool {
+  @plan.has_room(market.road, spot_of(market, @seller()), window, bag.collection())
+}
+
 // A rival who can't find a runner goes after the money, if there's still time.
 pub fn Rival.go_after(edit self, market: Market, window: Window, bag: Bag) {
   proved require @is_on_track(market, market.turn) and @loose_bag(market, window) == bag
   claim (old self).could_adopt(market, @plan)
+  claim if (old self).has_time_for(market, window, bag) {
+    @plan.has_stop(window, :collect, bag.money_at)
+  }
+
   claim if (old self).plans_legally(market) { @plans_legally(market) }
 
   _ = @plan.fit(market.road, spot_of(market, @seller()), window, bag.collection())
@@ -164,6 +173,8 @@ pub fn Quote.is_hard(self) -> Bool { @situation.is_stranded }
 // Returns none if the rival can't reach the window without missing an appointment.
 pub fn Rival.quote(self, market: Market, window: Window, bag: Bag) -> Quote? {
   proved require @is_on_track(market, market.turn)
+
+  claim if @has_time_for(market, window, bag) { result is not none }
 
   // It bargains hard exactly when the seller has no way to reach the money.
   claim if result is some(quote) {
