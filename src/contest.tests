@@ -155,6 +155,13 @@ test "a rival who finds no runner goes after the money" {
   expect contest.market.purse(:mansa) == 9
 }
 
+test "losing your own money doesn't stop the calls" {
+  var contest = mansa_stranded([60, 9, 0, 0], [:mansa])
+  contest.report(:lost(Bag { seller: :you, money_at: 0 }, 1))
+  contest.stand()
+  expect contest.calls == [Call { seller: :mansa, window: 0, cut: 6 }]
+}
+
 test "after you fail a rival, the calls stop" (seed: u32) {
   var contest = Contest.draw(seed), has_failed = false
   while not contest.market.is_closed() {

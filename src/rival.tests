@@ -1,5 +1,5 @@
 import ./fixtures { one_stop, open_road, usual }
-import ./sale { Step }
+import ./sale { Passenger, Step }
 
 fn new_rival(character: Character) -> Rival {
   Rival { character, plan: Plan(), give: [2; window_count], offended_over: Set() }
@@ -62,9 +62,9 @@ test "a bid that's too low puts the price up, once" {
   kofi.consider(edit market, :you, 0, 5)
 }
 
-test "a low bid only offends a rival over that window" {
-  // You hand bags to A1 and A2, from between them.
-  var market = one_stop(12, [9, 0, 61, 0], [usual, usual]), kofi = new_rival(:kofi)
+// You hand bags to A1 and A2, from between them.
+fn both_owing(last_turn: Int, rider: Passenger = usual) -> Market {
+  var market = one_stop(last_turn, [9, 61, 61, 61], [rider, rider])
   for step in [Step.offer, :hand] {
     for window in 0..2 {
       market.deal(:you, step, window)
@@ -72,9 +72,48 @@ test "a low bid only offends a rival over that window" {
     }
   }
 
+  market
+}
+
+fn Rival.asking(self, market: Market, window: Window) -> Int? {
+  @quote(market, window, market.sales[window].bag_to_delegate(:you))?.asking()
+}
+
+test "a low bid only offends a rival over that window" {
+  var market = both_owing(12), kofi = new_rival(:kofi)
   insulted = each(0, 1)
   other = 1 - insulted
   expect kofi.consider(edit market, :you, insulted, 1) fails :too_little(5)
-  expect kofi.quote(market, other, market.sales[other].bag_to_delegate(:you))?.asking() == 4
+  expect kofi.asking(market, other) == 4
   kofi.consider(edit market, :you, other, 2)
+}
+
+test "each rival has their own price for a seller who can't catch up" {
+  market = both_owing(3, Passenger { ..usual, price: 20 })
+  expect Character.all.map(character => new_rival(character).asking(market, 0) else 0)
+    == [13, 15, 11]
+}
+
+test "an errand that's on the way costs less" {
+  var market = both_owing(12), kofi = new_rival(:kofi)
+  expect kofi.asking(market, 0) == 4
+
+  // A1 comes by just after A2.
+  kofi.consider(edit market, :you, 1, 4)
+  expect kofi.asking(market, 0) == 2
+}
+
+test "a rival's give differs from window to window, from 0 to 3 coins" {
+  var market = both_owing(12), kofi = new_rival(:kofi)
+  kofi.give[0] = 0
+  expect kofi.consider(edit market, :you, 0, 3) fails :too_little(5)
+  kofi.consider(edit market, :you, 1, 2)
+
+  var rng = random.new(1)
+  expect Set.of(Rival(:kofi, edit rng).give) == Set.of([0, 1, 2, 3])
+}
+
+test "a rival only notices a passenger within 16 paces" {
+  place = each(24, 25)
+  expect new_rival(:kofi).notices(one_stop(12, [0, 0, place, 0]), 0) == (place == 24)
 }

@@ -15,6 +15,8 @@ test "a refused command takes no time, and says why" {
   expect session.respond("offer a2") == ["A2 isn't hungry yet."]
   expect session.respond("offer b1") == ["B1 isn't on the road."]
   expect session.respond("walk 11") == ["You're already there."]
+  expect session.respond("dance") == ["That isn't a command. Type help for the list."]
+  expect session.respond("help") == [words.help]
   expect session.contest.market.turn == 0
 }
 
@@ -95,10 +97,45 @@ test "a call interrupts a wait, and you earn exactly what was shouted" {
   reply = session.respond("wait 1000")
   expect reply.has(`Turn 3: Mansa shouts: "6 coins if you'll collect at A1 for me!"`)
   expect reply.last() == "Type accept A1 to earn 6 from Mansa. You could collect on turn 8, at 24."
-  _ = session.respond("accept a1")
+  expect session.respond("accept a1")
+    == ["Turn 3: You agreed to collect at A1 for Mansa, for a cut of 6."]
+  expect session.respond("look").last()
+    == "  A1    12        4  done         done         t8 at 24     your cut is 6"
   expect session.respond("hire tunde a1 5") == ["A1 doesn't owe you for a bag of yours."]
   expect session.respond("a1")[0] == "Turn 8: You collected 12 from A1, kept 6 and gave Mansa 6."
   expect Seller.all.map(seller => session.contest.market.purse(seller)) == [6, 3, 0, 0]
+}
+
+test "an errand that you fail pays nobody" {
+  var session = session_on(one_stop(3, [30, 9, 61, 39]), [:mansa, :tunde])
+  for line in ["wait 3", "accept a1"] { _ = session.respond(line) }
+  expect session.respond("wait 1000")
+    == ["Turn 24: A1 rode off with Mansa's money. Nobody will hire you now."]
+  expect Seller.all.map(seller => session.contest.market.purse(seller)) == [0, -3, 0, 0]
+}
+
+test "the board and the standings show each seller's purse" {
+  var session = after_handover(3, [70, 61, 39], [:tunde])
+  _ = session.respond("hire tunde a1 7")
+  expect session.respond("look")[1].ends_with("You -3   Mansa 0   Kofi 0   Tunde 0")
+  expect session.closing()[1].ends_with("You       -3          0            1")
+
+  _ = session.respond("wait 1000")
+  expect session.closing().join("\n") == """
+
+           Coins  Bags sold  Bags unpaid
+    Tunde      7          0            0
+    You        2          1            0
+    Mansa      0          0            0
+    Kofi       0          0            0
+    The last bus has gone. Tunde wins.
+    """
+}
+
+test "the table says when your offer will lapse" {
+  var session = session_on(one_stop(12, [9, 70, 70, 70]))
+  expect session.respond("offer a1").last()
+    == "  A1    12        4  done         t2 at 9      t6 at 9      hand it by t8"
 }
 
 test "a call interrupts a walk" {
