@@ -88,6 +88,8 @@ fn step_cells(market: Market, window: Window) -> List<Text>? {
 fn outlook(market: Market, window: Window, first: Visit) -> List<Text> {
   var cells = List<Text>(), start = plan.spot_of(market, :you), visit = first
   loop {
+    decreases 2 - Int(visit.step)
+
     meeting = plan.intercept(market.road, start, window, visit) else return cells + ["can't catch"]
 
     cells.push(

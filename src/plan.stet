@@ -7,6 +7,8 @@ import ./sale { Seller, Step, Visit }
 pub data Spot { turn: Size, place: Place }
 
 pub fn spot_of(market: Market, seller: Seller) -> Spot {
+  claim result.turn == market.turn and result.place == market.places[Int(seller)]
+
   Spot { turn: market.turn, place: market.place(seller) }
 }
 

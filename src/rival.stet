@@ -247,6 +247,12 @@ pub fn Rival.consider(edit self, edit market: Market, seller: Seller, window: Wi
     if cut >= quote.asking() { succeeds } else if quote.is_hard() { fails }
   }
 
+  // The appointment is for the turn that the rival quoted.
+  claim if succeeds and (old market).sales[window].stage is :owing(bag) {
+    (old self).quote(old market, window, bag) is some(quote)
+      and @plan.adds_to(old @plan, window, :collect, quote.collects_on)
+  }
+
   // After a low bid, the price that the rival names is their new asking price, for this window
   // only.
   claim if fails Declined(:too_little(asking)) { cut < asking and @asks(market, window, asking) }

@@ -71,7 +71,12 @@ pub fn Passenger.collection(self, handed_at: Size) -> Visit {
   Visit { step: :collect, from: handed_at + @fumbling }
 }
 
-pub fn Bag.collection(self) -> Visit { Visit { step: :collect, from: @money_at } }
+pub fn Bag.collection(self) -> Visit {
+  // Once the money is ready, it stays ready.
+  claim result.step == :collect and result.from == @money_at and result.until == Int.max_value()
+
+  Visit { step: :collect, from: @money_at }
+}
 
 pub fn Offer.handover(self) -> Visit {
   Visit { step: :hand, from: @made_at + thinking_turns, until: @made_at + patient_turns }

@@ -36,6 +36,7 @@ pub fn Session.closing(self) -> List<Text> {
 // The reply is the news, then the command's own answer, and then the board if time has passed.
 pub fn Session.respond(edit self, line: Str) -> List<Text> {
   proved require not @is_over()
+  claim terminates
 
   order = command.parse(line) catch mistake { return [mistake.message] }
   turn_before = @contest.market.turn
@@ -61,6 +62,8 @@ fn Session.obey(edit self, order: Command) -> List<Text> {
     :walk(goal) => {
       if @contest.market.place(:you) == goal { return ["You're already there."] }
       while @contest.market.place(:you) != goal {
+        decreases @contest.market.road.closing_turn() - @contest.market.turn
+
         @contest.walk(goal)
         if @should_pause() { break }
       }
@@ -106,6 +109,8 @@ fn Session.chase(edit self, window: Window) {
   proved require not @is_over()
 
   loop {
+    decreases @contest.market.road.closing_turn() - @contest.market.turn
+
     market = @contest.market
     visit = market.sales[window].next_visit(:you, market.turn) catch reason {
       fail Refused { message: words.refusal(reason, window) }
