@@ -52,6 +52,7 @@ pub type Contest {
   // A rival never holds an errand without an appointment to collect.
   claim every rival in @rivals { rival.plans_every_errand(@market) }
 
+  // Every runner is you or a rival who's playing.
   claim every sale in @market.sales {
     if sale.bag()?.errand is some(errand) and errand.runner != :you {
       any rival in @rivals { rival.seller() == errand.runner }
@@ -83,6 +84,7 @@ pub type Contest {
     every rival in @rivals { not rival.plan.visits(call.window) }
   }
 
+  // The news of a collection is true.
   claim every item in @news { item.event.agrees_with(@market) }
 
   // No two rivals are the same seller.
@@ -257,9 +259,14 @@ fn Contest.finish_turn(edit self, unanswered: [Call]) {
     invariant @keeps_appointments(old self)
     invariant @market.turn == old @market.turn and @market.road == old @market.road
     invariant every seller: Seller { @market.is_one_move(old @market, seller) }
+
+    // Only the rivals before this one have moved.
     invariant every seller: Seller {
       @market.is_idle(old @market, seller) or any at in 0..index { @rivals[at].seller() == seller }
     }
+
+    // The prover finds this by itself, but only by a long search.
+    invariant every rival in @rivals { rival.plans_every_errand(@market) }
 
     if @rivals[index].take_turn(edit @market) is some(window) {
       @news.push(news_of_deal(@market, window))

@@ -53,6 +53,7 @@ pub fn intercept(
   }
 
   for turn in max(start.turn, visit.from)..road.closing_turn() {
+    // No earlier turn had a meeting, so the first one that's found is the earliest.
     invariant every other: Spot {
       if is_meeting(road, start, window, visit, next, other) { other.turn >= turn }
     }
@@ -256,9 +257,6 @@ proof fn detour_adds_paces(stops: [Stop], start: Int, gap: Int, stop: Stop) {
 
   if gap > 0 {
     detour_adds_paces(stops[1..], stops[0].spot.place, gap - 1, stop)
-    prove longer[1..] == stops[1..][..gap - 1] + [stop] + stops[1..][gap - 1..]
-  } else {
-    prove longer[1..] == stops
   }
 }
 
@@ -266,10 +264,7 @@ pub fn Plan.paces(self, start: Place) -> Size {
   claim result == paces_along(@stops, start)
 
   var total = 0, place = start
-  for at, stop in @stops {
-    invariant total <= road_end * at
-    invariant total + paces_along(@stops[at..], place) == paces_along(@stops, start)
-
+  for stop in @stops {
     total += (stop.spot.place - place).abs()
     place = stop.spot.place
   }

@@ -284,7 +284,6 @@ pub fn Rival.consider(edit self, edit market: Market, seller: Seller, window: Wi
   market.delegate(seller, window, errand)
   prove if @plans_legally(old market) { quote.plan.is_legal(market, @seller()) } by {
     prove not @plan.visits(window)
-    prove @plan.is_legal(market, @seller())
     stays_legal(@plan, quote.plan, market, @seller(), window, :collect, quote.collects_on)
   }
 

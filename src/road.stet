@@ -91,14 +91,8 @@ pub fn Road.with_traffic(take lights: List<Light>, start: Fronts) -> Road {
 
   var timetable = List<Fronts>(), fronts = start
   while fronts[bus_count - 1] - bus_length < road_end {
-    invariant are_apart(fronts) and are_bounded(fronts, timetable.size)
-    invariant every turn, each in timetable { are_apart(each) and are_bounded(each, turn) }
     invariant if timetable.last() is some(last) {
       is_fair_drive(last, fronts, lights, timetable.size - 1)
-    }
-
-    invariant every turn in 1..timetable.size {
-      is_fair_drive(timetable[turn - 1], timetable[turn], lights, turn - 1)
     }
 
     next = creep(fronts, lights, timetable.size)
