@@ -35,17 +35,26 @@ You're the `@`. You walk 2 paces a turn and a bus drives 3, so only a red light 
 For a first sale with `--seed 2`, type `wait 11`, `B1`, `B1`, `ask B1`, `hire tunde B1 4` and `wait 8`. Hire early: once you can't catch up, the rivals know it.
 
 ## What's proved
-- A deal only happens within one pace of where the timetable has the window on that turn.
-- A handover follows that seller's offer, and a collection follows the handover, each on a later turn.
-- A collection marks the bag as paid, and nothing changes that sale again.
-- A collection pays the runner exactly the agreed cut, the seller exactly the rest, and nobody else. An agreed errand never changes. The only other money that moves is 3 coins for each bag handed over.
-- A rival who holds an errand always has an appointment to collect it, within reach of the window and once the money is ready. They can always walk to all their appointments in time.
-- A rival bargains hard exactly when the seller has no way to reach the money. All else being equal, they then ask for more and won't haggle. They never ask for the whole price.
+The numbers are those of the rules in NOTES.md.
 
-These hold for calls that return, so they don't rule out a crash.
+- **Reach (1).** A deal only happens within one pace of where the timetable has the window on that turn. From there, a step that's due is never refused.
+- **The steps of a sale (2).** An offer needs a hungry passenger and no live offer. The same seller hands the bag over 2 to 8 turns later, and the money can be collected once the passenger's fumbling is over, by the runner if there is one and otherwise by the seller.
+- **One payment (3).** A collection marks the bag as paid, and nothing changes that sale again.
+- **Cuts (4).** A collection pays the runner exactly the agreed cut, the seller exactly the rest, and nobody else. An agreed errand never changes. The only other money that moves is 3 coins for each bag handed over.
+- **Agreeing a cut (4).** A rival who has time for an errand names a price, and accepts a bid of that price. A hire records the cut that you bid, and accepting a call records the window and the cut of that call. A low bid only offends a rival over that window. You can reach the money of every open call.
+- **Rivals keep their word (5).** A rival who takes an errand has an appointment to collect on the turn that they quoted. No appointment is moved or dropped, and the referee never refuses one, whatever anyone else does. So by closing, a rival has collected every errand that they took.
+- **Hard bargains (6).** A rival bargains hard exactly when the seller has no way to reach the money. All else being equal, they then ask for more and won't haggle. They never ask for the whole price.
+- **One move a turn (7).** In a whole turn, each seller at most walks two paces, or else stands still and deals at one window. Hiring, accepting and a refused deal move nobody and take no time.
+- **Traffic.** Buses keep apart, never reverse, drive at most 3 paces a turn and never run a red light.
+- **No crash.** No seed and no input makes the program panic, and every command comes to an end. This leaves out running out of memory, and assumes what Stet's own libraries claim.
+
+The proofs of the rules stop at `Contest`, which holds the state of the game. They don't say that a line you type reaches it as the right move, or that what's printed describes it.
 
 ## What's only tested
-- Buses keep apart and stop at red lights.
-- Rivals make sales, accept fair bids, and really collect every errand that they accept. That a rival's planned deal is legal is checked each time that it's made.
-- Everyone gets one move a turn, of at most two paces or one deal.
-- Reading commands, and all that's printed.
+- Reading commands, and all that's printed, including the words of a quote or a call, the table, the standings and the winner.
+- How `chase`, `walk` and `wait` are played out over several turns, and that a new call interrupts them.
+- What rivals choose to do: starting sales, calling you, hiring the cheapest runner, going after the money when there's none, and no longer calling once you've failed them.
+- The exact size of a cut that's asked or shouted, and which bids below the asking price are taken.
+- That the buses all get through, so that working out the timetable comes to an end.
+
+No rule relies on a check at run time. The `panic` calls that are left in the code are proved to be out of reach.
