@@ -265,9 +265,6 @@ fn Contest.finish_turn(edit self, unanswered: [Call]) {
       @market.is_idle(old @market, seller) or any at in 0..index { @rivals[at].seller() == seller }
     }
 
-    // The prover finds this by itself, but only by a long search.
-    invariant every rival in @rivals { rival.plans_every_errand(@market) }
-
     if @rivals[index].take_turn(edit @market) is some(window) {
       @news.push(news_of_deal(@market, window))
     }

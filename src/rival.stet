@@ -154,6 +154,7 @@ pub fn Rival.go_after(edit self, market: Market, window: Window, bag: Bag) {
   }
 
   claim if (old self).plans_legally(market) { @plans_legally(market) }
+  claim if (old self).plans_every_errand(market) { @plans_every_errand(market) }
 
   _ = @plan.fit(market.road, spot_of(market, @seller()), window, bag.collection())
 }
