@@ -281,9 +281,6 @@ fn Contest.find_runners(edit self) {
   claim @calls.is_empty() and @only_adds_to(old self)
 
   for index in 0..@rivals.size {
-    invariant @calls.is_empty() and @only_adds_to(old self)
-    invariant every rival in @rivals { rival.is_on_track(@market, @market.turn) }
-
     for window in 0..window_count {
       invariant @calls.is_empty() and @only_adds_to(old self)
       invariant every rival in @rivals { rival.is_on_track(@market, @market.turn) }
