@@ -163,6 +163,21 @@ test "a call that's only repeated doesn't interrupt" {
   expect session.contest.market.turn == 8 and session.contest.calls.size == 1
 }
 
+test "a call whose cut has changed is shouted again, and interrupts" {
+  // Mansa and Tunde both count on Kofi, who only has time for one of them.
+  slow = Passenger { ..usual, fumbling: 20 }
+  var session = session_on(one_stop(3, [40, 9, 61, 11], [slow, slow]), Character.all)
+  expect session.respond("wait 3")
+    .has(`Turn 3: Tunde shouts: "9 coins if you'll collect at A2 for me!"`)
+  expect session.respond("wait 3")[..2] == [
+    "Turn 3: Kofi agreed to collect at A1 for Mansa, for a cut of 9.",
+    `Turn 4: Tunde shouts: "6 coins if you'll collect at A2 for me!"`,
+  ]
+
+  expect session.respond("accept a2")
+    == ["Turn 4: You agreed to collect at A2 for Tunde, for a cut of 6."]
+}
+
 test "the table warns of a sale that you couldn't finish alone" {
   var session = session_on(one_stop(3, [9, 70, 70, 70]))
   expect session.respond("look").last()
