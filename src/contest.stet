@@ -20,6 +20,15 @@ pub spec fn Call.is_honest(self, market: Market) -> Bool {
     and plan.can_catch(market, :you, @window, bag.collection())
 }
 
+// The news has this very call, and no later one for its window.
+spec fn Call.is_latest_shout(self, news: [News]) -> Bool {
+  any at, item in news {
+    item.event == :called(self) and every later in at + 1..news.size {
+      not (news[later].event is :called(other) and other.window == @window)
+    }
+  }
+}
+
 pub type NoCall {}
 
 pub type Event =
@@ -78,6 +87,9 @@ pub type Contest {
   claim every at, call in @calls {
     every other in 0..at { @calls[other].window != call.window }
   }
+
+  // What you'd agree to by accepting is what was last shouted for that window.
+  claim every call in @calls { call.is_latest_shout(@news) }
 
   // Nobody calls for a runner at a window that a rival plans to visit.
   claim every call in @calls {
@@ -312,8 +324,8 @@ fn Contest.renew_calls(edit self, earlier: [Call]) {
     }
 
     call = Call { seller: bag.seller, window, cut }
-    @calls.push(call)
     if not earlier.any(each => each.window == window) { @report(:called(call)) }
+    @calls.push(call)
   }
 }
 
@@ -366,6 +378,9 @@ fn Contest.report_losses(edit self) {
 
 fn Contest.report(edit self, event: Event) {
   proved require event.agrees_with(@market)
+  proved require if event is :called(call) {
+    every open in @calls { open.window != call.window }
+  }
 
   @news.push(News { turn: @market.turn, event })
 }
