@@ -24,6 +24,6 @@
 - A rival never moves an appointment to make room for an errand, and only starts sales within 16 paces.
 - A rival who needs a runner calls you first, if you can catch up, and hires the cheapest rival if you spend a turn without accepting. The cut is that rival's price, or half the bag's if there's nobody else.
 - If no other rival can take the errand either, the rival goes after the money, if there's still time.
-- A new call interrupts a chase, a walk or a wait.
+- A call that nobody takes stays open, and is shouted again if its cut changes. Each shout interrupts a chase, a walk or a wait.
 - If you let a rival's money ride off, nobody calls you again.
 - Quitting, or the end of the input, shows the purses but names no winner. Equal purses tie.

@@ -223,7 +223,8 @@ pub fn Contest.stand(edit self) {
   proved require not @market.is_closed()
   claim @market.turn == old @market.turn + 1 and @market.is_idle(old @market, :you)
 
-  @finish_turn(@close_calls())
+  @calls.clear()
+  @finish_turn()
 }
 
 pub fn Contest.walk(edit self, goal: Place) {
@@ -232,9 +233,9 @@ pub fn Contest.walk(edit self, goal: Place) {
   claim @market.turn == old @market.turn + 1
   claim @market.place(:you) == start + min(max(goal - start, -2), 2)
 
-  unanswered = @close_calls()
+  @calls.clear()
   @market.walk(:you, goal)
-  @finish_turn(unanswered)
+  @finish_turn()
 }
 
 // If the deal is refused, the turn doesn't pass.
@@ -248,13 +249,12 @@ pub fn Contest.deal(edit self, step: Step, window: Window) {
 
   @market.deal(:you, step, window)
   @news.push(news_of_deal(@market, window))
-  @finish_turn(@close_calls())
+  @calls.clear()
+  @finish_turn()
 }
 
-fn Contest.close_calls(edit self) -> List<Call> { replace(edit @calls, []) }
-
 // You have moved, so you win any tie for a window. Now the rivals move, and then the buses.
-fn Contest.finish_turn(edit self, unanswered: [Call]) {
+fn Contest.finish_turn(edit self) {
   proved require not @market.is_closed()
   proved require @calls.is_empty()
   claim @keeps_appointments(old self)
@@ -284,7 +284,7 @@ fn Contest.finish_turn(edit self, unanswered: [Call]) {
 
   @market.end_turn()
   @report_losses()
-  @renew_calls(unanswered)
+  @renew_calls()
 }
 
 // Each rival with a loose bag hires the cheapest of the others, at their asking price.
@@ -308,7 +308,7 @@ fn Contest.find_runners(edit self) {
 
 // Rivals try you first, for what another rival would cost. If they have nobody else,
 // they offer half the price.
-fn Contest.renew_calls(edit self, earlier: [Call]) {
+fn Contest.renew_calls(edit self) {
   proved require @calls.is_empty()
   claim @market == old @market and identical(@rivals, old @rivals)
 
@@ -323,10 +323,25 @@ fn Contest.renew_calls(edit self, earlier: [Call]) {
       none => @market.sales[window].passenger.price / 2
     }
 
-    call = Call { seller: bag.seller, window, cut }
-    if not earlier.any(each => each.window == window) { @report(:called(call)) }
-    @calls.push(call)
+    @open_call(Call { seller: bag.seller, window, cut })
   }
+}
+
+// A call that still stands isn't shouted again, unless its cut has changed.
+fn Contest.open_call(edit self, call: Call) {
+  proved require call.is_honest(@market) and every open in @calls { open.window != call.window }
+  proved require every rival in @rivals { not rival.plan.visits(call.window) }
+  claim @calls == old @calls + [call] and @market == old @market and identical(@rivals, old @rivals)
+
+  if not @has_shouted(call) { @report(:called(call)) }
+  @calls.push(call)
+}
+
+fn Contest.has_shouted(self, call: Call) -> Bool {
+  claim result == call.is_latest_shout(@news)
+
+  latest = @news.last_where(item => item.event is :called(other) and other.window == call.window)
+  latest?.event == :called(call)
 }
 
 // Once you've let a rival's money ride off, none of them will trust you.
@@ -381,6 +396,8 @@ fn Contest.report(edit self, event: Event) {
   proved require if event is :called(call) {
     every open in @calls { open.window != call.window }
   }
+
+  claim if event is :called(call) { call.is_latest_shout(@news) }
 
   @news.push(News { turn: @market.turn, event })
 }
