@@ -138,6 +138,12 @@ test "the table says when your offer will lapse" {
     == "  A1    12        4  done         t2 at 9      t6 at 9      hand it by t8"
 }
 
+test "a handover that you can't make leaves the Collect column empty" {
+  var session = session_on(open_road([9, 70, 70, 70]))
+  expect session.respond("offer a1").last()
+    == "  A1    12        4  done         can't catch               hand it by t8"
+}
+
 test "a call interrupts a walk" {
   var session = session_on(one_stop(3, [30, 9, 61, 39]), [:mansa, :tunde])
   expect session.respond("walk 60")
