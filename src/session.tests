@@ -1,5 +1,5 @@
 import random
-import ./fixtures { asleep, one_stop, open_road, usual }
+import ./fixtures { asleep, drawn_market, one_stop, open_road, usual }
 import ./market { Market }
 import ./rival { Character }
 import ./sale { Passenger, Seller }
@@ -231,5 +231,42 @@ test "whatever you type, the purses add up and rivals keep their word" (seed: u3
   expect Seller.all.sum(seller => market.purse(seller)) == total
   for news in session.contest.news {
     if news.event is :hired(_, errand, window) { expect errand.runner == :you or paid.has(window) }
+  }
+}
+
+// Chases the window on a copy of the session, and says when and where each step was taken.
+fn chased_cells(take session: Session, name: Str, steps_done: Size) -> List<Text> {
+  now = session.contest.market.turn
+  var chaser = session, cells = List.filled(steps_done, Text("done"))
+  while cells.size < 3 {
+    if chaser.respond(name) == ["You can't catch up with {name}."] {
+      cells.push("can't catch")
+      cells.grow_to(3, "")
+    } else {
+      dealt_on = chaser.contest.market.turn - 1
+      place = chaser.contest.market.place(:you)
+      cells.push(if dealt_on == now { "NOW" } else { "t{dealt_on} at {place}" })
+    }
+  }
+
+  cells
+}
+
+test "under each heading, the table has just what a chase then does" (seed: u32) {
+  set_time_limit(120s)
+
+  // There are no rivals, so nobody gets in first.
+  var session = session_on(drawn_market(seed)), rng = random.stream(seed, 1)
+  while not session.is_over() and session.contest.market.turn < 30 {
+    lines = session.respond("look")
+    if lines.find_where(line => line.contains("Fumbles")) is some(top) {
+      columns = ["Offer", "Hand", "Collect"].filter_map(title => lines[top].find_bytes(title))
+      for row in lines[top + 1..].filter(line => not line.starts_with("Bus")) {
+        cells = columns.map(at => Text(row.pad_end(80)[at..at + 13].trim()))
+        expect cells == chased_cells(session, row[2..4], cells.count(cell => cell == "done"))
+      }
+    }
+
+    _ = session.respond(random_line(session.contest.market, edit rng))
   }
 }
