@@ -4,7 +4,7 @@ import ./market { Market }
 import ./picture
 import ./plan
 import ./road { Bus, Window, bus_count, road_end, window_name, windows_per_bus }
-import ./sale { Offer, Seller, Visit }
+import ./sale { Offer, Seller, Step, Visit }
 
 pub fn draw(contest: Contest) -> List<Text> {
   market = contest.market
@@ -79,6 +79,7 @@ fn step_cells(market: Market, window: Window) -> List<Text>? {
   visit = sale.next_visit(:you, market.turn) catch _ { return none }
   if visit.step == :offer and plan.chase(market, :you, window, visit) is none { return none }
   var cells = List.filled(Int(visit.step), Text("done")) + outlook(market, window, visit)
+  cells.grow_to(Step.all.size, "")  // A note goes after the last column.
   if visit.step == :hand { cells.push("hand it by t{visit.until}") }
   if sale.bag()?.errand is some(errand) { cells.push("your cut is {errand.cut}") }
   cells
