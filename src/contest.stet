@@ -82,6 +82,9 @@ pub type Contest {
     }
   }
 
+  // Nobody gives away a cut of yours, or signs you up as a runner.
+  claim every pub method except [hire, accept] { adds_no_errand_of_yours(old @market, @market) }
+
   // You can answer any call that's open, and a window has at most one.
   claim every call in @calls { call.is_honest(@market) }
   claim every at, call in @calls {
@@ -108,6 +111,17 @@ pub spec fn Contest.keeps_appointments(self, earlier: Contest) -> Bool {
   @rivals.size == earlier.rivals.size and every at, rival in earlier.rivals {
     @rivals[at].character == rival.character and every stop in rival.plan.stops {
       @rivals[at].plan.stops.has(stop) or stop.is_kept(earlier.market, @market)
+    }
+  }
+}
+
+// Each errand in which you're the seller or the runner was already agreed in the earlier market.
+spec fn adds_no_errand_of_yours(earlier: Market, later: Market) -> Bool {
+  every window in 0..window_count {
+    if later.sales[window].bag() is some(bag)
+        and bag.errand is some(errand)
+        and (bag.seller == :you or errand.runner == :you) {
+      earlier.sales[window].bag() == bag
     }
   }
 }
@@ -257,7 +271,7 @@ pub fn Contest.deal(edit self, step: Step, window: Window) {
 fn Contest.finish_turn(edit self) {
   proved require not @market.is_closed()
   proved require @calls.is_empty()
-  claim @keeps_appointments(old self)
+  claim @keeps_appointments(old self) and adds_no_errand_of_yours(old @market, @market)
   claim @market.turn == old @market.turn + 1 and @market.road == old @market.road
   claim @market.is_idle(old @market, :you)
   claim every seller: Seller { @market.is_one_move(old @market, seller) }
@@ -268,7 +282,7 @@ fn Contest.finish_turn(edit self) {
       rival.is_on_track(@market, if at < index { @market.turn + 1 } else { @market.turn })
     }
 
-    invariant @keeps_appointments(old self)
+    invariant @keeps_appointments(old self) and adds_no_errand_of_yours(old @market, @market)
     invariant @market.turn == old @market.turn and @market.road == old @market.road
     invariant every seller: Seller { @market.is_one_move(old @market, seller) }
 
@@ -291,10 +305,12 @@ fn Contest.finish_turn(edit self) {
 fn Contest.find_runners(edit self) {
   proved require @calls.is_empty()
   claim @calls.is_empty() and @only_adds_to(old self)
+  claim adds_no_errand_of_yours(old @market, @market)
 
   for index in 0..@rivals.size {
     for window in 0..window_count {
       invariant @calls.is_empty() and @only_adds_to(old self)
+      invariant adds_no_errand_of_yours(old @market, @market)
       invariant every rival in @rivals { rival.is_on_track(@market, @market.turn) }
 
       bag = @rivals[index].loose_bag(@market, window) else continue
