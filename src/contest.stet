@@ -126,6 +126,20 @@ spec fn adds_no_errand_of_yours(earlier: Market, later: Market) -> Bool {
   }
 }
 
+// A live offer of yours, a bag of yours with no runner and a finished sale are all as they were.
+spec fn leaves_your_sales(earlier: Market, later: Market) -> Bool {
+  every window in 0..window_count {
+    is_off_limits = match earlier.sales[window].stage {
+      :open => false
+      :offered(offer) => offer.seller == :you and earlier.turn <= offer.made_at + 8
+      :owing(bag) => bag.seller == :you and bag.errand is none
+      :paid(_) => true
+    }
+
+    if is_off_limits { later.sales[window] == earlier.sales[window] }
+  }
+}
+
 // No time has passed, nobody has moved, and every appointment still stands.
 spec fn Contest.only_adds_to(self, earlier: Contest) -> Bool {
   @market.turn == earlier.market.turn
@@ -260,6 +274,9 @@ pub fn Contest.deal(edit self, step: Step, window: Window) {
     == (earlier.road.is_within_reach(earlier.place(:you), window, earlier.turn)
       and earlier.sales[window].allows(:you, step, earlier.turn))
   claim if succeeds { @market.turn == earlier.turn + 1 } else { identical(self, old self) }
+  claim if succeeds {
+    @market.sales[window].is_step_from(earlier.sales[window], :you, step, earlier.turn)
+  }
 
   @market.deal(:you, step, window)
   @news.push(news_of_deal(@market, window))
@@ -271,7 +288,8 @@ pub fn Contest.deal(edit self, step: Step, window: Window) {
 fn Contest.finish_turn(edit self) {
   proved require not @market.is_closed()
   proved require @calls.is_empty()
-  claim @keeps_appointments(old self) and adds_no_errand_of_yours(old @market, @market)
+  claim @keeps_appointments(old self)
+  claim adds_no_errand_of_yours(old @market, @market) and leaves_your_sales(old @market, @market)
   claim @market.turn == old @market.turn + 1 and @market.road == old @market.road
   claim @market.is_idle(old @market, :you)
   claim every seller: Seller { @market.is_one_move(old @market, seller) }
@@ -283,6 +301,7 @@ fn Contest.finish_turn(edit self) {
     }
 
     invariant @keeps_appointments(old self) and adds_no_errand_of_yours(old @market, @market)
+    invariant leaves_your_sales(old @market, @market)
     invariant @market.turn == old @market.turn and @market.road == old @market.road
     invariant every seller: Seller { @market.is_one_move(old @market, seller) }
 
@@ -305,12 +324,13 @@ fn Contest.finish_turn(edit self) {
 fn Contest.find_runners(edit self) {
   proved require @calls.is_empty()
   claim @calls.is_empty() and @only_adds_to(old self)
-  claim adds_no_errand_of_yours(old @market, @market)
+  claim adds_no_errand_of_yours(old @market, @market) and leaves_your_sales(old @market, @market)
 
   for index in 0..@rivals.size {
     for window in 0..window_count {
       invariant @calls.is_empty() and @only_adds_to(old self)
       invariant adds_no_errand_of_yours(old @market, @market)
+      invariant leaves_your_sales(old @market, @market)
       invariant every rival in @rivals { rival.is_on_track(@market, @market.turn) }
 
       bag = @rivals[index].loose_bag(@market, window) else continue
