@@ -20,7 +20,7 @@ Bus B stops at 14-18 (t13-18); gone by t37
   B3     9        2  NOW          t15 at 18    t17 at 19
 ```
 
-You're the `@`. You walk 2 paces a turn and a bus drives 3, so only a red light lets you catch up. The table says when and where you'd take each step if you chased just that window. "Fumbles" is how many turns the passenger takes to find the money.
+You're the `@`. You walk 2 paces a turn and a bus drives 3, so only a red light lets you catch up. The table says when and where you'd take each step if you chased just that window. A chase offers at the first chance, so where the table says "can't catch", an offer at a later red light may still work. "Fumbles" is how many turns the passenger takes to find the money.
 
 | Type | To |
 |-|-|
@@ -37,13 +37,13 @@ For a first sale with `--seed 2`, type `wait 11`, `B1`, `B1`, `ask B1`, `hire tu
 ## What's proved
 The numbers are those of the rules in NOTES.md.
 
-- **Reach (1).** A deal only happens within one pace of where the timetable has the window on that turn. From there, a step that's due is never refused.
+- **Reach (1).** A deal only happens within one pace of where the timetable has the window on that turn. From there, a step that's due is never refused, and it's the step that you asked for that's taken.
 - **The steps of a sale (2).** An offer needs a hungry passenger and no live offer. The same seller hands the bag over 2 to 8 turns later, and the money can be collected once the passenger's fumbling is over, by the runner if there is one and otherwise by the seller.
 - **One payment (3).** A collection marks the bag as paid, and nothing changes that sale again.
 - **Cuts (4).** A collection pays the runner exactly the agreed cut, the seller exactly the rest, and nobody else. An agreed errand never changes. The only other money that moves is 3 coins for each bag handed over.
-- **Agreeing a cut (4).** A rival who has time for an errand names a price, and accepts a bid of that price. A hire records the cut that you bid, and accepting a call records the window and the cut of that call. A low bid only offends a rival over that window. You can reach the money of every open call.
-- **Rivals keep their word (5).** A rival who takes an errand has an appointment to collect on the turn that they quoted. No appointment is moved or dropped, and the referee never refuses one, whatever anyone else does. So by closing, a rival has collected every errand that they took.
-- **Hard bargains (6).** A rival bargains hard exactly when the seller has no way to reach the money. All else being equal, they then ask for more and won't haggle. They never ask for the whole price.
+- **Agreeing a cut (4).** A rival who has time for an errand names a price, and accepts a bid of that price if it's your next move. A hire records the cut that you bid, and accepting a call records the cut that was last shouted for that window. There's no other way for you to get a runner, or to become one. A low bid only offends a rival over that window. You can reach the money of any one open call, if you drop everything else.
+- **Rivals keep their word (5).** A rival who takes an errand has an appointment to collect on the turn that they'd have quoted just then. No appointment is moved or dropped, and the referee never refuses one, whatever anyone else does. So by closing, a rival has collected every errand that they took.
+- **Hard bargains (6).** A rival bargains hard exactly when the seller couldn't reach the money even by dropping everything else. All else being equal, they then ask for more and won't haggle. They never ask for the whole price.
 - **One move a turn (7).** In a whole turn, each seller at most walks two paces, or else stands still and deals at one window. Hiring, accepting and a refused deal move nobody and take no time.
 - **Traffic.** Buses keep apart, never reverse, drive at most 3 paces a turn and never run a red light.
 - **No crash.** No seed and no input makes the program panic, and every command comes to an end. This leaves out running out of memory, and assumes what Stet's own libraries claim.
@@ -52,7 +52,7 @@ The proofs of the rules stop at `Contest`, which holds the state of the game. Th
 
 ## What's only tested
 - Reading commands, and all that's printed, including the words of a quote or a call, the table, the standings and the winner.
-- How `chase`, `walk` and `wait` are played out over several turns, and that a new call interrupts them.
+- How `chase`, `walk` and `wait` are played out over several turns, and that a shout interrupts them.
 - What rivals choose to do: starting sales, calling you, hiring the cheapest runner, going after the money when there's none, and no longer calling once you've failed them.
 - The exact size of a cut that's asked or shouted, and which bids below the asking price are taken.
 - That the buses all get through, so that working out the timetable comes to an end.
