@@ -4,8 +4,8 @@
 - SPEC.md doesn't say what happens to a cut if the runner never collects. Here a cut comes out of the bag's price when it's collected, so nobody is paid for a failed errand. So you can accept a call just to make a rival lose the bag, and all that it costs you is later calls.
 - It only speaks of you hiring rivals. Here they also hire each other, and you.
 - Should a quote bind a rival for the rest of the turn? Here hiring them for one window can change their price for another, or rule it out, without a word. With `--seed 1824`, type `A3`, `A3`, `A1`, `A1` and `ask A3`, and Mansa asks 2. After `hire mansa A1 2`, she takes `hire mansa A3 2` as an insult, and wants 5. She could name her new price without taking offence.
-- Should the table and `chase` hold back an offer until the sale can be finished, as rivals do? Here they take the first chance. With `--seed 4`, the first table says "can't catch" for A2's handover, which you could make where its bus stops at 36-40.
-- Should a rival give up a sale when its runner has become busy? Here they hand the bag over anyway, and lose about 1 bag in 150.
+- Should the table and `chase` hold back an offer until the sale can be finished, as rivals do? Here they take the first chance. With `--seed 42`, the first table says "can't catch" for A3's handover, yet `walk 30` and then `A3` three times makes the whole sale.
+- Should a rival give up a sale when its runner has become busy? Here they guess at a runner when they make the offer, and hand the bag over regardless. They lose about 1 bag in 170.
 - Should a line have a longest length? Here it has none, so piping in 100 MB without a line break can take 1 GB of memory.
 
 ## Rules that must always hold
