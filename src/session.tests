@@ -270,3 +270,52 @@ test "under each heading, the table has just what a chase then does" (seed: u32)
     _ = session.respond(random_line(session.contest.market, edit rng))
   }
 }
+
+fn after_typing(seed: u32, lines: [Str]) -> Session {
+  var session = Session(Contest.draw(seed))
+  for line in lines { _ = session.respond(line) }
+  session
+}
+
+// The window's row in the table, from the Offer column on.
+fn Session.row(self, name: Str) -> Text? {
+  lines = board.draw(@contest)
+  row = try lines.first_where(line => line.starts_with("  {name} "))
+  Text(row[lines.filter_map(line => line.find_bytes("Offer"))[0]..])
+}
+
+test "a chase holds back an offer until the sale can be finished" {
+  var session = after_typing(42, [])
+  expect session.row("A2") == "t6 at 24     t14 at 38    t26 at 60"
+  expect session.row("A3") == "t14 at 40    t16 at 41    t27 at 61"
+  expect session.respond("A3").has("Turn 14: You offered chips to A3.")
+  expect session.respond("A3").has("Turn 16: You handed a bag to A3.")
+  expect session.respond("A3").has("Turn 27: You collected 14 from A3.")
+}
+
+test "a chase holds back a handover until the money can be collected" {
+  var session = after_typing(46, [])
+  expect session.row("A1") == "t2 at 12     t4 at 14     t7 at 18"
+  expect session.row("A2") == "t3 at 17     t10 at 29    t26 at 59"
+  _ = session.respond("A2")
+  expect session.contest.market.turn == 4
+  expect session.row("A2") == "done         t10 at 29    t26 at 59    hand it by t11"
+  expect session.respond("A2").has("Turn 10: You handed a bag to A2.")
+  expect session.respond("A2").any(line => line.starts_with("Turn 25:") and line.contains("shouts"))
+  expect session.contest.market.turn == 25
+  expect session.respond("A2").has("Turn 26: You collected 19 from A2.")
+}
+
+test "a sale that can't be finished is taken as far as it can go" {
+  expect after_typing(54, []).row("A2") == "t6 at 24     t14 at 38    can't catch"
+
+  var session = after_typing(24, [])
+  expect session.row("A2") == "t1 at 11     can't catch"
+  expect session.respond("A2").has("Turn 1: You offered chips to A2.")
+}
+
+test "an offer is made at once, even if it leads nowhere" {
+  var session = after_typing(42, ["wait"])
+  expect session.respond("offer A3").has("Turn 1: You offered chips to A3.")
+  expect session.row("A3") == "done         can't catch               hand it by t9"
+}
