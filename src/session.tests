@@ -3,6 +3,7 @@ import ./fixtures { asleep, drawn_market, one_stop, open_road, usual }
 import ./market { Market }
 import ./rival { Character }
 import ./sale { Passenger, Seller }
+import ./ways
 
 fn session_on(market: Market, rivals: [Character] = []) -> Session {
   var rng = random.new(1)
@@ -190,12 +191,16 @@ test "the table warns of a sale that you couldn't finish alone" {
     == "  A1    12        4  NOW          t2 at 9      can't catch"
 }
 
-// Picks a command about a window on the road, so that most of them do something.
-fn random_line(market: Market, edit rng: random.Rng) -> Text {
+fn random_window(market: Market, edit rng: random.Rng) -> Window {
   in_sight = List
     .filled_by(road.window_count, window => window)
     .filter(window => market.window_place(window) is not none)
-  name = road.window_name(rng.choice(in_sight) else 0)
+  rng.choice(in_sight) else 0
+}
+
+// Picks a command about a window on the road, so that most of them do something.
+fn random_line(market: Market, edit rng: random.Rng) -> Text {
+  name = road.window_name(random_window(market, edit rng))
   match rng.below(12) {
     0 => "wait"
     1 => "walk {(market.place(:you) + rng.between(-6, 6)).clamp(0, 70)}"
@@ -318,4 +323,24 @@ test "an offer is made at once, even if it leads nowhere" {
   var session = after_typing(42, ["wait"])
   expect session.respond("offer A3").has("Turn 1: You offered chips to A3.")
   expect session.row("A3") == "done         can't catch               hand it by t9"
+}
+
+test "the table shows the best of all the ways through a sale" (seed: u32) {
+  set_time_limit(120s)
+  var session = Session(Contest.draw(seed)), rng = random.stream(seed, 1)
+  while not session.is_over() {
+    market = copy session.contest.market
+    window = random_window(market, edit rng)
+    if session.row(road.window_name(window)) is some(row) and not row.contains("will, for") {
+      var cells = List.filled(row.count("done"), Text("done"))
+      for spot in ways.best_way(market, window) {
+        cells.push(if spot.turn == market.turn { "NOW" } else { "t{spot.turn} at {spot.place}" })
+      }
+
+      if cells.size < 3 { cells.push("can't catch") }
+      expect row.pad_end(39)[..39] == cells.map(cell => cell.pad_end(13)).join("").pad_end(39)
+    }
+
+    _ = session.respond(random_line(market, edit rng))
+  }
 }
