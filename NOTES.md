@@ -4,7 +4,6 @@
 - SPEC.md doesn't say what happens to a cut if the runner never collects. Here a cut comes out of the bag's price when it's collected, so nobody is paid for a failed errand. So you can accept a call just to make a rival lose the bag, and all that it costs you is later calls.
 - It only speaks of you hiring rivals. Here they also hire each other, and you.
 - Should a quote bind a rival for the rest of the turn? Here hiring them for one window can change their price for another, or rule it out, without a word. With `--seed 1824`, type `A3`, `A3`, `A1`, `A1` and `ask A3`, and Mansa asks 2. After `hire mansa A1 2`, she takes `hire mansa A3 2` as an insult, and wants 5. She could name her new price without taking offence.
-- Should the table and `chase` hold back an offer until the sale can be finished, as rivals do? Here they take the first chance. With `--seed 42`, the first table says "can't catch" for A3's handover, yet `walk 30` and then `A3` three times makes the whole sale.
 - Should a rival give up a sale when its runner has become busy? Here they guess at a runner when they make the offer, and hand the bag over regardless. They lose about 1 bag in 170.
 - Should a line have a longest length? Here it has none, so piping in 100 MB without a line break can take 1 GB of memory.
 
@@ -16,9 +15,11 @@
 5. A rival only accepts an errand with a plan that reaches the window in time, and then keeps to it.
 6. A rival asks for more when you can't catch up, but never for the whole price.
 7. Rivals walk no faster than you, and like you they either walk or deal in a turn.
+8. The table says "can't catch" only where no way of walking and waiting would get you through that step, and a chase does what the table says.
 
 ## Other rules
 - A passenger takes the bag 2 to 8 turns after an offer. Nobody else can deal there meanwhile, and then the offer lapses at no cost.
+- While your offer stands, the table and a chase go by that offer, even if letting it lapse and offering again would get farther.
 - You move before the rivals, so you win a tie for a window.
 - Asking, hiring, accepting and a refused command take no time. Sellers can bargain at any distance.
 - A quote holds until a turn passes, or that rival takes another errand or is offended over this one.

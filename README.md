@@ -20,11 +20,13 @@ Bus B stops at 14-18 (t13-18); gone by t37
   B3     9        2  NOW          t15 at 18    t17 at 19
 ```
 
-You're the `@`. You walk 2 paces a turn and a bus drives 3, so only a red light lets you catch up. The table says when and where you'd take each step if you chased just that window. A chase offers at the first chance, so where the table says "can't catch", an offer at a later red light may still work. "Fumbles" is how many turns the passenger takes to find the money.
+You're the `@`. You walk 2 paces a turn and a bus drives 3, so only a red light lets you catch up. The table says when and where you'd take each step if you chased just that window. "Fumbles" is how many turns the passenger takes to find the money.
+
+The table and a chase get as far through a sale as you could, if you did nothing else and no rival got in first. So "can't catch" means that no way of walking and waiting gets you through that step, and a chase may walk on, or stand and wait, past a chance to deal. Of the ways that get that far, it takes the earliest offer, then the earliest handover, then the earliest collection, each at the place farthest down the road. `offer`, `hand` and `collect` don't wait: they take the step at once, even if it leads nowhere.
 
 | Type | To |
 |-|-|
-| `B1` or `chase B1` | run to meet that window, and take the next step there |
+| `B1` or `chase B1` | go to meet that window, and take the next step when and where the table says |
 | `offer B1`, `hand B1`, `collect B1` | take a step now, from within 1 pace |
 | `walk 40`, `wait 5`, or an empty line | walk to a place, or stand still |
 | `ask B1` | hear each rival's price for collecting your money |

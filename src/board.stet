@@ -1,10 +1,11 @@
 // What you see before each move: the purses, the road, and what you could do at each window.
 import ./contest { Call, Contest }
+import ./course
 import ./market { Market }
 import ./picture
 import ./plan
 import ./road { Bus, Window, bus_count, road_end, window_name, windows_per_bus }
-import ./sale { Offer, Seller, Step, Visit }
+import ./sale { Seller, Step }
 
 pub fn draw(contest: Contest) -> List<Text> {
   market = contest.market
@@ -77,30 +78,16 @@ fn step_cells(market: Market, window: Window) -> List<Text>? {
   }
 
   visit = sale.next_visit(:you, market.turn) catch _ { return none }
-  if visit.step == :offer and plan.chase(market, :you, window, visit) is none { return none }
-  var cells = List.filled(Int(visit.step), Text("done")) + outlook(market, window, visit)
+  spots = course.best(market, window, visit)
+  if visit.step == :offer and spots.is_empty() { return none }
+  var cells = List.filled(Int(visit.step), Text("done"))
+  for spot in spots {
+    cells.push(if spot.turn == market.turn { "NOW" } else { "t{spot.turn} at {spot.place}" })
+  }
+
+  if cells.size < Step.all.size { cells.push("can't catch") }
   cells.grow_to(Step.all.size, "")  // A note goes after the last column.
   if visit.step == :hand { cells.push("hand it by t{visit.until}") }
   if sale.bag()?.errand is some(errand) { cells.push("your cut is {errand.cut}") }
   cells
-}
-
-// Follows a sale as if you chased it and did nothing else, with a cell for each step that's left.
-fn outlook(market: Market, window: Window, first: Visit) -> List<Text> {
-  var cells = List<Text>(), start = plan.spot_of(market, :you), visit = first
-  loop {
-    decreases 2 - Int(visit.step)
-
-    meeting = plan.intercept(market.road, start, window, visit) else return cells + ["can't catch"]
-
-    cells.push(
-      if meeting.turn == market.turn { "NOW" } else { "t{meeting.turn} at {meeting.place}" }
-    )
-    start = meeting.after_deal()
-    visit = match visit.step {
-      :offer => Offer { seller: :you, made_at: meeting.turn }.handover()
-      :hand => market.sales[window].passenger.collection(meeting.turn)
-      :collect => return cells
-    }
-  }
 }

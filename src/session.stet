@@ -2,8 +2,8 @@
 import ./board
 import ./command { Command }
 import ./contest { Contest }
+import ./course
 import ./market { OutOfReach }
-import ./plan
 import ./rival { Declined }
 import ./road { Window }
 import ./sale { BadErrand, Errand, Refusal, Step }
@@ -104,7 +104,7 @@ fn Session.deal(edit self, step: Step, window: Window) {
   }
 }
 
-// Runs to the earliest meeting and takes the next step there, unless someone else gets in first.
+// Follows the best course through the sale, and takes its next step, unless a rival gets in first.
 fn Session.chase(edit self, window: Window) {
   proved require not @is_over()
 
@@ -116,7 +116,7 @@ fn Session.chase(edit self, window: Window) {
       fail Refused { message: words.refusal(reason, window) }
     }
 
-    meeting = plan.chase(market, :you, window, visit)
+    meeting = course.best(market, window, visit).first()
       else fail Refused { message: "You can't catch up with {road.window_name(window)}." }
 
     if meeting.turn == market.turn { return @deal(visit.step, window) }

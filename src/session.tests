@@ -49,7 +49,7 @@ test "a bag that rides off unpaid is a loss" {
     == "The last bus has gone. It's a tie between Mansa, Kofi and Tunde."
 }
 
-test "a chase takes each step at the first chance" {
+test "a chase takes each step at the first chance, if that finishes the sale" {
   var session = session_on(one_stop(12, [1, 70, 70, 70]))
   expect session.respond("look").last_items(2) == [
     "Bus A stops at 8-12 (t0-12); gone by t33",
@@ -317,6 +317,14 @@ test "a sale that can't be finished is taken as far as it can go" {
   var session = after_typing(24, [])
   expect session.row("A2") == "t1 at 11     can't catch"
   expect session.respond("A2").has("Turn 1: You offered chips to A2.")
+}
+
+test "a chase that's holding back stops when a rival gets in first" {
+  var session = after_typing(31, [])
+  expect session.row("A3") == "t14 at 40    t16 at 41    t27 at 61"
+  reply = session.respond("A3")
+  expect reply.has("Turn 7: Mansa offered chips to A3.") and reply.has("A3 is dealing with Mansa.")
+  expect session.contest.market.turn == 8
 }
 
 test "an offer is made at once, even if it leads nowhere" {

@@ -14,7 +14,7 @@ pub const introduction = """
   """
 
 pub const help = """
-  B2 or chase B2  run to meet window B2, and take the next of these steps there:
+  B2 or chase B2  go to meet window B2, and take the next of these steps there:
   offer B2        make an offer. For each step, you have to be within 1 pace
   hand B2         hand over the bag, 2 to 8 turns after your offer
   collect B2      take the money, once the passenger has stopped fumbling for it
@@ -27,7 +27,9 @@ pub const help = """
   Asking and hiring take no time, and cost more once you can't catch up.
   On a bus, a number is a window for you, and m, k or t is a rival's. The table
   says when and where you'd take each step if you chased just that window:
-  "t12 at 40" is turn 12, at 40 paces.
+  "t12 at 40" is turn 12, at 40 paces. A chase gets as far through the sale as
+  you could, so it may walk on or wait past a chance to deal. But offer, hand and
+  collect don't wait: they take the step at once, even if it leads nowhere.
   """
 
 pub fn event(market: Market, happened: Event) -> Text {
