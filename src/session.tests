@@ -352,3 +352,36 @@ test "the table shows the best of all the ways through a sale" (seed: u32) {
     _ = session.respond(random_line(market, edit rng))
   }
 }
+
+// Mansa asks 2 for A3, and then takes an errand at A1 that puts her price up.
+fn after_stale_quote() -> Session {
+  var session = after_typing(1824, ["A3", "A3", "A1", "A1"])
+  expect session.respond("ask A3")[0].ends_with(`Call it 2."`)
+  _ = session.respond("hire mansa A1 2")
+  session
+}
+
+test "bidding a price that has since gone up doesn't offend, so you can still haggle" {
+  var session = after_stale_quote()
+  expect session.respond("hire mansa A3 2") == [`Mansa: "Things have changed. Now it's 4."`]
+  expect session.respond("hire mansa A3 3")
+    == ["Turn 9: Mansa agreed to collect at A3 for you, for a cut of 3."]
+}
+
+test "bidding the old price again, after hearing the new one, offends" {
+  var session = after_stale_quote()
+  expect session.respond("hire mansa A3 2") == [`Mansa: "Things have changed. Now it's 4."`]
+  expect session.respond("hire mansa A3 2") == [`Mansa: "Don't insult me. Now it's 5."`]
+}
+
+test "a price that was named on an earlier turn doesn't offend" {
+  var session = after_typing(2, ["wait 11", "B1", "B1", "ask B1", "wait 3"])
+  expect session.respond("hire tunde B1 4") == [`Tunde: "Things have changed. Now it's 7."`]
+  expect session.respond("hire tunde B1 7")
+    == ["Turn 18: Tunde agreed to collect at B1 for you, for a cut of 7."]
+}
+
+test "a low bid offends if you never asked" {
+  var session = after_typing(2, ["wait 11", "B1", "B1", "wait 3"])
+  expect session.respond("hire tunde B1 4") == [`Tunde: "Don't insult me. Now it's 8."`]
+}
