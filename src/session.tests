@@ -385,3 +385,80 @@ test "a low bid offends if you never asked" {
   var session = after_typing(2, ["wait 11", "B1", "B1", "wait 3"])
   expect session.respond("hire tunde B1 4") == [`Tunde: "Don't insult me. Now it's 8."`]
 }
+
+// The price in a rival's answer, if it names one.
+fn price_in(answer: Str) -> Int? {
+  for phrase in ["Call it ", "my friend. ", "Now it's "] {
+    if answer.cut_text(phrase) is (_, some(rest)) {
+      return rest[..rest.skip(0, ascii_set("0123456789"))].to_int()
+    }
+  }
+
+  none
+}
+
+// Asks on a copy of the session, so that the rivals don't know that they've named a price.
+fn Session.would_ask(self, name: Str) -> List<Int?> {
+  var asker = copy self
+  asker.respond("ask {name}").map(answer => price_in(answer))
+}
+
+// Bids, and checks the answer against the price that this rival last named for the window.
+fn Session.checked_bid(edit self, runner: Seller, name: Str, cut: Int, named: Int?) -> Text {
+  market = copy @contest.market
+  prices = @would_ask(name)
+  [answer] = @respond("hire {runner.name} {name} {cut}") else panic("a bid has one answer")
+  asking = prices[Int(runner) - 1] else {
+    expect answer == "{runner.title}: \"I can't get to {name} in time.\""
+    return answer
+  }
+
+  if answer.contains("agreed to collect") { return answer }
+  expect cut < asking and @contest.market == market
+  if named is some(price) and cut >= price {
+    expect answer == "{runner.title}: \"Things have changed. Now it's {asking}.\""
+    expect @would_ask(name) == prices
+  } else {
+    expect answer.starts_with("{runner.title}: \"Don't insult me.")
+    expect price_in(answer) == @would_ask(name)[Int(runner) - 1]
+  }
+
+  answer
+}
+
+// The player hands over bags, and then asks, waits and bids close to the last price.
+test "a low bid offends unless it's at least the last price that you were told" (seed: u32) {
+  set_time_limit(120s)
+  var session = Session(Contest.draw(seed)), rng = random.stream(seed, 1)
+  var named = Map<(Seller, Window), Int>()
+  while not session.is_over() {
+    market = copy session.contest.market
+    loose = List.filled_by(road.window_count, window => window).filter(window => {
+      market.window_place(window) is not none
+        and market.sales[window].stage is :owing(bag)
+        and bag.seller == :you
+        and bag.errand is none
+    })
+
+    window = rng.choice(loose) else 0
+    name = road.window_name(window)
+    runner = Seller.all[rng.between(1, 3)]
+    if rng.below(3) == 0 {
+      _ = session.respond("wait")
+    } else if loose.is_empty() or rng.below(8) == 0 {
+      buyer = road.window_name(random_window(market, edit rng))
+      for _ in 0..2 {
+        if not session.is_over() { _ = session.respond(buyer) }
+      }
+    } else if rng.below(2) == 0 {
+      for at, answer in session.respond("ask {name}") {
+        if price_in(answer) is some(price) { named[(Seller.all[at + 1], window)] = price }
+      }
+    } else {
+      last = named.get((runner, window))
+      cut = max((last else 2) + rng.between(-1, 1), 1)
+      answer = session.checked_bid(runner, name, cut, last)
+      if price_in(answer) is some(price) { named[(runner, window)] = price }
+    }
+  }
+}
