@@ -3,7 +3,6 @@
 ## Open questions
 - SPEC.md doesn't say what happens to a cut if the runner never collects. Here a cut comes out of the bag's price when it's collected, so nobody is paid for a failed errand. So you can accept a call just to make a rival lose the bag, and all that it costs you is later calls.
 - It only speaks of you hiring rivals. Here they also hire each other, and you.
-- Should a quote bind a rival for the rest of the turn? Here hiring them for one window can change their price for another, or rule it out, without a word. With `--seed 1824`, type `A3`, `A3`, `A1`, `A1` and `ask A3`, and Mansa asks 2. After `hire mansa A1 2`, she takes `hire mansa A3 2` as an insult, and wants 5. She could name her new price without taking offence.
 - Should a rival give up a sale when its runner has become busy? Here they guess at a runner when they make the offer, and hand the bag over regardless. They lose about 1 bag in 170.
 - Should a line have a longest length? Here it has none, so piping in 100 MB without a line break can take 1 GB of memory.
 
@@ -16,6 +15,7 @@
 6. A rival asks for more when you can't catch up, but never for the whole price.
 7. Rivals walk no faster than you, and like you they either walk or deal in a turn.
 8. The table says "can't catch" only where no way of walking and waiting would get you through that step, and a chase does what the table says.
+9. Bidding at least the price that a rival last named for a window never offends them.
 
 ## Other rules
 - A passenger takes the bag 2 to 8 turns after an offer. Nobody else can deal there meanwhile, and then the offer lapses at no cost.
@@ -26,7 +26,9 @@
 - A runner can be hired only after the handover, for a cut from 1 to the price. After that, only the runner can collect, and can't pass the errand on.
 - A fair cut grows with the price and the rival's detour, up to two fifths of the price. A rival secretly settles for 0 to 3 coins less, but at least 1.
 - If the seller can't catch up, Tunde asks 55% of the price, Mansa 65% and Kofi 75%, rounded down.
-- After a bid that's too low, that rival wants one coin more for that errand, and won't haggle over it.
+- A price is named by an answer to `ask`, or by either kind of "Now it's". "I can't get there" names none, so the price before it is still the last.
+- A bid that's too low, but at least the last price named, gets the price that `ask` would give now. Nothing is agreed, and the rival is no more or less offended.
+- After any other bid that's too low, that rival wants one coin more for that errand, and won't haggle over it.
 - A rival never moves an appointment to make room for an errand, and only starts sales within 16 paces.
 - A rival who needs a runner calls you first, if you can catch up, and hires the cheapest rival if you spend a turn without accepting. The cut is that rival's price, or half the bag's if there's nobody else.
 - If no other rival can take the errand either, the rival goes after the money, if there's still time.

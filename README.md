@@ -34,7 +34,7 @@ The table and a chase get as far through a sale as you could, if you did nothing
 | `accept B1` | answer a rival's call to collect for them |
 | `look`, `help`, `quit` | see the board, see the commands, or leave |
 
-For a first sale with `--seed 2`, type `wait 11`, `B1`, `B1`, `ask B1`, `hire tunde B1 4` and `wait 8`. Hire early: once you can't catch up, the rivals know it.
+For a first sale with `--seed 2`, type `wait 11`, `B1`, `B1`, `ask B1`, `hire tunde B1 4` and `wait 8`. Hire early: once you can't catch up, the rivals know it. A price can go up after you've heard it, but bidding it never offends: the rival just tells you the new one.
 
 ## What's proved
 The numbers are those of the rules in NOTES.md.

@@ -2,7 +2,7 @@
 import random
 import ./market { Market }
 import ./plan
-import ./rival { Character, Declined, Rival }
+import ./rival { Character, Declined, Quote, Rival }
 import ./road { Place, Window, window_count }
 import ./sale { Bag, Errand, Seller, Step }
 
@@ -182,6 +182,17 @@ pub fn Contest.draw(seed: u32) -> Contest {
   var rng = random.new(seed)
   market = Market.draw(edit rng)
   Contest(market, Character.all, edit rng)
+}
+
+// Has each rival name a price for collecting your money, if they can get there. It takes no time.
+pub fn Contest.ask(edit self, window: Window) -> List<(Seller, Quote?)> {
+  bag = @market.sales[window].bag_to_delegate(:you)
+  var answers = List<(Seller, Quote?)>()
+  for edit rival in @rivals {
+    answers.push((rival.seller(), rival.name_price(@market, window, bag)))
+  }
+
+  answers
 }
 
 // Has a rival consider your bid. It takes no time.

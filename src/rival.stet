@@ -22,12 +22,13 @@ pub type Rival {
   pub readonly plan: Plan,
   give: [Give; window_count],
   offended_over: Set<Window>,
+  last_named: Map<Window, Int>,  // the price that the rival last told you for each window
 }
 
 pub fn Rival.new(character: Character, edit rng: random.Rng) -> Rival {
   var give: [Give; window_count] = [0; window_count]
   for edit coins in give { coins = rng.between(0, 3) }
-  Rival { character, plan: Plan(), give, offended_over: Set() }
+  Rival { character, plan: Plan(), give, offended_over: Set(), last_named: Map() }
 }
 
 pub fn Rival.seller(self) -> Seller { @character.seller }
@@ -212,7 +213,19 @@ pub fn Rival.quote(self, market: Market, window: Window, bag: Bag) -> Quote? {
   Quote { runner: @seller(), collects_on, situation, plan: extended }
 }
 
-pub type Declined = no_route | too_little(asking: Int)
+// Gives you a quote, and remembers its price.
+pub fn Rival.name_price(edit self, market: Market, window: Window, bag: Bag) -> Quote? {
+  proved require @is_on_track(market, market.turn)
+
+  quote = try @quote(market, window, bag)
+  @last_named[window] = quote.asking()
+  quote
+}
+
+pub type Declined =
+  | no_route
+  | too_little(asking: Int)     // the bid offends the rival
+  | price_changed(asking: Int)  // the bid is too low now, but meets the price that was last named
 
 // The rival would name this price for collecting the money that's owed at the window.
 pub spec fn Rival.asks(self, market: Market, window: Window, cut: Int) -> Bool {
@@ -276,10 +289,15 @@ pub fn Rival.consider(edit self, edit market: Market, seller: Seller, window: Wi
   bag = market.sales[window].check_errand(seller, errand)
   quote = @quote(market, window, bag) else fail Declined.no_route
   if cut < bargain.terms(quote.situation).floor {
+    if @last_named.get(window) is some(named) and cut >= named {
+      @last_named[window] = quote.asking()
+      fail Declined.price_changed(quote.asking())
+    }
+
+    raised = bargain.terms(Situation { ..quote.situation, is_offended: true }).asking
     @offended_over.add(window)
-    fail Declined.too_little(
-      bargain.terms(Situation { ..quote.situation, is_offended: true }).asking
-    )
+    @last_named[window] = raised
+    fail Declined.too_little(raised)
   }
 
   market.delegate(seller, window, errand)

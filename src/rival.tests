@@ -2,7 +2,13 @@ import ./fixtures { one_stop, open_road, usual }
 import ./sale { Passenger, Step }
 
 fn new_rival(character: Character) -> Rival {
-  Rival { character, plan: Plan(), give: [2; window_count], offended_over: Set() }
+  Rival {
+    character,
+    plan: Plan(),
+    give: [2; window_count],
+    offended_over: Set(),
+    last_named: Map(),
+  }
 }
 
 fn play_out(edit rival: Rival, edit market: Market) -> List<Int> {

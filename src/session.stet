@@ -125,15 +125,12 @@ fn Session.chase(edit self, window: Window) {
   }
 }
 
-fn Session.ask(self, window: Window) -> List<Text> {
-  market = @contest.market
-  bag = market.sales[window].bag_to_delegate(:you) catch reason {
-    fail Refused { message: words.bad_errand(market, reason, window) }
+fn Session.ask(edit self, window: Window) -> List<Text> {
+  answers = @contest.ask(window) catch reason {
+    fail Refused { message: words.bad_errand(@contest.market, reason, window) }
   }
 
-  @contest.rivals.map(
-    rival => words.quote(rival.seller(), rival.quote(market, window, bag), window)
-  )
+  answers.map(((rival, answer)) => words.quote(rival, answer, window))
 }
 
 fn Session.hire(edit self, window: Window, errand: Errand) {

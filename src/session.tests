@@ -381,6 +381,11 @@ test "a price that was named on an earlier turn doesn't offend" {
     == ["Turn 18: Tunde agreed to collect at B1 for you, for a cut of 7."]
 }
 
+test "a price that was named for one window doesn't excuse a bid for another" {
+  var session = after_typing(1824, ["A3", "A3", "A1", "A1", "ask A1", "hire mansa A1 2"])
+  expect session.respond("hire mansa A3 2") == [`Mansa: "Don't insult me. Now it's 5."`]
+}
+
 test "a low bid offends if you never asked" {
   var session = after_typing(2, ["wait 11", "B1", "B1", "wait 3"])
   expect session.respond("hire tunde B1 4") == [`Tunde: "Don't insult me. Now it's 8."`]

@@ -92,6 +92,7 @@ pub fn declined(rival: Seller, reason: Declined, window: Window) -> Text {
   match reason {
     :no_route => "{rival.title}: \"I can't get to {window_name(window)} in time.\""
     :too_little(asking) => "{rival.title}: \"Don't insult me. Now it's {asking}.\""
+    :price_changed(asking) => "{rival.title}: \"Things have changed. Now it's {asking}.\""
   }
 }
 
