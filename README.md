@@ -47,6 +47,7 @@ The numbers are those of the rules in NOTES.md.
 - **Rivals keep their word (5).** A rival who takes an errand has an appointment to collect on the turn that they'd have quoted just then. No appointment is moved or dropped, and the referee never refuses one, whatever anyone else does. So by closing, a rival has collected every errand that they took.
 - **Hard bargains (6).** A rival bargains hard exactly when the seller couldn't reach the money even by dropping everything else. All else being equal, they then ask for more and won't haggle. They never ask for the whole price.
 - **One move a turn (7).** In a whole turn, each seller at most walks two paces, or else stands still and deals at one window. Hiring, accepting and a refused deal move nobody and take no time.
+- **A rival's own price (9).** A rival remembers the last price that they named for each window, in answer to `ask` or to a bid, and nothing else changes that memory. Bidding that price or more never offends them, however many turns have passed, and nothing but a bid of yours can. "Things have changed" is only said to such a bid, and names the price that they'd now ask.
 - **Traffic.** Buses keep apart, never reverse, drive at most 3 paces a turn and never run a red light.
 - **No crash.** No seed and no input makes the program panic, and every command comes to an end. This leaves out running out of memory, and assumes what Stet's own libraries claim.
 

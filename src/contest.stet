@@ -85,6 +85,9 @@ pub type Contest {
   // Nobody gives away a cut of yours, or signs you up as a runner.
   claim every pub method except [hire, accept] { adds_no_errand_of_yours(old @market, @market) }
 
+  // A rival never forgets a price or takes offence, unless you ask or bid.
+  claim every pub method except [ask, hire] { @rivals_remember_same(old self) }
+
   // You can answer any call that's open, and a window has at most one.
   claim every call in @calls { call.is_honest(@market) }
   claim every at, call in @calls {
@@ -113,6 +116,11 @@ pub spec fn Contest.keeps_appointments(self, earlier: Contest) -> Bool {
       @rivals[at].plan.stops.has(stop) or stop.is_kept(earlier.market, @market)
     }
   }
+}
+
+spec fn Contest.rivals_remember_same(self, earlier: Contest) -> Bool {
+  @rivals.size == earlier.rivals.size
+    and every at, rival in earlier.rivals { @rivals[at].remembers_same(rival) }
 }
 
 // Each errand in which you're the seller or the runner was already agreed in the earlier market.
@@ -186,6 +194,18 @@ pub fn Contest.draw(seed: u32) -> Contest {
 
 // Has each rival name a price for collecting your money, if they can get there. It takes no time.
 pub fn Contest.ask(edit self, window: Window) -> List<(Seller, Quote?)> {
+  claim @market == old @market
+  claim if fails { identical(self, old self) }
+
+  // Each rival remembers just the price in their own answer, and nobody takes offence.
+  claim if succeeds {
+    result.size == @rivals.size and every at, rival in old @rivals {
+      result[at].0 == rival.seller()
+        and @rivals[at].has_named(rival, window, result[at].1?.asking())
+        and identical(@rivals[at].offended_over, rival.offended_over)
+    }
+  }
+
   bag = @market.sales[window].bag_to_delegate(:you)
   var answers = List<(Seller, Quote?)>()
   for edit rival in @rivals {
@@ -205,6 +225,24 @@ pub fn Contest.hire(edit self, window: Window, errand: Errand) {
 
   claim if succeeds { (old @market).sales[window].allows_errand(:you, errand) }
   claim if (old self).is_quoted(:you, window, errand) { succeeds }
+
+  // Bidding at least the price that a rival last named never offends them.
+  claim every at, rival in old @rivals {
+    if rival.seller() == errand.runner and rival.is_met_by(window, errand.cut) {
+      identical(@rivals[at].offended_over, rival.offended_over)
+        and not fails Declined(:too_little(_))
+    }
+  }
+
+  // Only the rival who says "Now it's" has named a price.
+  claim every at, rival in old @rivals {
+    if rival.seller() == errand.runner
+        and fails Declined(:too_little(asking) | :price_changed(asking)) {
+      @rivals[at].has_named(rival, window, asking)
+    } else {
+      @rivals[at].remembers_same(rival)
+    }
+  }
 
   @bid(:you, window, errand)
 }
@@ -299,7 +337,7 @@ pub fn Contest.deal(edit self, step: Step, window: Window) {
 fn Contest.finish_turn(edit self) {
   proved require not @market.is_closed()
   proved require @calls.is_empty()
-  claim @keeps_appointments(old self)
+  claim @keeps_appointments(old self) and @rivals_remember_same(old self)
   claim adds_no_errand_of_yours(old @market, @market) and leaves_your_sales(old @market, @market)
   claim @market.turn == old @market.turn + 1 and @market.road == old @market.road
   claim @market.is_idle(old @market, :you)
@@ -312,7 +350,7 @@ fn Contest.finish_turn(edit self) {
     }
 
     invariant @keeps_appointments(old self) and adds_no_errand_of_yours(old @market, @market)
-    invariant leaves_your_sales(old @market, @market)
+    invariant leaves_your_sales(old @market, @market) and @rivals_remember_same(old self)
     invariant @market.turn == old @market.turn and @market.road == old @market.road
     invariant every seller: Seller { @market.is_one_move(old @market, seller) }
 
@@ -334,12 +372,12 @@ fn Contest.finish_turn(edit self) {
 // Each rival with a loose bag hires the cheapest of the others, at their asking price.
 fn Contest.find_runners(edit self) {
   proved require @calls.is_empty()
-  claim @calls.is_empty() and @only_adds_to(old self)
+  claim @calls.is_empty() and @only_adds_to(old self) and @rivals_remember_same(old self)
   claim adds_no_errand_of_yours(old @market, @market) and leaves_your_sales(old @market, @market)
 
   for index in 0..@rivals.size {
     for window in 0..window_count {
-      invariant @calls.is_empty() and @only_adds_to(old self)
+      invariant @calls.is_empty() and @only_adds_to(old self) and @rivals_remember_same(old self)
       invariant adds_no_errand_of_yours(old @market, @market)
       invariant leaves_your_sales(old @market, @market)
       invariant every rival in @rivals { rival.is_on_track(@market, @market.turn) }

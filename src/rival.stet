@@ -21,8 +21,8 @@ pub type Rival {
   pub readonly character: Character,
   pub readonly plan: Plan,
   give: [Give; window_count],
-  offended_over: Set<Window>,
-  last_named: Map<Window, Int>,  // the price that the rival last told you for each window
+  pub readonly offended_over: Set<Window>,
+  pub readonly last_named: Map<Window, Int>,  // the price that you last heard for each window
 }
 
 pub fn Rival.new(character: Character, edit rng: random.Rng) -> Rival {
@@ -53,6 +53,24 @@ pub spec fn Rival.plans_every_errand(self, market: Market) -> Bool {
 // first.
 pub spec fn Rival.plans_legally(self, market: Market) -> Bool {
   @plan.is_legal(market, @seller()) and every stop in @plan.stops { stop.step != :offer }
+}
+
+// The rival is offended over the same windows as before, and has named no price since.
+pub spec fn Rival.remembers_same(self, earlier: Rival) -> Bool {
+  identical(@offended_over, earlier.offended_over) and identical(@last_named, earlier.last_named)
+}
+
+// Since the earlier rival, this one has named just this price for the window, or none at all.
+pub spec fn Rival.has_named(self, earlier: Rival, window: Window, price: Int?) -> Bool {
+  every other: Window {
+    @last_named.get(other)
+      == if other == window and price is not none { price } else { earlier.last_named.get(other) }
+  }
+}
+
+// The bid is at least the price that the rival last named for the window.
+pub spec fn Rival.is_met_by(self, window: Window, cut: Int) -> Bool {
+  @last_named.get(window) is some(price) and cut >= price
 }
 
 // Walks or deals, and returns the window if it dealt.
@@ -97,7 +115,7 @@ pub fn Rival.take_turn(edit self, edit market: Market) -> Window? {
   }
 
   claim market.is_move_by(old market, @seller())
-  claim @character == old @character
+  claim @character == old @character and @remembers_same(old self)
 
   if @best_prospect(market) is some(prospect) and prospect.plan.stops[0].step == :offer {
     offer = prospect.plan.stops[0].spot
@@ -216,6 +234,8 @@ pub fn Rival.quote(self, market: Market, window: Window, bag: Bag) -> Quote? {
 // Gives you a quote, and remembers its price.
 pub fn Rival.name_price(edit self, market: Market, window: Window, bag: Bag) -> Quote? {
   proved require @is_on_track(market, market.turn)
+  claim result == (old self).quote(market, window, bag)
+  claim @has_named(old self, window, result?.asking())
 
   quote = try @quote(market, window, bag)
   @last_named[window] = quote.asking()
@@ -272,6 +292,22 @@ pub fn Rival.consider(edit self, edit market: Market, seller: Seller, window: Wi
   claim if fails Declined(:too_little(asking)) { cut < asking and @asks(market, window, asking) }
   claim every other: Window {
     other == window or @offended_over.has(other) == (old @offended_over).has(other)
+  }
+
+  // Bidding the last price that was named never offends, and nothing else excuses a low bid.
+  claim if (old self).is_met_by(window, cut) {
+    identical(@offended_over, old @offended_over) and not fails Declined(:too_little(_))
+  }
+
+  claim if fails Declined(:price_changed(asking)) {
+    (old self).is_met_by(window, cut) and cut < asking and (old self).asks(market, window, asking)
+  }
+
+  // Either kind of "Now it's" names a price, and no other answer does.
+  claim if fails Declined(:too_little(asking) | :price_changed(asking)) {
+    @has_named(old self, window, asking)
+  } else {
+    @remembers_same(old self)
   }
 
   claim if fails { identical(market, old market) and @plan == old @plan }
