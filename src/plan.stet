@@ -52,6 +52,15 @@ pub fn intercept(
     }
   }
 
+  // No place farther down the road would do on that turn.
+  claim every other: Spot {
+    if is_meeting(road, start, window, visit, next, other)
+        and result is some(spot)
+        and other.turn == spot.turn {
+      other.place <= spot.place
+    }
+  }
+
   for turn in max(start.turn, visit.from)..road.closing_turn() {
     // No earlier turn had a meeting, so the first one that's found is the earliest.
     invariant every other: Spot {

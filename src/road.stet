@@ -160,3 +160,24 @@ pub fn Road.is_within_reach(self, place: Place, window: Window, turn: Int) -> Bo
 
   @window_place(window, turn) is some(at) and (at - place).abs() <= reach
 }
+
+// A window never moves back up the road.
+pub proof fn window_moves_on(road: Road, window: Window, earlier: Int, later: Int) {
+  require earlier <= later
+  claim if road.window_place(window, earlier) is some(was)
+      and road.window_place(window, later) is some(now) {
+    was <= now
+  }
+
+  if 0 <= earlier and later < road.timetable.size {
+    bus_moves_on(road, bus_of(window), earlier, later)
+  }
+}
+
+proof fn bus_moves_on(road: Road, bus: Bus, earlier: Int, later: Int) {
+  require 0 <= earlier <= later < road.timetable.size
+  claim road.timetable[earlier][bus] <= road.timetable[later][bus]
+  decreases later - earlier
+
+  if earlier < later { bus_moves_on(road, bus, earlier, later - 1) }
+}
