@@ -1,10 +1,7 @@
 # Notes
 
 ## Open questions
-- SPEC.md doesn't say what happens to a cut if the runner never collects. Here a cut comes out of the bag's price when it's collected, so nobody is paid for a failed errand. So you can accept a call just to make a rival lose the bag, and all that it costs you is later calls.
-- It only speaks of you hiring rivals. Here they also hire each other, and you.
-- Should a rival give up a sale when its runner has become busy? Here they guess at a runner when they make the offer, and hand the bag over regardless. They lose about 1 bag in 170.
-- Should a line have a longest length? Here it has none, so piping in 100 MB without a line break can take 1 GB of memory.
+None.
 
 ## Rules that must always hold
 1. Nobody deals with a window that's out of their reach at that moment.
@@ -24,14 +21,17 @@
 - Asking, hiring, accepting and a refused command take no time. Sellers can bargain at any distance.
 - A quote holds until a turn passes, or that rival takes another errand or is offended over this one.
 - A runner can be hired only after the handover, for a cut from 1 to the price. After that, only the runner can collect, and can't pass the errand on.
+- A cut comes out of the bag's price when it's collected, so a failed errand pays no cut.
 - A fair cut grows with the price and the rival's detour, up to two fifths of the price. A rival secretly settles for 0 to 3 coins less, but at least 1.
 - If the seller can't catch up, Tunde asks 55% of the price, Mansa 65% and Kofi 75%, rounded down.
 - A price is named by an answer to `ask`, or by either kind of "Now it's". "I can't get there" names none, so the price before it is still the last.
 - A bid that's too low, but at least the last price named, gets the price that `ask` would give now. Nothing is agreed, and the rival is no more or less offended.
 - After any other bid that's too low, that rival wants one coin more for that errand, and won't haggle over it.
 - A rival never moves an appointment to make room for an errand, and only starts sales within 16 paces.
+- Rivals may hire each other, and you. They may hand a bag over on a guess that they'll find a runner, and lose it if they don't.
 - A rival who needs a runner calls you first, if you can catch up, and hires the cheapest rival if you spend a turn without accepting. The cut is that rival's price, or half the bag's if there's nobody else.
 - If no other rival can take the errand either, the rival goes after the money, if there's still time.
 - A call that nobody takes stays open, and is shouted again if its cut changes. Each shout interrupts a chase, a walk or a wait.
-- If you let a rival's money ride off, nobody calls you again.
+- You may accept a call and never collect. All that it costs you is that, once the money has ridden off, nobody calls you again.
+- A line that you type may be of any length.
 - Quitting, or the end of the input, shows the purses but names no winner. Equal purses tie.
