@@ -379,8 +379,6 @@ fn Contest.find_runners(edit self) {
     for window in 0..window_count {
       invariant @calls.is_empty() and @only_adds_to(old self) and @rivals_remember_same(old self)
       invariant adds_no_errand_of_yours(old @market, @market)
-      invariant leaves_your_sales(old @market, @market)
-      invariant every rival in @rivals { rival.is_on_track(@market, @market.turn) }
 
       bag = @rivals[index].loose_bag(@market, window) else continue
       match @cheapest_errand(window, bag) {

@@ -233,6 +233,7 @@ pub fn Plan.fit(edit self, road: Road, start: Spot, window: Window, visit: Visit
   }
 
   for gap in 0..@stops.size + 1 {
+    // No earlier gap had room, so the visit is only turned down if none has.
     invariant every tried in 0..gap {
       every other: Spot { not @has_gap(road, start, window, visit, tried, other) }
     }
