@@ -34,7 +34,7 @@ The table and a chase get as far through a sale as you could, if you did nothing
 | `accept B1` | answer a rival's call to collect for them |
 | `look`, `help`, `quit` | see the board, see the commands, or leave |
 
-For a first sale with `--seed 2`, type `wait 11`, `B1`, `B1`, `ask B1`, `hire tunde B1 4` and `wait 8`. Hire early: once you can't catch up, the rivals know it. A price can go up after you've heard it, but bidding it never offends: the rival just tells you the new one.
+For a first sale with `--seed 2`, type `wait 11`, `B1`, `B1`, `ask B1`, `hire tunde B1 4` and `wait 8`. Hire early: once you can't catch up, the rivals know it. A price can go up after you've heard it, but bidding the last one that you heard never offends: the rival just tells you the new one.
 
 ## What's proved
 The numbers are those of the rules in NOTES.md.
@@ -48,7 +48,7 @@ The numbers are those of the rules in NOTES.md.
 - **Hard bargains (6).** A rival bargains hard exactly when the seller couldn't reach the money even by dropping everything else. All else being equal, they then ask for more and won't haggle. They never ask for the whole price.
 - **One move a turn (7).** In a whole turn, each seller at most walks two paces, or else stands still and deals at one window. Hiring, accepting and a refused deal move nobody and take no time.
 - **How far a sale can go (8).** The course that's worked out for the table and for a chase can really be walked, with each step in reach and on time. No way of walking and waiting gets through more of the steps that are left, or through as many with an earlier next step.
-- **A rival's own price (9).** A rival remembers the last price that they named for each window, in answer to `ask` or to a bid, and nothing else changes that memory. Bidding that price or more never offends them, however many turns have passed, and nothing but a bid of yours can. "Things have changed" is only said to such a bid, and names the price that they'd now ask.
+- **A rival's own price (9).** A rival remembers the last price that they named for each window, in answer to `ask` or to a bid, and nothing else changes that memory. Bidding that price or more never offends them, however many turns have passed, and nothing but a bid of yours ever does. "Things have changed" is only said to a bid of at least that price, and names the price that they'd now ask.
 - **Traffic.** Buses keep apart, never reverse, drive at most 3 paces a turn and never run a red light.
 - **No crash.** No seed and no input makes the program panic, and every command comes to an end. This leaves out running out of memory, and assumes what Stet's own libraries claim.
 
@@ -57,7 +57,7 @@ The proofs of the rules stop at `Contest`, which holds the state of the game. Th
 ## What's only tested
 - Reading commands, and all that's printed, including the words of a quote or a call, the table, the standings and the winner.
 - How `chase`, `walk` and `wait` are played out over several turns, that a shout interrupts them, and that a chase does what the table says.
-- That a course's later steps are the earliest too, and its places the farthest down the road. The table is compared with a model that tries every turn and place.
+- That a course starts from the step that's due, that its later steps are the earliest too, and that its places are the farthest down the road. The table is compared with a model that tries every turn and place.
 - What rivals choose to do: starting sales, calling you, hiring the cheapest runner, going after the money when there's none, and no longer calling once you've failed them.
 - The exact size of a cut that's asked or shouted, and which bids below the asking price are taken.
 - That the buses all get through, so that working out the timetable comes to an end.
