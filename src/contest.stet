@@ -1,5 +1,6 @@
 // Plays the contest a turn at a time, and records what happens.
 import random
+import ./job { Job }
 import ./market { Market }
 import ./plan
 import ./rival { Character, Declined, Quote, Rival }
@@ -206,10 +207,10 @@ pub fn Contest.ask(edit self, window: Window) -> List<(Seller, Quote?)> {
     }
   }
 
-  bag = @market.sales[window].bag_to_delegate(:you)
+  job = Job.for_bag(@market, window, @market.sales[window].bag_to_delegate(:you))
   var answers = List<(Seller, Quote?)>()
   for edit rival in @rivals {
-    answers.push((rival.seller(), rival.name_price(@market, window, bag)))
+    answers.push((rival.seller(), rival.name_price(@market, job)))
   }
 
   answers
@@ -438,9 +439,10 @@ fn Contest.cheapest_errand(self, window: Window, bag: Bag) -> Errand? {
     @is_quoted(bag.seller, window, errand) and errand.cut < @market.sales[window].passenger.price
   }
 
+  job = Job.for_bag(@market, window, bag)
   quotes = @rivals
     .filter(rival => rival.seller() != bag.seller)
-    .filter_map(rival => rival.quote(@market, window, bag))
+    .filter_map(rival => rival.quote(@market, job))
   prove every quote in quotes {
     quote.runner != bag.seller
       and 1 <= quote.asking() < @market.sales[window].passenger.price

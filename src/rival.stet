@@ -1,6 +1,7 @@
 // A computer seller. It knows what you know, and moves through the same referee.
 import random
 import ./bargain { Give, Greed, Situation }
+import ./job { Job }
 import ./market { Market }
 import ./plan { Plan, Spot, intercept, spot_of, stays_legal, stays_legal_after_deal }
 import ./road { Place, Window, window_count }
@@ -159,16 +160,16 @@ pub fn Rival.loose_bag(self, market: Market, window: Window) -> Bag? {
   market.sales[window].bag_to_delegate(@seller()) catch _ { none }
 }
 
-// The rival could collect for the bag without missing an appointment.
-pub spec fn Rival.has_time_for(self, market: Market, window: Window, bag: Bag) -> Bool {
-  @plan.has_room(market.road, spot_of(market, @seller()), window, bag.collection())
+// The rival could make the visit without missing an appointment.
+pub spec fn Rival.has_time_for(self, market: Market, window: Window, visit: Visit) -> Bool {
+  @plan.has_room(market.road, spot_of(market, @seller()), window, visit)
 }
 
 // A rival who can't find a runner goes after the money, if there's still time.
 pub fn Rival.go_after(edit self, market: Market, window: Window, bag: Bag) {
   proved require @is_on_track(market, market.turn) and @loose_bag(market, window) == bag
   claim (old self).could_adopt(market, @plan)
-  claim if (old self).has_time_for(market, window, bag) {
+  claim if (old self).has_time_for(market, window, bag.collection()) {
     @plan.has_stop(window, :collect, bag.money_at)
   }
 
@@ -191,54 +192,52 @@ pub fn Quote.asking(self) -> Int { bargain.terms(@situation).asking }
 pub fn Quote.is_hard(self) -> Bool { @situation.is_stranded }
 
 // Returns none if the rival can't reach the window without missing an appointment.
-pub fn Rival.quote(self, market: Market, window: Window, bag: Bag) -> Quote? {
+pub fn Rival.quote(self, market: Market, job: Job) -> Quote? {
   proved require @is_on_track(market, market.turn)
 
-  claim if @has_time_for(market, window, bag) { result is not none }
+  claim if @has_time_for(market, job.window, job.collection()) { result is not none }
 
   // It bargains hard exactly when the seller has no way to reach the money.
-  claim if result is some(quote) {
-    quote.is_hard() == not plan.can_catch(market, bag.seller, window, bag.collection())
-  }
+  claim if result is some(quote) { quote.is_hard() == job.is_stranded }
 
   // It's this rival's price for this bag, and it leaves the seller something.
   claim if result is some(quote) {
     quote.runner == @seller()
-      and 1 <= quote.asking() < market.sales[window].passenger.price
-      and quote.situation.price == market.sales[window].passenger.price
+      and 1 <= quote.asking() < market.sales[job.window].passenger.price
+      and quote.situation.price == market.sales[job.window].passenger.price
       and quote.situation.greed == @character.greed
-      and quote.situation.is_offended == @offended_over.has(window)
+      and quote.situation.is_offended == @offended_over.has(job.window)
   }
 
   // The turn that it names is in the plan that it would take on.
   claim if result is some(quote) {
-    quote.collects_on >= bag.money_at
-      and quote.plan.adds_to(@plan, window, :collect, quote.collects_on)
+    quote.collects_on >= job.money_at
+      and quote.plan.adds_to(@plan, job.window, :collect, quote.collects_on)
   }
 
   start = spot_of(market, @seller())
   var extended = @plan
-  collects_on = try extended.fit(market.road, start, window, bag.collection())
+  collects_on = try extended.fit(market.road, start, job.window, job.collection())
   situation = Situation {
-    price: market.sales[window].passenger.price,
+    price: market.sales[job.window].passenger.price,
     detour: extended.paces(start.place) - @plan.paces(start.place),
     greed: @character.greed,
-    give: @give[window],
-    is_stranded: plan.chase(market, bag.seller, window, bag.collection()) is none,
-    is_offended: @offended_over.has(window),
+    give: @give[job.window],
+    is_stranded: job.is_stranded,
+    is_offended: @offended_over.has(job.window),
   }
 
   Quote { runner: @seller(), collects_on, situation, plan: extended }
 }
 
 // Gives you a quote, and remembers its price.
-pub fn Rival.name_price(edit self, market: Market, window: Window, bag: Bag) -> Quote? {
+pub fn Rival.name_price(edit self, market: Market, job: Job) -> Quote? {
   proved require @is_on_track(market, market.turn)
-  claim result == (old self).quote(market, window, bag)
-  claim @has_named(old self, window, result?.asking())
+  claim result == (old self).quote(market, job)
+  claim @has_named(old self, job.window, result?.asking())
 
-  quote = try @quote(market, window, bag)
-  @last_named[window] = quote.asking()
+  quote = try @quote(market, job)
+  @last_named[job.window] = quote.asking()
   quote
 }
 
@@ -251,8 +250,25 @@ pub type Declined =
 pub spec fn Rival.asks(self, market: Market, window: Window, cut: Int) -> Bool {
   @is_on_track(market, market.turn)
     and market.sales[window].stage is :owing(bag)
-    and @quote(market, window, bag) is some(quote)
+    and @quote(market, Job.for_bag(market, window, bag)) is some(quote)
     and quote.asking() == cut
+}
+
+// Returns the rival's quote if the bid is enough.
+fn Rival.haggle(edit self, market: Market, job: Job, cut: Int) -> Quote {
+  proved require @is_on_track(market, market.turn)
+
+  quote = @quote(market, job) else fail Declined.no_route
+  if cut >= bargain.terms(quote.situation).floor { return quote }
+  if @last_named.get(job.window) is some(named) and cut >= named {
+    @last_named[job.window] = quote.asking()
+    fail Declined.price_changed(quote.asking())
+  }
+
+  raised = bargain.terms(Situation { ..quote.situation, is_offended: true }).asking
+  @offended_over.add(job.window)
+  @last_named[job.window] = raised
+  fail Declined.too_little(raised)
 }
 
 // Takes on the errand if the bid is enough.
@@ -277,13 +293,13 @@ pub fn Rival.consider(edit self, edit market: Market, seller: Seller, window: Wi
   // A bid of the asking price or more is accepted, and a seller who can't catch up can't haggle.
   claim if (old market).sales[window].allows_errand(seller, Errand { runner: @seller(), cut })
       and (old market).sales[window].stage is :owing(bag)
-      and (old self).quote(old market, window, bag) returns some(quote) {
+      and (old self).quote(old market, Job.for_bag(old market, window, bag)) returns some(quote) {
     if cut >= quote.asking() { succeeds } else if quote.is_hard() { fails }
   }
 
   // The appointment is for the turn that the rival quoted.
   claim if succeeds and (old market).sales[window].stage is :owing(bag) {
-    (old self).quote(old market, window, bag) is some(quote)
+    (old self).quote(old market, Job.for_bag(old market, window, bag)) is some(quote)
       and @plan.adds_to(old @plan, window, :collect, quote.collects_on)
   }
 
@@ -323,19 +339,7 @@ pub fn Rival.consider(edit self, edit market: Market, seller: Seller, window: Wi
 
   errand = Errand { runner: @seller(), cut }
   bag = market.sales[window].check_errand(seller, errand)
-  quote = @quote(market, window, bag) else fail Declined.no_route
-  if cut < bargain.terms(quote.situation).floor {
-    if @last_named.get(window) is some(named) and cut >= named {
-      @last_named[window] = quote.asking()
-      fail Declined.price_changed(quote.asking())
-    }
-
-    raised = bargain.terms(Situation { ..quote.situation, is_offended: true }).asking
-    @offended_over.add(window)
-    @last_named[window] = raised
-    fail Declined.too_little(raised)
-  }
-
+  quote = @haggle(market, Job.for_bag(market, window, bag), cut)
   market.delegate(seller, window, errand)
   prove if @plans_legally(old market) { quote.plan.is_legal(market, @seller()) } by {
     prove not @plan.visits(window)

@@ -45,7 +45,7 @@ fn owing(last_turn: Int, kofi_at: Place) -> Market {
 
 test "a rival who is ahead of the bus collects for the agreed cut" {
   var market = owing(9, 61), kofi = new_rival(:kofi)
-  expect kofi.quote(market, 0, market.sales[0].bag_to_delegate(:you))?.asking() == 4
+  expect kofi.asking(market, 0) == 4
   kofi.consider(edit market, :you, 0, 2)
   expect play_out(edit kofi, edit market) == [17]
   expect (market.purse(:you), market.purse(:kofi)) == (7, 2)
@@ -82,7 +82,7 @@ fn both_owing(last_turn: Int, rider: Passenger = usual) -> Market {
 }
 
 fn Rival.asking(self, market: Market, window: Window) -> Int? {
-  @quote(market, window, market.sales[window].bag_to_delegate(:you))?.asking()
+  @quote(market, Job.for_bag(market, window, market.sales[window].bag_to_delegate(:you)))?.asking()
 }
 
 test "a low bid only offends a rival over that window" {
