@@ -207,7 +207,7 @@ pub fn Contest.ask(edit self, window: Window) -> List<(Seller, Quote?)> {
     }
   }
 
-  job = Job.for_bag(@market, window, @market.sales[window].bag_to_delegate(:you))
+  job = Job.yours(@market, window)
   var answers = List<(Seller, Quote?)>()
   for edit rival in @rivals {
     answers.push((rival.seller(), rival.name_price(@market, job)))

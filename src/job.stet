@@ -1,14 +1,16 @@
 // What a runner is wanted for.
+import ./course
 import ./market { Market }
 import ./plan
 import ./road { Window }
-import ./sale { Bag, Seller, Step, Visit }
+import ./sale { BadErrand, Bag, Offer, Seller, Visit }
 
 pub data Job {
   seller: Seller,
   window: Window,
   money_at: Int,
-  is_stranded: Bool,  // the seller can't catch up with the money
+  is_stranded: Bool,        // the seller can't catch up with the money
+  offer_ends: Int? = none,  // while the seller still holds the bag, the last turn to hand it over
 }
 
 pub fn Job.collection(self) -> Visit { Visit { step: :collect, from: @money_at } }
@@ -22,4 +24,34 @@ pub fn Job.for_bag(market: Market, window: Window, bag: Bag) -> Job {
 
   is_stranded = plan.chase(market, bag.seller, window, bag.collection()) is none
   Job { seller: bag.seller, window, money_at: bag.money_at, is_stranded }
+}
+
+// The job of collecting for a bag that you still hold, if you hand it over when the table says.
+pub fn Job.before_handover(market: Market, window: Window) -> Job {
+  sale = market.sales[window]
+  if sale.bag() is not none or market.window_place(window) is none { fail BadErrand.not_your_bag }
+  visit = sale.next_visit(:you, market.turn) catch _ { fail BadErrand.not_your_bag }
+  spots = course.best(market, window, visit)
+  (handover, rest) = if visit.step == :offer {
+    offer = spots.first() else fail BadErrand.not_your_bag
+    (Offer { seller: :you, made_at: offer.turn }.handover(), spots[1..])
+  } else {
+    (visit, spots[..])
+  }
+
+  handed = rest.first() else fail BadErrand.no_handover
+  Job {
+    seller: :you,
+    window,
+    money_at: sale.passenger.collection(handed.turn).from,
+    is_stranded: rest.size == 1,
+    offer_ends: handover.until,
+  }
+}
+
+// The job that you can ask about at this window.
+pub fn Job.yours(market: Market, window: Window) -> Job {
+  sale = market.sales[window]
+  if sale.bag() is none { return Job.before_handover(market, window) }
+  Job.for_bag(market, window, sale.bag_to_delegate(:you))
 }

@@ -183,6 +183,7 @@ pub fn Rival.go_after(edit self, market: Market, window: Window, bag: Bag) {
 pub type Quote {
   pub readonly runner: Seller,
   pub readonly collects_on: Int,
+  pub readonly deadline: Int?,  // for a bag that's still to be handed over
   situation: Situation,
   plan: Plan,
 }
@@ -227,7 +228,9 @@ pub fn Rival.quote(self, market: Market, job: Job) -> Quote? {
     is_offended: @offended_over.has(job.window),
   }
 
-  Quote { runner: @seller(), collects_on, situation, plan: extended }
+  fumbling = market.sales[job.window].passenger.fumbling
+  deadline = job.offer_ends.map(last => min(collects_on - fumbling, last))
+  Quote { runner: @seller(), collects_on, deadline, situation, plan: extended }
 }
 
 // Gives you a quote, and remembers its price.

@@ -33,7 +33,12 @@ pub type Refusal =
   | wrong_step(Step)  // holds the step that's due
   | too_early(Int)    // holds the first turn for the step
 
-pub type BadErrand = not_your_bag | already_agreed(Errand) | own_runner | bad_cut
+pub type BadErrand =
+  | not_your_bag
+  | already_agreed(Errand)
+  | no_handover  // you still hold the bag, and can't get it to the window
+  | own_runner
+  | bad_cut
 
 // A seller's next step at a window, and the first and last turns on which it may be taken.
 pub data Visit { step: Step, from: Int, until: Int = Int.max_value() }

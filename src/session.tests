@@ -467,3 +467,57 @@ test "a low bid offends unless it's at least the last price that you were told" 
     }
   }
 }
+
+test "you can ask before your offer, even if no rival can get there" {
+  var session = after_typing(8, [])
+  expect session.respond("ask A2") == [
+    `Mansa: "I can't get to A2 in time."`,
+    `Kofi: "I can't get to A2 in time."`,
+    `Tunde: "I can't get to A2 in time."`,
+  ]
+
+  expect session.contest.market.turn == 0
+}
+
+test "there's nothing to agree where you can't hand a bag over" {
+  // The row says that you can't catch the handover, both before your offer and after it.
+  var session = after_typing(24, [each("look", "A2")])
+  expect session.respond("ask A2") == ["You can't get a bag to A2."]
+  expect session.respond("ask C1") == ["C1 doesn't owe you for a bag of yours."]
+}
+
+test "a quote before the handover has a deadline" {
+  var session = after_typing(2, ["wait 11", "B1"])
+  expect session.respond("ask B1") == [
+    `Mansa: "I can be there on turn 21. Call it 3. Hand it over by turn 15."`,
+    `Kofi: "I can be there on turn 24. Call it 4. Hand it over by turn 18."`,
+    `Tunde: "I can be there on turn 21. Call it 4. Hand it over by turn 15."`,
+  ]
+
+  expect session.contest.market.turn == 13
+}
+
+test "rivals bargain hard if the table says that you can't catch the collection" {
+  var session = after_typing(54, [])
+  expect session.respond("ask A2") == [
+    `Mansa: "You'll never catch it, my friend. 11, and not a coin less. Hand it over by turn 14."`,
+    `Kofi: "You'll never catch it, my friend. 12, and not a coin less. Hand it over by turn 14."`,
+    `Tunde: "You'll never catch it, my friend. 9, and not a coin less. Hand it over by turn 14."`,
+  ]
+}
+
+test "a quote goes by the table's handover, even if you could hand over sooner" {
+  var session = after_typing(46, ["A2"])
+  expect session.respond("ask A2") == [
+    `Mansa: "I can't get to A2 in time."`,
+    `Kofi: "I can be there on turn 21. Call it 3. Hand it over by turn 10."`,
+    `Tunde: "I can be there on turn 21. Call it 4. Hand it over by turn 10."`,
+  ]
+}
+
+test "a price that was named before your offer doesn't offend after the handover" {
+  var session = after_typing(2, ["wait 11"])
+  expect session.respond("ask B1")[2].contains("Call it 4.")
+  for line in ["B1", "B1", "wait 3"] { _ = session.respond(line) }
+  expect session.respond("hire tunde B1 4") == [`Tunde: "Things have changed. Now it's 7."`]
+}

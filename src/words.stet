@@ -81,11 +81,14 @@ pub fn out_of_reach(market: Market, window: Window) -> Text {
 
 pub fn quote(rival: Seller, answer: Quote?, window: Window) -> Text {
   given = answer else return declined(rival, :no_route, window)
-  if given.is_hard() {
-    return "{rival.title}: \"You'll never catch it, my friend. {given.asking()}, and not a coin less.\""
+  terms = if given.is_hard() {
+    "You'll never catch it, my friend. {given.asking()}, and not a coin less."
+  } else {
+    "I can be there on turn {given.collects_on}. Call it {given.asking()}."
   }
 
-  "{rival.title}: \"I can be there on turn {given.collects_on}. Call it {given.asking()}.\""
+  deadline = given.deadline else return "{rival.title}: \"{terms}\""
+  "{rival.title}: \"{terms} Hand it over by turn {deadline}.\""
 }
 
 pub fn declined(rival: Seller, reason: Declined, window: Window) -> Text {
@@ -100,6 +103,7 @@ pub fn bad_errand(market: Market, reason: BadErrand, window: Window) -> Text {
   match reason {
     :not_your_bag => "{window_name(window)} doesn't owe you for a bag of yours."
     :already_agreed(errand) => "{errand.runner.title} has already agreed to collect there."
+    :no_handover => "You can't get a bag to {window_name(window)}."
     :own_runner => "You can't hire yourself."
     :bad_cut => "A cut has to be from 1 to {market.sales[window].passenger.price}."
   }
