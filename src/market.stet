@@ -2,7 +2,7 @@
 // the rivals to the same rules.
 import random
 import ./road { Place, Road, Window, window_count }
-import ./sale { Bag, Errand, Passenger, Sale, Seller, Step }
+import ./sale { Bag, Booking, Errand, Passenger, Sale, Seller, Step }
 
 pub const pace = 2  // how far a seller walks in a turn
 
@@ -18,6 +18,11 @@ pub type Market {
 }
   claim @turn <= @road.closing_turn()
 
+  // No booking outlives its deadline.
+  claim every sale in @sales {
+    if sale.booking is some(booking) { @turn <= booking.deadline }
+  }
+
   // Nothing reopens a sale that's paid for, or moves its money.
   claim every pub method {
     every window in 0..window_count {
@@ -25,14 +30,14 @@ pub type Market {
     }
   }
 
-  // Only a walk moves a seller, and only a deal or an errand changes a sale.
+  // Only a walk moves a seller, and only a deal, an errand or a booking changes a sale.
   claim every pub method except [walk] { @places == old @places }
-  claim every pub method except [deal, delegate] { @sales == old @sales }
+  claim every pub method except [deal, delegate, book, forfeit] { @sales == old @sales }
   claim every pub method except [end_turn] { @turn == old @turn }
   claim every pub method { @road == old @road }
 
-  // No purse changes except by a deal.
-  claim every pub method except [deal] {
+  // No purse changes except by a deal or a forfeit.
+  claim every pub method except [deal, forfeit] {
     every seller: Seller { @purse(seller) == (old self).purse(seller) }
   }
 
@@ -182,8 +187,25 @@ pub fn Market.delegate(edit self, seller: Seller, window: Window, errand: Errand
   @sales[window].delegate(seller, errand)
 }
 
+pub fn Market.book(edit self, window: Window, booking: Booking) {
+  proved require @turn <= booking.deadline
+  proved require if @sales[window].stage is :offered(offer) {
+    booking.deadline <= offer.made_at + 8
+  }
+
+  @sales[window].book(booking, @turn)
+}
+
+// Ends a booking on its last turn, and has you pay for it.
+pub fn Market.forfeit(edit self, window: Window) {
+  proved require @sales[window].booking?.deadline == @turn
+
+  @sales[window].forfeit()
+}
+
 pub fn Market.end_turn(edit self) {
   proved require not @is_closed()
+  proved require every sale in @sales { sale.booking?.deadline != @turn }
   claim @turn == old @turn + 1
 
   @turn += 1

@@ -13,7 +13,7 @@ pub table Seller | title: Str | mark: Char {
 
 pub type Step = offer | hand | collect
 pub type Price = Int where 8 <= it <= 20
-pub type Profit = Int where -bag_cost <= it <= 20
+pub type Profit = Int where -(1 << 57) <= it <= 1 << 57  // so that a purse can't overflow
 pub type Fumbling = Int where 1 <= it <= 20
 
 // `fumbling` is the number of turns from the handover until the passenger has found the money.
@@ -26,6 +26,10 @@ pub data Errand { runner: Seller, cut: Int }
 pub data Bag { seller: Seller, money_at: Int, errand: Errand? = none }
 pub type Stage = open | offered(Offer) | owing(Bag) | paid(Bag)
 
+// If you hand the bag over by the deadline, the runner has this errand. If not, you owe them the
+// cut.
+pub data Booking { errand: Errand, deadline: Int }
+
 pub type Refusal =
   | not_hungry
   | taken(Seller)
@@ -37,13 +41,19 @@ pub type BadErrand =
   | not_your_bag
   | already_agreed(Errand)
   | no_handover  // you still hold the bag, and can't get it to the window
+  | no_offer
   | own_runner
   | bad_cut
 
 // A seller's next step at a window, and the first and last turns on which it may be taken.
 pub data Visit { step: Step, from: Int, until: Int = Int.max_value() }
 
-pub type Sale { pub readonly passenger: Passenger, pub readonly stage: Stage }
+pub type Sale {
+  pub readonly passenger: Passenger,
+  pub readonly stage: Stage,
+  pub readonly booking: Booking? = none,
+  pub readonly forfeits: List<Errand> = [],  // the bookings whose deadlines you missed
+}
   // A bag that's paid for stays paid for, and its money stays where it went.
   claim every pub method {
     if old @stage is :paid(_) { @stage == old @stage }
@@ -57,8 +67,19 @@ pub type Sale { pub readonly passenger: Passenger, pub readonly stage: Stage }
 
   // A cut comes out of the price, and goes to someone else.
   claim if @bag() is some(bag) and bag.errand is some(errand) {
-    1 <= errand.cut <= @passenger.price and errand.runner != bag.seller
+    errand.is_fair(bag.seller, @passenger.price)
   }
+  claim if @booking is some(booking) { booking.errand.is_fair(:you, @passenger.price) }
+  claim every errand in @forfeits { errand.is_fair(:you, @passenger.price) }
+
+  // A booking rests on an offer of yours, which can't lapse before the deadline.
+  claim if @booking is some(booking) {
+    @stage is :offered(offer) and offer.seller == :you and booking.deadline <= offer.made_at + 8
+  }
+
+pub spec fn Errand.is_fair(self, seller: Seller, price: Int) -> Bool {
+  1 <= @cut <= price and @runner != seller
+}
 
 pub fn Sale.new(passenger: Passenger) -> Sale { Sale { passenger, stage: :open } }
 
@@ -121,14 +142,17 @@ pub spec fn Sale.allows(self, seller: Seller, step: Step, turn: Int) -> Bool {
 
 // This sale is what the earlier one becomes when the step is taken.
 pub spec fn Sale.is_step_from(self, earlier: Sale, seller: Seller, step: Step, turn: Int) -> Bool {
-  @passenger == earlier.passenger and match step {
-    :offer => @stage is :offered(offer) and offer.seller == seller and offer.made_at == turn
-    :hand => @stage is :owing(bag)
-      and bag.seller == seller
-      and bag.money_at == turn + @passenger.fumbling
-      and bag.errand is none
-    :collect => earlier.stage is :owing(bag) and @stage == :paid(bag)
-  }
+  @passenger == earlier.passenger
+    and @booking is none
+    and @forfeits == earlier.forfeits
+    and match step {
+      :offer => @stage is :offered(offer) and offer.seller == seller and offer.made_at == turn
+      :hand => @stage is :owing(bag)
+        and bag.seller == seller
+        and bag.money_at == turn + @passenger.fumbling
+        and bag.errand == earlier.booking?.errand
+      :collect => earlier.stage is :owing(bag) and @stage == :paid(bag)
+    }
 }
 
 // The sale shows an offer, a handover or a collection by this seller that the earlier one doesn't.
@@ -139,6 +163,7 @@ pub spec fn Sale.shows_new_step(self, earlier: Sale, seller: Seller) -> Bool {
 }
 
 pub fn Sale.advance(edit self, seller: Seller, step: Step, turn: Size) {
+  proved require if @booking is some(booking) { turn <= booking.deadline }
   claim succeeds == (old self).allows(seller, step, turn)
   claim if succeeds { @is_step_from(old self, seller, step, turn) } else { self == old self }
 
@@ -157,9 +182,10 @@ pub fn Sale.advance(edit self, seller: Seller, step: Step, turn: Size) {
   visit = @next_visit(seller, turn)
   if step != visit.step { fail Refusal.wrong_step(visit.step) }
   if turn < visit.from { fail Refusal.too_early(visit.from) }
+  errand = @booking.take()?.errand
   @stage = match @stage {
     :owing(bag) => :paid(bag)
-    _ if step == :hand => :owing(Bag { seller, money_at: turn + @passenger.fumbling })
+    _ if step == :hand => :owing(Bag { seller, money_at: turn + @passenger.fumbling, errand })
     else => :offered(Offer { seller, made_at: turn })
   }
 }
@@ -174,9 +200,13 @@ pub fn Sale.bag_to_delegate(self, seller: Seller) -> Bag {
 
 pub fn Sale.check_errand(self, seller: Seller, errand: Errand) -> Bag {
   bag = @bag_to_delegate(seller)
+  @check_terms(seller, errand)
+  bag
+}
+
+fn Sale.check_terms(self, seller: Seller, errand: Errand) {
   if errand.runner == seller { fail BadErrand.own_runner }
   if not (1 <= errand.cut <= @passenger.price) { fail BadErrand.bad_cut }
-  bag
 }
 
 // The seller is owed for a bag that has no runner, and the cut is one that the price can pay.
@@ -199,12 +229,52 @@ pub fn Sale.delegate(edit self, seller: Seller, errand: Errand) {
   @stage = :owing(Bag { ..bag, errand })
 }
 
+// Your offer stands, the window has no booking, and the cut is one that the price can pay.
+pub spec fn Sale.allows_booking(self, errand: Errand, turn: Int) -> Bool {
+  @stage is :offered(offer)
+    and offer.seller == :you
+    and turn <= offer.made_at + 8
+    and @booking is none
+    and errand.is_fair(:you, @passenger.price)
+}
+
+pub fn Sale.check_booking(self, errand: Errand, turn: Int) {
+  claim succeeds == @allows_booking(errand, turn)
+
+  if @booking is some(booking) { fail BadErrand.already_agreed(booking.errand) }
+  :offered(offer) = @stage else fail BadErrand.no_offer
+  if offer.seller != :you or turn > offer.handover().until { fail BadErrand.no_offer }
+  @check_terms(:you, errand)
+}
+
+pub fn Sale.book(edit self, booking: Booking, turn: Int) {
+  proved require if @stage is :offered(offer) { booking.deadline <= offer.made_at + 8 }
+
+  @check_booking(booking.errand, turn)
+  @booking = booking
+}
+
+pub fn Sale.forfeit(edit self) {
+  proved require @booking is not none
+
+  booking = @booking.take() else panic("only a booking is forfeited")
+  @forfeits.push(booking.errand)
+}
+
 // What this sale has put in a seller's purse, after paying the fryer.
 pub fn Sale.profit(self, seller: Seller) -> Profit {
-  bag = @bag() else return 0
+  forfeited = @forfeits.sum(errand => errand.forfeit_to(seller))
+  bag = @bag() else return forfeited
   cost = if seller == bag.seller { bag_cost } else { 0 }
   takings = if @stage is :paid(_) { bag.share(@passenger.price, seller) } else { 0 }
-  takings - cost
+  takings - cost + forfeited
+}
+
+// What the seller gains if you let this errand's runner down.
+pub fn Errand.forfeit_to(self, seller: Seller) -> Int {
+  proved require 1 <= @cut <= 20
+
+  if seller == :you { -@cut } else if seller == @runner { @cut } else { 0 }
 }
 
 pub fn Bag.share(self, price: Price, seller: Seller) -> Int {

@@ -104,6 +104,7 @@ pub fn bad_errand(market: Market, reason: BadErrand, window: Window) -> Text {
     :not_your_bag => "{window_name(window)} doesn't owe you for a bag of yours."
     :already_agreed(errand) => "{errand.runner.title} has already agreed to collect there."
     :no_handover => "You can't get a bag to {window_name(window)}."
+    :no_offer => "Make your offer at {window_name(window)} first."
     :own_runner => "You can't hire yourself."
     :bad_cut => "A cut has to be from 1 to {market.sales[window].passenger.price}."
   }
