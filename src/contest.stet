@@ -5,7 +5,7 @@ import ./market { Market }
 import ./plan
 import ./rival { Character, Declined, Quote, Rival }
 import ./road { Place, Window, window_count }
-import ./sale { Bag, Errand, Seller, Step }
+import ./sale { Bag, Booking, Errand, Seller, Step }
 
 // A rival's call for you to collect at a window. It's open until you next spend a turn.
 pub data Call { seller: Seller, window: Window, cut: Int }
@@ -38,6 +38,8 @@ pub type Event =
   | collected(Bag, Window)
   | called(Call)
   | hired(Seller, Errand, Window)
+  | booked(Booking, Window)
+  | let_down(Errand, Window)
   | lost(Bag, Window)
 
 // If it tells of a collection, that's the bag which was paid for, with the same runner and cut.
@@ -245,6 +247,7 @@ pub fn Contest.hire(edit self, window: Window, errand: Errand) {
     }
   }
 
+  if @market.sales[window].bag() is none { return @book(window, errand) }
   @bid(:you, window, errand)
 }
 
@@ -275,6 +278,12 @@ fn Contest.bid(edit self, seller: Seller, window: Window, errand: Errand) {
   index = @rivals.find_where(rival => rival.seller() == errand.runner) else fail Declined.no_route
   @rivals[index].consider(edit @market, seller, window, errand.cut)
   @report(:hired(seller, errand, window))
+}
+
+fn Contest.book(edit self, window: Window, errand: Errand) {
+  index = @rivals.find_where(rival => rival.seller() == errand.runner) else fail Declined.no_route
+  booking = @rivals[index].consider_booking(edit @market, window, errand.cut)
+  @report(:booked(booking, window))
 }
 
 pub fn Contest.accept(edit self, window: Window) {
@@ -365,9 +374,24 @@ fn Contest.finish_turn(edit self) {
     }
   }
 
+  @forfeit_bookings()
   @market.end_turn()
   @report_losses()
   @renew_calls()
+}
+
+// Everyone has moved, so a booking whose deadline is this turn has been missed. It's the first news
+// of the next turn.
+fn Contest.forfeit_bookings(edit self) {
+  for window in 0..window_count {
+    booking = @market.sales[window].booking else continue
+    if booking.deadline > @market.turn { continue }
+    index = @rivals.find_where(rival => rival.seller() == booking.errand.runner)
+      else panic("a booked runner is playing")
+    @rivals[index].cancel_booking(window)
+    @market.forfeit(window)
+    @news.push(News { turn: @market.turn + 1, event: :let_down(booking.errand, window) })
+  }
 }
 
 // Each rival with a loose bag hires the cheapest of the others, at their asking price.

@@ -38,6 +38,18 @@ fn check_turn(before: Contest, after: Contest) {
   now = after.market
   var deals = [0; 4], gains = [0; 4]
   for window in 0..window_count {
+    if was.sales[window].booking is some(booking) {
+      if now.sales[window].bag() is some(bag) {
+        expect was.turn <= booking.deadline and bag.errand == booking.errand
+      } else if now.turn > booking.deadline {
+        expect now.sales[window].booking is none
+        gains[Int(Seller.you)] -= booking.errand.cut
+        gains[Int(booking.errand.runner)] += booking.errand.cut
+      } else {
+        expect now.sales[window].booking == booking
+      }
+    }
+
     if now.sales[window].stage == was.sales[window].stage { continue }
     price = was.sales[window].passenger.price
     dealer = match (was.sales[window].stage, now.sales[window].stage) {

@@ -29,6 +29,7 @@ pub fn Job.for_bag(market: Market, window: Window, bag: Bag) -> Job {
 // The job of collecting for a bag that you still hold, if you hand it over when the table says.
 pub fn Job.before_handover(market: Market, window: Window) -> Job {
   sale = market.sales[window]
+  if sale.booking is some(booking) { fail BadErrand.already_agreed(booking.errand) }
   if sale.bag() is not none or market.window_place(window) is none { fail BadErrand.not_your_bag }
   visit = sale.next_visit(:you, market.turn) catch _ { fail BadErrand.not_your_bag }
   spots = course.best(market, window, visit)

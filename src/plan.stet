@@ -143,7 +143,8 @@ pub spec fn Plan.visits(self, window: Window) -> Bool {
   any stop in @stops { stop.window == window }
 }
 
-// The referee will allow the step on that turn, as the sale stands or as a stop will leave it.
+// The referee will allow the step on that turn, as the sale stands or as a stop will leave it,
+// or else it's a booked collection, which will be allowed if the booking is kept.
 pub spec fn Plan.prepares(
   self,
   market: Market,
@@ -153,13 +154,15 @@ pub spec fn Plan.prepares(
   turn: Int,
 ) -> Bool {
   sale = market.sales[window]
-  sale.allows(seller, step, turn) or any stop in @stops {
-    stop.window == window and match step {
-      :offer => false
-      :hand => stop.step == :offer and 2 <= turn - stop.spot.turn <= 8
-      :collect => stop.step == :hand and turn - stop.spot.turn >= sale.passenger.fumbling
+  sale.allows(seller, step, turn)
+    or (step == :collect and sale.is_booked_for(seller, turn))
+    or any stop in @stops {
+      stop.window == window and match step {
+        :offer => false
+        :hand => stop.step == :offer and 2 <= turn - stop.spot.turn <= 8
+        :collect => stop.step == :hand and turn - stop.spot.turn >= sale.passenger.fumbling
+      }
     }
-  }
 }
 
 // Every step is planned just once, and for a turn when it will be allowed.
@@ -252,6 +255,15 @@ pub fn Plan.finish_first(edit self) {
   proved require @stops.size > 0
 
   _ = @stops.remove(0)
+}
+
+// Drops the appointment to collect at this window.
+pub fn Plan.cancel(edit self, window: Window) {
+  proved require any stop in @stops { stop.window == window and stop.step == :collect }
+
+  at = @stops.find_where(stop => stop.window == window and stop.step == :collect)
+    else panic("only an appointment is canceled")
+  _ = @stops.remove(at)
 }
 
 pub spec fn paces_along(stops: [Stop], start: Int) -> Int {

@@ -5,7 +5,7 @@ import ./job { Job }
 import ./market { Market }
 import ./plan { Plan, Spot, intercept, spot_of, stays_legal, stays_legal_after_deal }
 import ./road { Place, Window, window_count }
-import ./sale { Bag, Errand, Offer, Seller, Step, Visit, bag_cost }
+import ./sale { Bag, Booking, Errand, Offer, Seller, Step, Visit, bag_cost }
 
 // A rival with nothing to do goes back to `home`, where buses queue for one of the lights.
 pub table Character | seller: Seller | home: Place | greed: Greed {
@@ -350,6 +350,27 @@ pub fn Rival.consider(edit self, edit market: Market, seller: Seller, window: Wi
   }
 
   @plan = quote.plan
+}
+
+// Takes your booking if the bid is enough.
+pub fn Rival.consider_booking(edit self, edit market: Market, window: Window, cut: Int) -> Booking {
+  proved require @is_on_track(market, market.turn)
+
+  errand = Errand { runner: @seller(), cut }
+  job = Job.before_handover(market, window)
+  market.sales[window].check_booking(errand, market.turn)
+  quote = @haggle(market, job, cut)
+  booking = Booking { errand, deadline: quote.deadline else panic("an early quote has a deadline") }
+  market.book(window, booking)
+  @plan = quote.plan
+  booking
+}
+
+// You've missed the deadline, so the rival drops the appointment.
+pub fn Rival.cancel_booking(edit self, window: Window) {
+  proved require any stop in @plan.stops { stop.window == window and stop.step == :collect }
+
+  @plan.cancel(window)
 }
 
 // The rival's plan with one more sale in it.

@@ -238,6 +238,13 @@ pub spec fn Sale.allows_booking(self, errand: Errand, turn: Int) -> Bool {
     and errand.is_fair(:you, @passenger.price)
 }
 
+// The runner is booked, and any handover by the deadline has the money ready on that turn.
+pub spec fn Sale.is_booked_for(self, runner: Seller, turn: Int) -> Bool {
+  @booking is some(booking)
+    and booking.errand.runner == runner
+    and turn >= booking.deadline + @passenger.fumbling
+}
+
 pub fn Sale.check_booking(self, errand: Errand, turn: Int) {
   claim succeeds == @allows_booking(errand, turn)
 

@@ -482,8 +482,9 @@ test "you can ask before your offer, even if no rival can get there" {
 test "there's nothing to agree where you can't hand a bag over" {
   // The row says that you can't catch the handover, both before your offer and after it.
   var session = after_typing(24, [each("look", "A2")])
-  expect session.respond("ask A2") == ["You can't get a bag to A2."]
-  expect session.respond("ask C1") == ["C1 doesn't owe you for a bag of yours."]
+  expect session.respond(each("ask A2", "hire kofi A2 5")) == ["You can't get a bag to A2."]
+  expect session.respond(each("ask C1", "hire kofi C1 5"))
+    == ["C1 doesn't owe you for a bag of yours."]
 }
 
 test "a quote before the handover has a deadline" {
@@ -520,4 +521,118 @@ test "a price that was named before your offer doesn't offend after the handover
   expect session.respond("ask B1")[2].contains("Call it 4.")
   for line in ["B1", "B1", "wait 3"] { _ = session.respond(line) }
   expect session.respond("hire tunde B1 4") == [`Tunde: "Things have changed. Now it's 7."`]
+}
+
+fn Session.purse(self, seller: Seller) -> Int { @contest.market.purse(seller) }
+
+// Waits until that turn, through any calls, and returns all that was printed.
+fn Session.wait_until(edit self, turn: Int) -> List<Text> {
+  var lines = List<Text>()
+  while @contest.market.turn < turn { lines.append(@respond("wait {turn - @contest.market.turn}")) }
+  lines
+}
+
+// Leaves you on turn 13, with Tunde booked for B1.
+fn after_booking() -> Session {
+  var session = after_typing(2, ["wait 11", "B1"])
+  expect session.respond("hire tunde B1 4") == [
+    "Turn 13: Tunde agreed to collect at B1 for you, for a cut of 4, if you hand it over by turn 15.",
+  ]
+
+  session
+}
+
+test "a booking that you keep becomes an ordinary errand" {
+  var session = after_booking()
+  expect session.contest.market.turn == 13 and session.purse(:you) == 0
+  expect session.respond(each("ask B1", "hire kofi B1 4", "hire tunde B1 0"))
+    == ["Tunde has already agreed to collect there."]
+
+  reply = session.respond("B1")
+  expect reply.filter(line => line.starts_with("Turn 1") and line.contains("B1"))
+    == ["Turn 14: You handed a bag to B1."]
+  expect session.row("B1") == "done         done         Tunde will, for 4"
+  expect session.wait_until(22).has("Turn 21: Tunde collected 14 from B1, kept 4 and gave you 10.")
+  expect session.purse(:you) == 7
+}
+
+test "a handover on the deadline itself lets nobody down" {
+  var session = after_booking()
+  lines = session.respond("wait") + session.respond("B1") + session.wait_until(22)
+  expect lines.has("Turn 15: You handed a bag to B1.")
+  expect lines.has("Turn 21: Tunde collected 14 from B1, kept 4 and gave you 10.")
+  expect not lines.any(line => line.contains("You let"))
+}
+
+test "a missed deadline costs the whole cut, and then you can book afresh" {
+  var session = after_booking()
+  _ = session.respond("wait 2")
+  expect session.purse(:you) == 0
+  expect session.respond("wait").has("Turn 16: You let Tunde down at B1, and paid the cut of 4.")
+  expect (session.purse(:you), session.purse(:tunde)) == (-4, 10)
+  expect session.row("B1")?.ends_with("  hand it by t20") == true
+
+  expect session.respond("hire tunde B1 7") == [
+    "Turn 16: Tunde agreed to collect at B1 for you, for a cut of 7, if you hand it over by turn 17.",
+  ]
+
+  expect session.respond("B1").has("Turn 17: You handed a bag to B1.")
+  expect session.wait_until(24).has("Turn 23: Tunde collected 14 from B1, kept 7 and gave you 7.")
+  expect session.purse(:you) == 0
+}
+
+test "a let-down doesn't interrupt, and a late handover has no runner" {
+  var session = after_booking()
+  expect session.respond("wait 4").has("Turn 16: You let Tunde down at B1, and paid the cut of 4.")
+  expect session.contest.market.turn == 17
+  _ = session.respond("B1")
+  expect session.wait_until(40).any(line => line.ends_with("B1 rode off without paying you!"))
+  expect session.purse(:you) == -7
+}
+
+test "a booking that's open when you quit costs nothing" {
+  var session = after_booking()
+  for line in ["wait 2", "quit"] { _ = session.respond(line) }
+  expect session.closing()[1].contains("You        0          0            0")
+}
+
+test "a booking needs your offer, and a bid before it doesn't offend" {
+  var session = after_typing(54, [])
+  expect session.respond("hire tunde A2 {each(0, 1, 9)}") == ["Make your offer at A2 first."]
+  _ = session.respond("A2")
+  expect session.respond("hire tunde A2 {each(0, 18)}") == ["A cut has to be from 1 to 17."]
+  expect session.respond("hire tunde A2 9") == [
+    "Turn 7: Tunde agreed to collect at A2 for you, for a cut of 9, if you hand it over by turn 14.",
+  ]
+
+  expect session.respond("A2").has("Turn 14: You handed a bag to A2.")
+  expect session.wait_until(25).has("Turn 24: Tunde collected 17 from A2, kept 9 and gave you 8.")
+}
+
+test "offence carries over past the handover" {
+  var session = after_typing(54, ["A2"])
+  expect session.respond("hire kofi A2 11") == [`Kofi: "Don't insult me. Now it's 13."`]
+  _ = session.respond("A2")
+  expect session.contest.market.turn == 15
+  expect session.respond("ask A2") == [
+    `Mansa: "I can't get to A2 in time."`,
+    `Kofi: "You'll never catch it, my friend. 13, and not a coin less."`,
+    `Tunde: "I can't get to A2 in time."`,
+  ]
+}
+
+test "you can hold two bookings, and missing one leaves the other" {
+  var session = session_on(one_stop(12, [9, 70, 61, 70], [usual, usual]), [:kofi])
+  for line in ["offer a1", "offer a2"] { _ = session.respond(line) }
+
+  // A1 comes by just after A2, so Kofi only has time for both in this order.
+  expect session.respond("hire kofi a2 5")[0].ends_with("if you hand it over by turn 9.")
+  expect session.respond("hire kofi a1 4")[0].ends_with("if you hand it over by turn 8.")
+  _ = session.respond("wait 6")
+  expect session.respond("wait")[0] == "Turn 9: You let Kofi down at A1, and paid the cut of 4."
+  expect session.contest.rivals[0].plan.stops.map(stop => stop.window) == [1]
+  expect session.respond("hand a2")[0] == "Turn 9: You handed a bag to A2."
+  expect session.respond("wait 1000")
+    == ["Turn 18: Kofi collected 12 from A2, kept 5 and gave you 7."]
+  expect Seller.all.map(seller => session.purse(seller)) == [0, 0, 9, 0]
 }

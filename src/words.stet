@@ -4,7 +4,7 @@ import ./contest { Event }
 import ./market { Market }
 import ./rival { Declined, Quote }
 import ./road { Window, window_name }
-import ./sale { BadErrand, Refusal, Seller, Step }
+import ./sale { BadErrand, Booking, Refusal, Seller, Step }
 
 pub const introduction = """
   CHIPS AT THE BUS WINDOW
@@ -53,6 +53,12 @@ pub fn event(market: Market, happened: Event) -> Text {
     }
     :hired(seller, errand, window) => {
       "{errand.runner.title} agreed to collect at {window_name(window)} for {object(seller)}, for a cut of {errand.cut}."
+    }
+    :booked(Booking { errand, deadline }, window) => {
+      "{errand.runner.title} agreed to collect at {window_name(window)} for you, for a cut of {errand.cut}, if you hand it over by turn {deadline}."
+    }
+    :let_down(errand, window) => {
+      "You let {errand.runner.title} down at {window_name(window)}, and paid the cut of {errand.cut}."
     }
     :lost(bag, window) => "{window_name(window)} rode off without paying {object(bag.seller)}!"
   }
