@@ -3,9 +3,9 @@ import ./contest { Call, Contest }
 import ./course
 import ./market { Market }
 import ./picture
-import ./plan
+import ./plan { Spot }
 import ./road { Bus, Window, bus_count, road_end, window_name, windows_per_bus }
-import ./sale { Seller, Step }
+import ./sale { Errand, Seller, Step }
 
 pub fn draw(contest: Contest) -> List<Text> {
   market = contest.market
@@ -74,20 +74,32 @@ fn window_row(market: Market, window: Window) -> Text? {
 fn step_cells(market: Market, window: Window) -> List<Text>? {
   sale = market.sales[window]
   if sale.stage is :owing(bag) and bag.seller == :you and bag.errand is some(errand) {
-    return ["done", "done", "{errand.runner.title} will, for {errand.cut}"]
+    return ["done", "done", runner_cell(errand)]
   }
 
   visit = sale.next_visit(:you, market.turn) catch _ { return none }
+  if sale.booking is some(booking) and course.for_booking(market, window, visit) is some(spot) {
+    promise = "{runner_cell(booking.errand)}, if handed by t{booking.deadline}"
+    return ["done", spot_cell(market, spot), promise]
+  }
+
   spots = course.best(market, window, visit)
   if visit.step == :offer and spots.is_empty() { return none }
   var cells = List.filled(Int(visit.step), Text("done"))
-  for spot in spots {
-    cells.push(if spot.turn == market.turn { "NOW" } else { "t{spot.turn} at {spot.place}" })
-  }
-
+  for spot in spots { cells.push(spot_cell(market, spot)) }
   if cells.size < Step.all.size { cells.push("can't catch") }
   cells.grow_to(Step.all.size, "")  // A note goes after the last column.
-  if visit.step == :hand { cells.push("hand it by t{visit.until}") }
+  if visit.step == :hand {
+    missed = sale.booking.map(booking => "; too late for {booking.errand.runner.title}") else ""
+    cells.push("hand it by t{visit.until}{missed}")
+  }
+
   if sale.bag()?.errand is some(errand) { cells.push("your cut is {errand.cut}") }
   cells
 }
+
+fn spot_cell(market: Market, spot: Spot) -> Text {
+  if spot.turn == market.turn { "NOW" } else { "t{spot.turn} at {spot.place}" }
+}
+
+fn runner_cell(errand: Errand) -> Text { "{errand.runner.title} will, for {errand.cut}" }

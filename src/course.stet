@@ -57,6 +57,13 @@ pub fn best(market: Market, window: Window, visit: Visit) -> List<Spot> {
   }
 }
 
+// Returns the earliest handover, if the window has a booking and you can still make its deadline.
+// The runner collects, so this takes the place of the best course.
+pub fn for_booking(market: Market, window: Window, visit: Visit) -> Spot? {
+  booking = try market.sales[window].booking
+  intercept(market.road, spot_of(market, :you), window, Visit { ..visit, until: booking.deadline })
+}
+
 // A deal costs a turn's walk, so the first chance can leave you behind where a red light wouldn't.
 fn from_offer(market: Market, start: Spot, window: Window, visit: Visit) -> List<Spot> {
   proved require visit.step == :offer

@@ -116,7 +116,8 @@ fn Session.chase(edit self, window: Window) {
       fail Refused { message: words.refusal(reason, window) }
     }
 
-    meeting = course.best(market, window, visit).first()
+    meeting = course.for_booking(market, window, visit)
+      else course.best(market, window, visit).first()
       else fail Refused { message: "You can't catch up with {road.window_name(window)}." }
 
     if meeting.turn == market.turn { return @deal(visit.step, window) }

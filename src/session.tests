@@ -547,6 +547,7 @@ test "a booking that you keep becomes an ordinary errand" {
   expect session.contest.market.turn == 13 and session.purse(:you) == 0
   expect session.respond(each("ask B1", "hire kofi B1 4", "hire tunde B1 0"))
     == ["Tunde has already agreed to collect there."]
+  expect session.row("B1") == "done         t14 at 14    Tunde will, for 4, if handed by t15"
 
   reply = session.respond("B1")
   expect reply.filter(line => line.starts_with("Turn 1") and line.contains("B1"))
@@ -568,6 +569,8 @@ test "a missed deadline costs the whole cut, and then you can book afresh" {
   var session = after_booking()
   _ = session.respond("wait 2")
   expect session.purse(:you) == 0
+  expect session.row("B1")
+    == "done         t16 at 14    can't catch  hand it by t20; too late for Tunde"
   expect session.respond("wait").has("Turn 16: You let Tunde down at B1, and paid the cut of 4.")
   expect (session.purse(:you), session.purse(:tunde)) == (-4, 10)
   expect session.row("B1")?.ends_with("  hand it by t20") == true
@@ -635,4 +638,22 @@ test "you can hold two bookings, and missing one leaves the other" {
   expect session.respond("wait 1000")
     == ["Turn 18: Kofi collected 12 from A2, kept 5 and gave you 7."]
   expect Seller.all.map(seller => session.purse(seller)) == [0, 0, 9, 0]
+}
+
+test "with a booking, a chase hands over at once, and the runner still comes when agreed" {
+  var session = after_typing(46, ["A2"])
+  expect session.row("A2") == "done         t10 at 29    t26 at 59    hand it by t11"
+  _ = session.respond("hire kofi A2 3")
+  expect session.row("A2") == "done         t5 at 17     Kofi will, for 3, if handed by t10"
+  expect session.respond("A2").has("Turn 5: You handed a bag to A2.")
+  expect session.wait_until(22).has("Turn 21: Kofi collected 19 from A2, kept 3 and gave you 16.")
+}
+
+test "a chase that's too late for its booking carries on through the let-down" {
+  var session = after_booking()
+  _ = session.respond("wait 2")
+  reply = session.respond("B1")
+  expect reply.has("Turn 16: You let Tunde down at B1, and paid the cut of 4.")
+  expect reply.has("Turn 16: You handed a bag to B1.")
+  expect session.row("B1") == "done         done         can't catch"
 }
