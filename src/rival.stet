@@ -22,7 +22,7 @@ pub type Rival {
   pub readonly character: Character,
   pub readonly plan: Plan,
   give: [Give; window_count],
-  pub readonly offended_over: Set<Window>,
+  pub readonly offended_over: Set<Window>,    // where you've bid too little
   pub readonly last_named: Map<Window, Int>,  // the price that you last heard for each window
 }
 
@@ -207,7 +207,7 @@ pub fn Rival.quote(self, market: Market, job: Job) -> Quote? {
       and 1 <= quote.asking() < market.sales[job.window].passenger.price
       and quote.situation.price == market.sales[job.window].passenger.price
       and quote.situation.greed == @character.greed
-      and quote.situation.is_offended == @offended_over.has(job.window)
+      and quote.situation.is_offended == (job.seller == :you and @offended_over.has(job.window))
   }
 
   // The turn that it names is in the plan that it would take on.
@@ -225,7 +225,7 @@ pub fn Rival.quote(self, market: Market, job: Job) -> Quote? {
     greed: @character.greed,
     give: @give[job.window],
     is_stranded: job.is_stranded,
-    is_offended: @offended_over.has(job.window),
+    is_offended: job.seller == :you and @offended_over.has(job.window),
   }
 
   fumbling = market.sales[job.window].passenger.fumbling

@@ -94,6 +94,20 @@ test "a low bid only offends a rival over that window" {
   kofi.consider(edit market, :you, other, 2)
 }
 
+test "a low bid of yours doesn't put the price up for a rival who sells there later" {
+  var market = one_stop(19, [9, 9, 61, 0]), kofi = new_rival(:kofi)
+  market.deal(:you, :offer, 0)
+  expect kofi.consider_booking(edit market, 0, 1) fails :too_little(5)
+
+  // Your offer lapses, and Mansa takes the sale.
+  for _ in 0..9 { market.end_turn() }
+  market.deal(:mansa, :offer, 0)
+  for _ in 0..2 { market.end_turn() }
+  market.deal(:mansa, :hand, 0)
+  job = Job.for_bag(market, 0, market.sales[0].bag_to_delegate(:mansa))
+  expect kofi.quote(market, job)?.asking() == 4
+}
+
 test "each rival has their own price for a seller who can't catch up" {
   market = both_owing(3, Passenger { ..usual, price: 20 })
   expect Character.all.map(character => new_rival(character).asking(market, 0) else 0)
