@@ -2,7 +2,7 @@ import random
 import ./fixtures { asleep, drawn_market, one_stop, open_road, usual }
 import ./market { Market }
 import ./rival { Character }
-import ./sale { Passenger, Seller }
+import ./sale { Booking, Passenger, Seller }
 import ./ways
 
 fn session_on(market: Market, rivals: [Character] = []) -> Session {
@@ -333,22 +333,39 @@ test "an offer is made at once, even if it leads nowhere" {
   expect session.row("A3") == "done         can't catch               hand it by t9"
 }
 
+// Compares the window's row, if it has one, with the slow model.
+fn Session.check_row(self, window: Window) {
+  market = @contest.market
+  sale = market.sales[window]
+  row = @row(road.window_name(window)) else return
+  if sale.bag()?.errand is some(errand) and errand.runner != :you { return }
+  way = ways.best_way(market, window)
+  var cells = List.filled(row.count("done"), Text("done"))
+  for spot in way {
+    cells.push(if spot.turn == market.turn { "NOW" } else { "t{spot.turn} at {spot.place}" })
+  }
+
+  if sale.booking is some(Booking { errand, deadline }) {
+    if way.first() is some(handover) and handover.turn <= deadline {
+      cells.push("{errand.runner.title} will, for {errand.cut}, if handed by t{deadline}")
+      expect row == cells.map(cell => cell.pad_end(13)).join("")
+      return
+    }
+
+    expect row.ends_with("; too late for {errand.runner.title}")
+  }
+
+  if cells.size < 3 { cells.push("can't catch") }
+  expect row.pad_end(39)[..39] == cells.map(cell => cell.pad_end(13)).join("").pad_end(39)
+}
+
 test "the table shows the best of all the ways through a sale" (seed: u32) {
   set_time_limit(120s)
   var session = Session(Contest.draw(seed)), rng = random.stream(seed, 1)
   while not session.is_over() {
     market = copy session.contest.market
     window = random_window(market, edit rng)
-    if session.row(road.window_name(window)) is some(row) and not row.contains("will, for") {
-      var cells = List.filled(row.count("done"), Text("done"))
-      for spot in ways.best_way(market, window) {
-        cells.push(if spot.turn == market.turn { "NOW" } else { "t{spot.turn} at {spot.place}" })
-      }
-
-      if cells.size < 3 { cells.push("can't catch") }
-      expect row.pad_end(39)[..39] == cells.map(cell => cell.pad_end(13)).join("").pad_end(39)
-    }
-
+    session.check_row(window)
     _ = session.respond(random_line(market, edit rng))
   }
 }
@@ -656,4 +673,164 @@ test "a chase that's too late for its booking carries on through the let-down" {
   expect reply.has("Turn 16: You let Tunde down at B1, and paid the cut of 4.")
   expect reply.has("Turn 16: You handed a bag to B1.")
   expect session.row("B1") == "done         done         can't catch"
+}
+
+// The turn in one of a row's cells, or none if the cell has no step that's still to be taken.
+fn turn_in(row: Str, step: Step, now: Int) -> Int? {
+  padded = row.pad_end(39)
+  cell = padded[Int(step) * 13..].first_bytes(13).trim()
+  if cell == "NOW" { return now }
+  (try cell.cut(' ').0.strip_prefix("t")).to_int()
+}
+
+// Checks the answers to `ask` against the table, at a window where you haven't handed over or
+// booked.
+fn Session.check_early_quotes(self, window: Window) {
+  market = @contest.market
+  name = road.window_name(window)
+  var asker = copy self
+  answers = asker.respond("ask {name}")
+  row = @row(name) else {
+    expect answers == ["{name} doesn't owe you for a bag of yours."]
+    return
+  }
+
+  handed_at = turn_in(row, :hand, market.turn) else {
+    expect answers == ["You can't get a bag to {name}."]
+    return
+  }
+
+  offer_ends = turn_in(row, :offer, market.turn).map(turn => turn + 8)
+    else row.cut_text("hand it by t").1?.to_int()
+    else panic("a row says when your offer is made, or when it ends")
+  fumbling = market.sales[window].passenger.fumbling
+  for at, (_, answer) in asker.contest.ask(window) {
+    quote = answer else continue
+    deadline = List
+        .filled_by(offer_ends + 1, turn => turn)
+        .last_where(turn => turn + fumbling <= quote.collects_on)
+      else panic("some handover has the money ready")
+    expect deadline >= handed_at and answers[at].ends_with(" Hand it over by turn {deadline}.\"")
+    expect answers[at].contains("never catch it") == row.contains("can't catch")
+  }
+}
+
+test "a quote before the handover goes by the table" (seed: u32) {
+  set_time_limit(120s)
+  var session = Session(Contest.draw(seed)), rng = random.stream(seed, 1)
+  while not session.is_over() and session.contest.market.turn < 50 {
+    market = copy session.contest.market
+    window = random_window(market, edit rng)
+    if market.sales[window].bag() is none and market.sales[window].booking is none {
+      session.check_early_quotes(window)
+    }
+
+    _ = session.respond(random_line(market, edit rng))
+  }
+}
+
+// A booking, as it was quoted.
+data Promise { window: Window, runner: Seller, cut: Int, deadline: Int, collects_on: Int }
+
+// Bids a rival's asking price, if they name one.
+fn Session.book_at_asking(edit self, window: Window, runner: Seller) -> Promise? {
+  name = road.window_name(window)
+  answers = @contest.ask(window) catch _ { return none }
+  quote = try answers[Int(runner) - 1].1
+  deadline = try quote.deadline
+  cut = quote.asking()
+  expect @respond("hire {runner.name} {name} {cut}") == [
+    "Turn {@contest.market.turn}: {runner.title} agreed to collect at {name} for you, for a cut of {cut}, if you hand it over by turn {deadline}.",
+  ]
+
+  Promise { window, runner, cut, deadline, collects_on: quote.collects_on }
+}
+
+// If the row shows a booked handover, a chase on a copy of the session makes it just then.
+fn Session.check_booked_chase(self, window: Window) {
+  name = road.window_name(window)
+  row = @row(name) else panic("a booked window has a row")
+  if not row.contains("if handed by") { return }
+  var chaser = copy self
+  while chaser.contest.market.sales[window].booking is not none { _ = chaser.respond(name) }
+  market = chaser.contest.market
+  expect market.sales[window].bag()?.errand is not none
+  expect turn_in(row, :hand, @contest.market.turn) == market.turn - 1
+  expect row.contains("NOW") or row.contains(" at {market.place(:you)} ")
+}
+
+// The player makes offers and books runners, and then hands over, dawdles or starts another sale.
+test "each booking is paid for once, and a runner comes when agreed" (seed: u32) {
+  set_time_limit(120s)
+  var session = Session(Contest.draw(seed)), rng = random.stream(seed, 1)
+  var promises = List<Promise>(), lines = List<Text>()
+  while not session.is_over() {
+    market = copy session.contest.market
+    offers = List.filled_by(road.window_count, window => window).filter(window => {
+      market.sales[window].stage is :offered(offer)
+        and offer.seller == :you
+        and market.turn <= offer.made_at + 8
+    })
+
+    for window in offers {
+      runner = Seller.all[rng.between(1, 3)]
+      if session.book_at_asking(window, runner) is some(promise) { promises.push(promise) }
+      if session.contest.market.sales[window].booking is not none {
+        session.check_row(window)
+        session.check_booked_chase(window)
+      }
+    }
+
+    anywhere = random_window(market, edit rng)
+    line = match rng.below(4) {
+      0 | 1 => "wait"
+      2 => road.window_name(anywhere)
+      else => road.window_name(rng.choice(offers) else anywhere)
+    }
+
+    lines.append(session.respond(line))
+  }
+
+  market = session.contest.market
+  var let_downs = 0
+  for Promise { window, runner, cut, deadline, collects_on } in promises {
+    name = road.window_name(window)
+    price = market.sales[window].passenger.price
+    was_kept = session.contest.news.any(news => {
+      news.event is :handed(bag, at)
+        and at == window
+        and bag.seller == :you
+        and news.turn <= deadline
+    })
+
+    collected = "Turn {collects_on}: {runner.title} collected {price} from {name}, kept {cut} and gave you {price - cut}."
+    let_down =
+      "Turn {deadline + 1}: You let {runner.title} down at {name}, and paid the cut of {cut}."
+    expect lines.count(line => line == if was_kept { collected } else { let_down }) == 1
+    if not was_kept { let_downs += 1 }
+  }
+
+  expect lines.count(line => line.contains("You let")) == let_downs
+  expect Seller.all.map(seller => session.purse(seller)) == purses_by_news(session.contest)
+}
+
+fn purses_by_news(contest: Contest) -> List<Int> {
+  var purses = List.filled(Seller.all.size, 0)
+  for news in contest.news {
+    match news.event {
+      :handed(bag, _) => purses[Int(bag.seller)] -= 3
+      :collected(bag, window) => {
+        cut = bag.errand?.cut else 0
+        purses[Int(bag.seller)] += contest.market.sales[window].passenger.price - cut
+        purses[Int(bag.collector())] += cut
+      }
+      :let_down(errand, _) => {
+        purses[Int(Seller.you)] -= errand.cut
+        purses[Int(errand.runner)] += errand.cut
+      }
+      else => {}
+    }
+  }
+
+  purses
 }

@@ -4,6 +4,7 @@ import ./plan { Spot }
 import ./road { Window }
 
 // Where and when you'd take each step that's left, up to the last one that you could take at all.
+// While you can make a booking's deadline, that's just the earliest handover.
 pub fn best_way(market: Market, window: Window) -> List<Spot> {
   var beside = List<Spot>()
   for turn in market.turn..market.road.closing_turn() {
@@ -17,6 +18,11 @@ pub fn best_way(market: Market, window: Window) -> List<Spot> {
   match sale.stage {
     :owing(bag) => best_from(here, beside, bag.money_at, [(0, 1000)])
     :offered(offer) if market.turn <= offer.made_at + 8 => {
+      if sale.booking is some(booking) {
+        handover = best_from(here, beside, offer.made_at, [(2, 8)])
+        if handover is [spot] and spot.turn <= booking.deadline { return handover }
+      }
+
       best_from(here, beside, offer.made_at, [(2, 8), (fumbling, 1000)])
     }
     else => best_from(here, beside, market.turn, [(0, 1000), (2, 8), (fumbling, 1000)])
