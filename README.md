@@ -29,12 +29,31 @@ The table and a chase get as far through a sale as you could, if you did nothing
 | `B1` or `chase B1` | go to meet that window, and take the next step when and where the table says |
 | `offer B1`, `hand B1`, `collect B1` | take a step now, from within 1 pace |
 | `walk 40`, `wait 5`, or an empty line | walk to a place, or stand still |
-| `ask B1` | hear each rival's price for collecting your money |
-| `hire tunde B1 4` | bid a cut. Less than they ask may do, or may put the price up |
+| `ask B1` | hear each rival's price for collecting your money, before the handover or after it |
+| `hire tunde B1 4` | bid a cut. Less than they ask may do, or may put the price up. While your offer stands, this books them |
 | `accept B1` | answer a rival's call to collect for them |
 | `look`, `help`, `quit` | see the board, see the commands, or leave |
 
 For a first sale with `--seed 2`, type `wait 11`, `B1`, `B1`, `ask B1`, `hire tunde B1 4` and `wait 8`. Hire early: once you can't catch up, the rivals know it. A price can go up after you've heard it, but bidding the last one that you heard never offends: the rival just tells you the new one.
+
+## Booking a runner
+You needn't risk a bag to find a runner. `ask` works wherever the table shows a handover that you can make, even before your offer, and `hire` books a rival while your offer stands. With `--seed 2`, after `wait 11` and `B1`:
+
+```
+ask B1
+Mansa: "I can be there on turn 21. Call it 3. Hand it over by turn 15."
+Kofi: "I can be there on turn 24. Call it 4. Hand it over by turn 18."
+Tunde: "I can be there on turn 21. Call it 4. Hand it over by turn 15."
+hire tunde B1 4
+Turn 13: Tunde agreed to collect at B1 for you, for a cut of 4, if you hand it over by turn 15.
+```
+
+B1's row now ends `Tunde will, for 4, if handed by t15`. Type `B1` to hand the bag over and then `wait 8`, and on turn 21 Tunde collects 14, keeps 4 and gives you 10.
+
+- Rivals quote as if you'll hand over when the table says, and bargain hard if it says that you can't catch the collection.
+- A window has one booking at a time, and you may hold bookings at several. No money moves when you book.
+- While you can make the deadline, the table and a chase take the earliest handover. The runner comes on the agreed turn, even if you were early.
+- Once you can't make it, the row's note ends `too late for Tunde`. As the turn after the deadline begins, the whole cut goes from your purse to theirs, even if that leaves you in debt. If your offer still stands, you can hand over late, or book anyone afresh.
 
 ## What's proved
 The numbers are those of the rules in NOTES.md.

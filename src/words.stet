@@ -25,11 +25,15 @@ pub const help = """
   accept B2       answer a rival's call to collect there for them
   look, help, quit
   Asking and hiring take no time, and cost more once you can't catch up.
+  You can ask before you hand a bag over, and once you've made your offer, hire
+  books a runner: B2, ask B2, hire kofi B2 4, and then B2 to hand it over. Miss
+  the turn that they name for the handover, and you pay the cut from your purse.
   On a bus, a number is a window for you, and m, k or t is a rival's. The table
   says when and where you'd take each step if you chased just that window:
   "t12 at 40" is turn 12, at 40 paces. A chase gets as far through the sale as
   you could, so it may walk on or wait past a chance to deal. But offer, hand and
   collect don't wait: they take the step at once, even if it leads nowhere.
+  While you can make a booking's deadline, a chase takes the earliest handover.
   """
 
 pub fn event(market: Market, happened: Event) -> Text {
