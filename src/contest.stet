@@ -61,7 +61,7 @@ pub type Contest {
   // The referee will allow every step that a rival has planned, whatever the others do.
   claim every rival in @rivals { rival.plans_legally(@market) }
 
-  // A rival never holds an errand without an appointment to collect.
+  // A rival never holds an errand or a booking without an appointment to collect.
   claim every rival in @rivals { rival.plans_every_errand(@market) }
 
   // Every runner is you or a rival who's playing.
@@ -71,8 +71,19 @@ pub type Contest {
     }
   }
 
-  // No appointment is moved or dropped, and one to collect ends with the bag paid for.
+  // Only a rival who's playing is ever booked.
+  claim every sale in @market.sales {
+    if sale.booking is some(booking) {
+      any rival in @rivals { rival.seller() == booking.errand.runner }
+    }
+  }
+
+  // No appointment is moved, none is dropped unless you miss its booking's deadline, and one to
+  // collect ends with the bag paid for.
   claim every pub method { @keeps_appointments(old self) }
+
+  // Each booking ends in just one way: as its bag's errand, or as one forfeit of its cut.
+  claim every pub method { settles_bookings(old @market, @market) }
 
   // Everyone gets one move a turn, and nobody moves between turns.
   claim every pub method {
@@ -116,7 +127,34 @@ pub type Contest {
 pub spec fn Contest.keeps_appointments(self, earlier: Contest) -> Bool {
   @rivals.size == earlier.rivals.size and every at, rival in earlier.rivals {
     @rivals[at].character == rival.character and every stop in rival.plan.stops {
-      @rivals[at].plan.stops.has(stop) or stop.is_kept(earlier.market, @market)
+      @rivals[at].plan.stops.has(stop)
+        or stop.is_kept(earlier.market, @market)
+        or is_missed(earlier.market, @market, stop.window)
+    }
+  }
+}
+
+// The window had a booking, and its deadline has since passed with no handover.
+spec fn is_missed(earlier: Market, later: Market, window: Window) -> Bool {
+  earlier.sales[window].booking is some(booking)
+    and later.turn > booking.deadline
+    and later.sales[window].bag() is none
+}
+
+// A booking that was missed is forfeited, and nothing else is. Any other still stands, or has
+// become the errand of your bag.
+spec fn settles_bookings(earlier: Market, later: Market) -> Bool {
+  every window in 0..window_count {
+    was = earlier.sales[window]
+    now = later.sales[window]
+    if is_missed(earlier, later, window) {
+      now.is_forfeit_from(was)
+    } else {
+      now.forfeits == was.forfeits
+        and if was.booking is some(booking) {
+          now.booking == booking
+            or (now.stage is :owing(bag) and bag.seller == :you and bag.errand == booking.errand)
+        }
     }
   }
 }
@@ -126,28 +164,34 @@ spec fn Contest.rivals_remember_same(self, earlier: Contest) -> Bool {
     and every at, rival in earlier.rivals { @rivals[at].remembers_same(rival) }
 }
 
-// Each errand in which you're the seller or the runner was already agreed in the earlier market.
+// Each errand in which you're the seller or the runner was already agreed or booked in the earlier
+// market, and so was each booking.
 spec fn adds_no_errand_of_yours(earlier: Market, later: Market) -> Bool {
   every window in 0..window_count {
-    if later.sales[window].bag() is some(bag)
+    if later.sales[window].booking is some(booking) {
+      earlier.sales[window].booking == booking
+    } else if later.sales[window].bag() is some(bag)
         and bag.errand is some(errand)
         and (bag.seller == :you or errand.runner == :you) {
-      earlier.sales[window].bag() == bag
+      earlier.sales[window].bag() == bag or earlier.sales[window].booking?.errand == errand
     }
   }
 }
 
-// A live offer of yours, a bag of yours with no runner and a finished sale are all as they were.
+// A live offer of yours, a bag of yours that no runner could collect for yet and a finished sale
+// are all as they were, but for a booking that you've missed.
 spec fn leaves_your_sales(earlier: Market, later: Market) -> Bool {
   every window in 0..window_count {
     is_off_limits = match earlier.sales[window].stage {
       :open => false
       :offered(offer) => offer.seller == :you and earlier.turn <= offer.made_at + 8
-      :owing(bag) => bag.seller == :you and bag.errand is none
+      :owing(bag) => bag.seller == :you and (bag.errand is none or earlier.turn < bag.money_at)
       :paid(_) => true
     }
 
-    if is_off_limits { later.sales[window] == earlier.sales[window] }
+    if is_off_limits and not is_missed(earlier, later, window) {
+      later.sales[window] == earlier.sales[window]
+    }
   }
 }
 
@@ -204,6 +248,7 @@ pub fn Contest.ask(edit self, window: Window) -> List<(Seller, Quote?)> {
   claim if succeeds {
     result.size == @rivals.size and every at, rival in old @rivals {
       result[at].0 == rival.seller()
+        and result[at].1 == rival.quote(@market, Job.yours(@market, window))
         and @rivals[at].has_named(rival, window, result[at].1?.asking())
         and identical(@rivals[at].offended_over, rival.offended_over)
     }
@@ -220,14 +265,40 @@ pub fn Contest.ask(edit self, window: Window) -> List<(Seller, Quote?)> {
 
 // Has a rival consider your bid. It takes no time.
 pub fn Contest.hire(edit self, window: Window, errand: Errand) {
-  claim if succeeds {
-    @market.is_errand_from(old @market, window, errand)
-  } else {
+  spec sale = (old @market).sales[window]
+  claim if fails {
     @market == old @market
+  } else if sale.bag() is not none {
+    sale.allows_errand(:you, errand) and @market.is_errand_from(old @market, window, errand)
+  } else {
+    sale.allows_booking(errand, @market.turn)
+      and @market.sales[window].booking is some(booking)
+      and booking.errand == errand
+      and @market.is_booking_from(old @market, window, booking)
   }
 
-  claim if succeeds { (old @market).sales[window].allows_errand(:you, errand) }
+  // You're never booked into a deadline that you can't make.
+  claim if succeeds and @market.sales[window].booking is some(booking) {
+    plan.can_hand_by(old @market, window, booking.deadline)
+  }
+
   claim if (old self).is_quoted(:you, window, errand) { succeeds }
+
+  // A booking has the deadline and the appointment that the rival would have quoted just then, and
+  // a bid of their asking price gets one.
+  claim if sale.allows_booking(errand, @market.turn)
+      and Job.yours(old @market, window) returns job {
+    every at, rival in old @rivals {
+      if rival.seller() == errand.runner and rival.quote(old @market, job) is some(quote) {
+        if succeeds {
+          @market.sales[window].booking?.deadline == quote.deadline
+            and @rivals[at].plan.adds_to(rival.plan, window, :collect, quote.collects_on)
+        } else {
+          errand.cut < quote.asking()
+        }
+      }
+    }
+  }
 
   // Bidding at least the price that a rival last named never offends them.
   claim every at, rival in old @rivals {
@@ -348,6 +419,7 @@ fn Contest.finish_turn(edit self) {
   proved require not @market.is_closed()
   proved require @calls.is_empty()
   claim @keeps_appointments(old self) and @rivals_remember_same(old self)
+  claim settles_bookings(old @market, @market)
   claim adds_no_errand_of_yours(old @market, @market) and leaves_your_sales(old @market, @market)
   claim @market.turn == old @market.turn + 1 and @market.road == old @market.road
   claim @market.is_idle(old @market, :you)
@@ -362,7 +434,11 @@ fn Contest.finish_turn(edit self) {
     invariant @keeps_appointments(old self) and adds_no_errand_of_yours(old @market, @market)
     invariant leaves_your_sales(old @market, @market) and @rivals_remember_same(old self)
     invariant @market.turn == old @market.turn and @market.road == old @market.road
+    invariant settles_bookings(old @market, @market)
     invariant every seller: Seller { @market.is_one_move(old @market, seller) }
+
+    // Without this, the search for a proof that the next rival may move is slow.
+    invariant every rival in @rivals { rival.plans_legally(@market) }
 
     // Only the rivals before this one have moved.
     invariant every seller: Seller {
@@ -374,8 +450,14 @@ fn Contest.finish_turn(edit self) {
     }
   }
 
+  spec moved = @market
   @forfeit_bookings()
   @market.end_turn()
+
+  // Without these, the search for a proof is slow.
+  prove every seller: Seller { @market.is_idle(moved, seller) }
+  prove every window in 0..window_count { @market.sales[window].stage == moved.sales[window].stage }
+
   @report_losses()
   @renew_calls()
 }
@@ -383,15 +465,43 @@ fn Contest.finish_turn(edit self) {
 // Everyone has moved, so a booking whose deadline is this turn has been missed. It's the first news
 // of the next turn.
 fn Contest.forfeit_bookings(edit self) {
+  proved require @calls.is_empty()
+  proved require every rival in @rivals { rival.is_on_track(@market, @market.turn + 1) }
+  claim @calls.is_empty() and @has_forfeited(old self, window_count)
+
   for window in 0..window_count {
+    invariant @calls.is_empty() and @has_forfeited(old self, window)
+
     booking = @market.sales[window].booking else continue
     if booking.deadline > @market.turn { continue }
     index = @rivals.find_where(rival => rival.seller() == booking.errand.runner)
       else panic("a booked runner is playing")
-    @rivals[index].cancel_booking(window)
-    @market.forfeit(window)
+    @rivals[index].cancel_booking(edit @market, window)
     @news.push(News { turn: @market.turn + 1, event: :let_down(booking.errand, window) })
   }
+}
+
+// Before that window, each booking that ends on this turn has been forfeited. Nothing else has
+// changed but the appointments for such bookings, and the rivals are ready for the next turn.
+spec fn Contest.has_forfeited(self, earlier: Contest, until: Int) -> Bool {
+  @market.turn == earlier.market.turn
+    and @market.road == earlier.market.road
+    and @market.places == earlier.market.places
+    and @rivals_remember_same(earlier)
+    and (every rival in @rivals { rival.is_on_track(@market, @market.turn + 1) })
+    and (every window in 0..window_count {
+      if window < until and earlier.market.sales[window].booking?.deadline == @market.turn {
+        @market.sales[window].is_forfeit_from(earlier.market.sales[window])
+      } else {
+        @market.sales[window] == earlier.market.sales[window]
+      }
+    })
+    and every at, rival in earlier.rivals {
+      @rivals[at].character == rival.character and every stop in rival.plan.stops {
+        @rivals[at].plan.stops.has(stop)
+          or earlier.market.sales[stop.window].booking?.deadline == @market.turn
+      }
+    }
 }
 
 // Each rival with a loose bag hires the cheapest of the others, at their asking price.
@@ -399,11 +509,16 @@ fn Contest.find_runners(edit self) {
   proved require @calls.is_empty()
   claim @calls.is_empty() and @only_adds_to(old self) and @rivals_remember_same(old self)
   claim adds_no_errand_of_yours(old @market, @market) and leaves_your_sales(old @market, @market)
+  claim settles_bookings(old @market, @market)
 
   for index in 0..@rivals.size {
     for window in 0..window_count {
       invariant @calls.is_empty() and @only_adds_to(old self) and @rivals_remember_same(old self)
       invariant adds_no_errand_of_yours(old @market, @market)
+      invariant settles_bookings(old @market, @market)
+
+      // Without this, the search for a proof is slow.
+      invariant leaves_your_sales(old @market, @market)
 
       bag = @rivals[index].loose_bag(@market, window) else continue
       match @cheapest_errand(window, bag) {

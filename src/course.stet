@@ -40,6 +40,14 @@ spec fn is_best(market: Market, start: Spot, window: Window, visit: Visit, spots
   }
 }
 
+// Some course makes this visit, and goes on to collect the money.
+pub spec fn can_finish(market: Market, window: Window, visit: Visit) -> Bool {
+  any spots: List<Spot> {
+    is_course(market, spot_of(market, :you), window, visit, spots)
+      and spots.size == 3 - Int(visit.step)
+  }
+}
+
 spec fn ending_before(visit: Visit, turn: Int) -> Visit {
   Visit { ..visit, until: if turn > visit.until { visit.until } else { max(turn, 0) - 1 } }
 }
@@ -48,6 +56,7 @@ spec fn ending_before(visit: Visit, turn: Int) -> Visit {
 // courses that get that far, it's the one with the earliest steps.
 pub fn best(market: Market, window: Window, visit: Visit) -> List<Spot> {
   claim is_best(market, spot_of(market, :you), window, visit, result)
+  claim (result.size == 3 - Int(visit.step)) == can_finish(market, window, visit)
 
   start = spot_of(market, :you)
   match visit.step {
@@ -60,6 +69,19 @@ pub fn best(market: Market, window: Window, visit: Visit) -> List<Spot> {
 // Returns the earliest handover, if the window has a booking and you can still make its deadline.
 // The runner collects, so this takes the place of the best course.
 pub fn for_booking(market: Market, window: Window, visit: Visit) -> Spot? {
+  claim if market.sales[window].booking is some(booking) {
+    on_time = Visit { ..visit, until: booking.deadline }
+    start = spot_of(market, :you)
+    (if result is some(spot) { is_meeting(market.road, start, window, on_time, none, spot) })
+      and every other: Spot {
+        if is_meeting(market.road, start, window, on_time, none, other) {
+          result is some(spot) and spot.turn <= other.turn
+        }
+      }
+  } else {
+    result is none
+  }
+
   booking = try market.sales[window].booking
   intercept(market.road, spot_of(market, :you), window, Visit { ..visit, until: booking.deadline })
 }

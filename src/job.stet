@@ -18,6 +18,7 @@ pub fn Job.collection(self) -> Visit { Visit { step: :collect, from: @money_at }
 // The job of collecting for a bag that's been handed over.
 pub fn Job.for_bag(market: Market, window: Window, bag: Bag) -> Job {
   claim result.seller == bag.seller and result.window == window and result.money_at == bag.money_at
+  claim result.offer_ends is none
 
   // The seller is stranded exactly when they have no way to reach the money.
   claim result.is_stranded == not plan.can_catch(market, bag.seller, window, bag.collection())
@@ -28,6 +29,28 @@ pub fn Job.for_bag(market: Market, window: Window, bag: Bag) -> Job {
 
 // The job of collecting for a bag that you still hold, if you hand it over when the table says.
 pub fn Job.before_handover(market: Market, window: Window) -> Job {
+  spec ready_in = market.sales[window].passenger.fumbling
+  claim if succeeds {
+    result.seller == :you
+      and result.window == window
+      and result.offer_ends is some(last)
+      and market.turn <= result.money_at - ready_in <= last
+  }
+
+  // While your offer stands, the job goes by that offer, and by a handover that you can make.
+  claim if succeeds
+      and market.sales[window].stage is :offered(offer)
+      and market.turn <= offer.made_at + 8 {
+    result.offer_ends == offer.made_at + 8
+      and plan.can_hand_by(market, window, result.money_at - ready_in)
+  }
+
+  // You're stranded exactly when no way of walking and waiting would get you the money.
+  claim if succeeds {
+    result.is_stranded
+      == not course.can_finish(market, window, market.sales[window].next_visit(:you, market.turn))
+  }
+
   sale = market.sales[window]
   if sale.booking is some(booking) { fail BadErrand.already_agreed(booking.errand) }
   if sale.bag() is not none or market.window_place(window) is none { fail BadErrand.not_your_bag }

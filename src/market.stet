@@ -187,10 +187,34 @@ pub fn Market.delegate(edit self, seller: Seller, window: Window, errand: Errand
   @sales[window].delegate(seller, errand)
 }
 
+// This market is the earlier one, with that booking made and nothing else changed.
+pub spec fn Market.is_booking_from(
+  self,
+  earlier: Market,
+  window: Window,
+  booking: Booking,
+) -> Bool {
+  @road == earlier.road
+    and @turn == earlier.turn
+    and @places == earlier.places
+    and @sales[window].passenger == earlier.sales[window].passenger
+    and @sales[window].stage == earlier.sales[window].stage
+    and @sales[window].forfeits == earlier.sales[window].forfeits
+    and @sales[window].booking == booking
+    and every other in 0..window_count { other == window or @sales[other] == earlier.sales[other] }
+}
+
 pub fn Market.book(edit self, window: Window, booking: Booking) {
   proved require @turn <= booking.deadline
   proved require if @sales[window].stage is :offered(offer) {
     booking.deadline <= offer.made_at + 8
+  }
+
+  claim succeeds == (old @sales)[window].allows_booking(booking.errand, @turn)
+  claim if succeeds {
+    @is_booking_from(old self, window, booking)
+  } else {
+    identical(self, old self)
   }
 
   @sales[window].book(booking, @turn)
@@ -199,6 +223,17 @@ pub fn Market.book(edit self, window: Window, booking: Booking) {
 // Ends a booking on its last turn, and has you pay for it.
 pub fn Market.forfeit(edit self, window: Window) {
   proved require @sales[window].booking?.deadline == @turn
+  claim @sales[window].is_forfeit_from((old @sales)[window])
+  claim every other in 0..window_count { other == window or @sales[other] == (old @sales)[other] }
+
+  // The whole cut goes from your purse to the runner's, and no other money moves.
+  claim (old @sales)[window].booking is some(booking) and every seller: Seller {
+    @purse(seller) - (old self).purse(seller) == match seller {
+      :you => -booking.errand.cut
+      _ if seller == booking.errand.runner => booking.errand.cut
+      else => 0
+    }
+  }
 
   @sales[window].forfeit()
 }

@@ -90,6 +90,16 @@ pub spec fn can_catch(market: Market, seller: Seller, window: Window, visit: Vis
   }
 }
 
+// You could hand a bag over by that turn, if you dropped everything else.
+pub spec fn can_hand_by(market: Market, window: Window, deadline: Int) -> Bool {
+  any spot: Spot {
+    spot.turn <= deadline
+      and can_walk(market.turn, market.place(:you), spot)
+      and market.road.is_within_reach(spot.place, window, spot.turn)
+      and market.sales[window].allows(:you, :hand, spot.turn)
+  }
+}
+
 // The earliest meeting for a seller who drops everything else.
 pub fn chase(market: Market, seller: Seller, window: Window, visit: Visit) -> Spot? {
   claim (result is not none) == can_catch(market, seller, window, visit)
@@ -325,6 +335,7 @@ pub proof fn stays_legal_after_deal(
   spec first = earlier.stops[0]
 
   require was.sales[first.window].allows(seller, first.step, first.spot.turn)
+  require was.sales[first.window].booking is none
   require now.sales[first.window].is_step_from(
     was.sales[first.window],
     seller,

@@ -22,7 +22,7 @@ pub type Rival {
   pub readonly character: Character,
   pub readonly plan: Plan,
   give: [Give; window_count],
-  pub readonly offended_over: Set<Window>,    // where you've bid too little
+  pub readonly offended_over: Set<(Seller, Window)>,  // who has bid too little, and where
   pub readonly last_named: Map<Window, Int>,  // the price that you last heard for each window
 }
 
@@ -40,9 +40,13 @@ pub spec fn Rival.is_on_track(self, market: Market, turn: Int) -> Bool {
 }
 
 // Each errand that the rival still has to run is in the plan, for a turn when the money is ready.
+// So is each booking, for a turn when it's ready even after a handover on the deadline.
 pub spec fn Rival.plans_every_errand(self, market: Market) -> Bool {
   every window in 0..window_count {
-    if market.sales[window].stage is :owing(bag)
+    sale = market.sales[window]
+    if sale.booking is some(booking) and booking.errand.runner == @seller() {
+      @plan.has_stop(window, :collect, booking.deadline + sale.passenger.fumbling)
+    } else if sale.stage is :owing(bag)
         and bag.errand is some(errand)
         and errand.runner == @seller() {
       @plan.has_stop(window, :collect, bag.money_at)
@@ -176,7 +180,13 @@ pub fn Rival.go_after(edit self, market: Market, window: Window, bag: Bag) {
   claim if (old self).plans_legally(market) { @plans_legally(market) }
   claim if (old self).plans_every_errand(market) { @plans_every_errand(market) }
 
-  _ = @plan.fit(market.road, spot_of(market, @seller()), window, bag.collection())
+  spec earlier = @plan
+  collects_on = @plan.fit(market.road, spot_of(market, @seller()), window, bag.collection())
+
+  // Without this, the search for a proof that the plan is still legal is slow.
+  proof if collects_on is some(turn) and earlier.is_legal(market, @seller()) {
+    stays_legal(earlier, @plan, market, @seller(), window, :collect, turn)
+  }
 }
 
 // A rival's answer to "what do you want for collecting this?"
@@ -207,13 +217,25 @@ pub fn Rival.quote(self, market: Market, job: Job) -> Quote? {
       and 1 <= quote.asking() < market.sales[job.window].passenger.price
       and quote.situation.price == market.sales[job.window].passenger.price
       and quote.situation.greed == @character.greed
-      and quote.situation.is_offended == (job.seller == :you and @offended_over.has(job.window))
+      and quote.situation.is_offended == @offended_over.has((job.seller, job.window))
   }
 
   // The turn that it names is in the plan that it would take on.
   claim if result is some(quote) {
     quote.collects_on >= job.money_at
       and quote.plan.adds_to(@plan, job.window, :collect, quote.collects_on)
+  }
+
+  // The deadline is the last turn of the offer on which a handover has the money ready in time.
+  claim if result is some(quote) {
+    ready_in = market.sales[job.window].passenger.fumbling
+    match (job.offer_ends, quote.deadline) {
+      (none, none) => true
+      (some(last), some(deadline)) => deadline <= last
+        and deadline + ready_in <= quote.collects_on
+        and (deadline == last or deadline + 1 + ready_in > quote.collects_on)
+      else => false
+    }
   }
 
   start = spot_of(market, @seller())
@@ -225,7 +247,7 @@ pub fn Rival.quote(self, market: Market, job: Job) -> Quote? {
     greed: @character.greed,
     give: @give[job.window],
     is_stranded: job.is_stranded,
-    is_offended: job.seller == :you and @offended_over.has(job.window),
+    is_offended: @offended_over.has((job.seller, job.window)),
   }
 
   fumbling = market.sales[job.window].passenger.fumbling
@@ -260,6 +282,37 @@ pub spec fn Rival.asks(self, market: Market, window: Window, cut: Int) -> Bool {
 // Returns the rival's quote if the bid is enough.
 fn Rival.haggle(edit self, market: Market, job: Job, cut: Int) -> Quote {
   proved require @is_on_track(market, market.turn)
+  claim @plan == old @plan and @character == old @character
+  claim if succeeds { (old self).quote(market, job) == result }
+
+  // A bid of the asking price or more is enough, and a seller who can't catch up can't haggle.
+  claim if (old self).quote(market, job) is some(quote) {
+    if cut >= quote.asking() { succeeds } else if quote.is_hard() { fails }
+  }
+
+  // Either kind of "Now it's" names the price that you'd now be asked.
+  claim if fails Declined(:too_little(asking) | :price_changed(asking)) {
+    cut < asking and @quote(market, job)?.asking() == asking
+  }
+
+  // Offence is only taken at this seller over this window, and only the last price excuses a low
+  // bid.
+  claim every other: (Seller, Window) {
+    other == (job.seller, job.window)
+      or @offended_over.has(other) == (old @offended_over).has(other)
+  }
+
+  claim if (old self).is_met_by(job.window, cut) {
+    identical(@offended_over, old @offended_over) and not fails Declined(:too_little(_))
+  } else {
+    never fails Declined(:price_changed(_))
+  }
+
+  claim if fails Declined(:too_little(asking) | :price_changed(asking)) {
+    @has_named(old self, job.window, asking)
+  } else {
+    @remembers_same(old self)
+  }
 
   quote = @quote(market, job) else fail Declined.no_route
   if cut >= bargain.terms(quote.situation).floor { return quote }
@@ -269,7 +322,7 @@ fn Rival.haggle(edit self, market: Market, job: Job, cut: Int) -> Quote {
   }
 
   raised = bargain.terms(Situation { ..quote.situation, is_offended: true }).asking
-  @offended_over.add(job.window)
+  @offended_over.add((job.seller, job.window))
   @last_named[job.window] = raised
   fail Declined.too_little(raised)
 }
@@ -309,8 +362,9 @@ pub fn Rival.consider(edit self, edit market: Market, seller: Seller, window: Wi
   // After a low bid, the price that the rival names is their new asking price, for this window
   // only.
   claim if fails Declined(:too_little(asking)) { cut < asking and @asks(market, window, asking) }
-  claim every other: Window {
-    other == window or @offended_over.has(other) == (old @offended_over).has(other)
+
+  claim every other: (Seller, Window) {
+    other == (seller, window) or @offended_over.has(other) == (old @offended_over).has(other)
   }
 
   // Bidding the last price that was named never offends, and nothing else excuses a low bid.
@@ -355,6 +409,32 @@ pub fn Rival.consider(edit self, edit market: Market, seller: Seller, window: Wi
 // Takes your booking if the bid is enough.
 pub fn Rival.consider_booking(edit self, edit market: Market, window: Window, cut: Int) -> Booking {
   proved require @is_on_track(market, market.turn)
+  proved require @plans_legally(market) and @plans_every_errand(market)
+  claim @is_on_track(market, market.turn) and @plans_legally(market) and @plans_every_errand(market)
+
+  // The booking is recorded at the cut that was bid, and you can make its deadline.
+  claim if succeeds {
+    result.errand == Errand { runner: @seller(), cut }
+      and (old market).sales[window].allows_booking(result.errand, market.turn)
+      and market.is_booking_from(old market, window, result)
+      and plan.can_hand_by(old market, window, result.deadline)
+  } else {
+    identical(market, old market) and @plan == old @plan
+  }
+
+  // The deadline and the appointment are those that the rival would have quoted just then.
+  claim if succeeds {
+    (old self).quote(old market, Job.before_handover(old market, window)) is some(quote)
+      and quote.deadline == result.deadline
+      and @plan.adds_to(old @plan, window, :collect, quote.collects_on)
+  }
+
+  // A bid of the asking price or more is accepted, and a seller who can't catch up can't haggle.
+  claim if (old market).sales[window].allows_booking(Errand { runner: @seller(), cut }, market.turn)
+      and Job.before_handover(old market, window) returns job
+      and (old self).quote(old market, job) is some(quote) {
+    if cut >= quote.asking() { succeeds } else if quote.is_hard() { fails }
+  }
 
   errand = Errand { runner: @seller(), cut }
   job = Job.before_handover(market, window)
@@ -362,14 +442,34 @@ pub fn Rival.consider_booking(edit self, edit market: Market, window: Window, cu
   quote = @haggle(market, job, cut)
   booking = Booking { errand, deadline: quote.deadline else panic("an early quote has a deadline") }
   market.book(window, booking)
+  prove not @plan.visits(window)
+  proof stays_legal(@plan, quote.plan, market, @seller(), window, :collect, quote.collects_on)
   @plan = quote.plan
   booking
 }
 
-// You've missed the deadline, so the rival drops the appointment.
-pub fn Rival.cancel_booking(edit self, window: Window) {
-  proved require any stop in @plan.stops { stop.window == window and stop.step == :collect }
+// You've missed the deadline, so the rival takes the cut and drops the appointment.
+pub fn Rival.cancel_booking(edit self, edit market: Market, window: Window) {
+  proved require market.sales[window].booking is some(booking)
+    and booking.errand.runner == @seller()
+    and booking.deadline == market.turn
+  proved require @is_on_track(market, market.turn + 1)
+    and @plans_legally(market)
+    and @plans_every_errand(market)
+  claim @is_on_track(market, market.turn + 1)
+    and @plans_legally(market)
+    and @plans_every_errand(market)
 
+  // It drops that appointment, and no other.
+  claim not @plan.visits(window)
+  claim every stop in old @plan.stops { stop.window == window or @plan.stops.has(stop) }
+
+  claim market.sales[window].is_forfeit_from((old market).sales[window])
+  claim every other in 0..window_count {
+    other == window or market.sales[other] == (old market).sales[other]
+  }
+
+  market.forfeit(window)
   @plan.cancel(window)
 }
 

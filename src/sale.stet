@@ -14,6 +14,8 @@ pub table Seller | title: Str | mark: Char {
 pub type Step = offer | hand | collect
 pub type Price = Int where 8 <= it <= 20
 pub type Profit = Int where -(1 << 57) <= it <= 1 << 57  // so that a purse can't overflow
+pub type Cut = Int where 1 <= it <= 20
+type Gain = Int where -20 <= it <= 20
 pub type Fumbling = Int where 1 <= it <= 20
 
 // `fumbling` is the number of turns from the handover until the passenger has found the money.
@@ -29,6 +31,9 @@ pub type Stage = open | offered(Offer) | owing(Bag) | paid(Bag)
 // If you hand the bag over by the deadline, the runner has this errand. If not, you owe them the
 // cut.
 pub data Booking { errand: Errand, deadline: Int }
+
+// A cut that you paid from your purse, because you missed a booking's deadline.
+pub data Forfeit { runner: Seller, cut: Cut }
 
 pub type Refusal =
   | not_hungry
@@ -52,7 +57,7 @@ pub type Sale {
   pub readonly passenger: Passenger,
   pub readonly stage: Stage,
   pub readonly booking: Booking? = none,
-  pub readonly forfeits: List<Errand> = [],  // the bookings whose deadlines you missed
+  pub readonly forfeits: List<Forfeit> = [],
 }
   // A bag that's paid for stays paid for, and its money stays where it went.
   claim every pub method {
@@ -70,7 +75,6 @@ pub type Sale {
     errand.is_fair(bag.seller, @passenger.price)
   }
   claim if @booking is some(booking) { booking.errand.is_fair(:you, @passenger.price) }
-  claim every errand in @forfeits { errand.is_fair(:you, @passenger.price) }
 
   // A booking rests on an offer of yours, which can't lapse before the deadline.
   claim if @booking is some(booking) {
@@ -245,6 +249,16 @@ pub spec fn Sale.is_booked_for(self, runner: Seller, turn: Int) -> Bool {
     and turn >= booking.deadline + @passenger.fumbling
 }
 
+// This sale is what the earlier one becomes when its booking is missed.
+pub spec fn Sale.is_forfeit_from(self, earlier: Sale) -> Bool {
+  earlier.booking is some(booking)
+    and @booking is none
+    and @forfeits
+      == earlier.forfeits + [Forfeit { runner: booking.errand.runner, cut: booking.errand.cut }]
+    and @stage == earlier.stage
+    and @passenger == earlier.passenger
+}
+
 pub fn Sale.check_booking(self, errand: Errand, turn: Int) {
   claim succeeds == @allows_booking(errand, turn)
 
@@ -263,24 +277,25 @@ pub fn Sale.book(edit self, booking: Booking, turn: Int) {
 
 pub fn Sale.forfeit(edit self) {
   proved require @booking is not none
+  claim @is_forfeit_from(old self)
+  claim every seller: Seller {
+    @profit(seller) == (old self).profit(seller) + @forfeits[@forfeits.size - 1].gain(seller)
+  }
 
   booking = @booking.take() else panic("only a booking is forfeited")
-  @forfeits.push(booking.errand)
+  @forfeits.push(Forfeit { runner: booking.errand.runner, cut: booking.errand.cut })
 }
 
 // What this sale has put in a seller's purse, after paying the fryer.
 pub fn Sale.profit(self, seller: Seller) -> Profit {
-  forfeited = @forfeits.sum(errand => errand.forfeit_to(seller))
+  forfeited = @forfeits.sum(each => each.gain(seller))
   bag = @bag() else return forfeited
   cost = if seller == bag.seller { bag_cost } else { 0 }
   takings = if @stage is :paid(_) { bag.share(@passenger.price, seller) } else { 0 }
   takings - cost + forfeited
 }
 
-// What the seller gains if you let this errand's runner down.
-pub fn Errand.forfeit_to(self, seller: Seller) -> Int {
-  proved require 1 <= @cut <= 20
-
+fn Forfeit.gain(self, seller: Seller) -> Gain {
   if seller == :you { -@cut } else if seller == @runner { @cut } else { 0 }
 }
 
