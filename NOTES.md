@@ -21,7 +21,7 @@
 - While your offer stands, the table and a chase go by that offer, even if letting it lapse and offering again would get farther.
 - You move before the rivals, so you win a tie for a window.
 - Asking, hiring, accepting and a refused command take no time. Sellers can bargain at any distance.
-- A quote holds until a turn passes, or that rival takes another errand or is offended over this one.
+- A quote holds until a turn passes, or that rival takes another errand or booking, or is offended over this one.
 - A runner is hired after the handover, or booked while your offer stands, for a cut from 1 to the price. After that, only the runner can collect, and can't pass the errand on. Rivals don't book.
 - Before the handover, you can ask wherever the table shows a handover that you can make. Rivals quote for money that's ready as if you handed over then, and bargain hard exactly when the table says that you can't catch the collection.
 - A booking's deadline is the last turn on which a handover has the money ready for the appointment, but no later than the last turn of your offer, or of the offer that the table shows.

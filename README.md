@@ -61,22 +61,26 @@ The numbers are those of the rules in NOTES.md.
 - **Reach (1).** A deal only happens within one pace of where the timetable has the window on that turn. From there, a step that's due is never refused, and it's the step that you asked for that's taken.
 - **The steps of a sale (2).** An offer needs a hungry passenger and no live offer. The same seller hands the bag over 2 to 8 turns later, and the money can be collected once the passenger's fumbling is over, by the runner if there is one and otherwise by the seller.
 - **One payment (3).** A collection marks the bag as paid, and nothing changes that sale again.
-- **Cuts (4).** A collection pays the runner exactly the agreed cut, the seller exactly the rest, and nobody else. An agreed errand never changes. The only other money that moves is 3 coins for each bag handed over.
-- **Agreeing a cut (4).** A rival who has time for an errand names a price, and accepts a bid of that price if it's your next move. A hire records the cut that you bid, and accepting a call records the cut that was last shouted for that window. There's no other way for you to get a runner, or to become one. A low bid only offends a rival over that window. You can reach the money of any one open call, if you drop everything else.
-- **Rivals keep their word (5).** A rival who takes an errand has an appointment to collect on the turn that they'd have quoted just then. No appointment is moved or dropped, and the referee never refuses one, whatever anyone else does. So by closing, a rival has collected every errand that they took.
-- **Hard bargains (6).** A rival bargains hard exactly when the seller couldn't reach the money even by dropping everything else. All else being equal, they then ask for more and won't haggle. They never ask for the whole price.
+- **Cuts (4).** A collection pays the runner exactly the agreed cut, the seller exactly the rest, and nobody else. An agreed errand never changes. The only other money that moves is 3 coins for each bag handed over, and the cut of a booking that you miss.
+- **Agreeing a cut (4).** A rival who has time for an errand names a price, and accepts a bid of that price if it's your next move and, before the handover, your offer stands. A hire records the cut that you bid, and accepting a call records the cut that was last shouted for that window. There's no other way for you to get a runner, or to become one. A low bid only offends a rival over that window. You can reach the money of any one open call, if you drop everything else.
+- **Rivals keep their word (5).** A rival who takes an errand has an appointment to collect on the turn that they'd have quoted just then. No appointment is moved, none is dropped unless you miss its booking's deadline, and the referee never refuses one, whatever anyone else does. So by closing, a rival has collected every errand that they took.
+- **Hard bargains (6).** A rival bargains hard exactly when the seller couldn't reach the money even by dropping everything else. Before the handover, that means that no way of walking and waiting would finish the sale, going by your offer if it stands. All else being equal, they then ask for more and won't haggle. They never ask for the whole price.
 - **One move a turn (7).** In a whole turn, each seller at most walks two paces, or else stands still and deals at one window. Hiring, accepting and a refused deal move nobody and take no time.
-- **How far a sale can go (8).** The course that's worked out for the table and for a chase can really be walked, with each step in reach and on time. No way of walking and waiting gets through more of the steps that are left, or through as many with an earlier next step.
+- **How far a sale can go (8).** The course that's worked out for the table and for a chase can really be walked, with each step in reach and on time. No way of walking and waiting gets through more of the steps that are left, or through as many with an earlier next step. With a booking, the handover that's worked out is the earliest by its deadline, and there is one whenever you could make that deadline.
 - **A rival's own price (9).** A rival remembers the last price that they named for each window, in answer to `ask` or to a bid, and nothing else changes that memory. Bidding that price or more never offends them, however many turns have passed, and nothing but a bid of yours ever does. "Things have changed" is only said to a bid of at least that price, and names the price that they'd now ask.
+- **Making a booking.** Only a bid of yours makes one, while your offer stands and the window has no other. It moves no money. Its deadline and appointment are those that the rival would have quoted just then. The deadline is the last turn of your offer on which a handover has the money ready for the appointment, and you can make it if you drop everything else.
+- **A booking's cut (10).** A booking stands until you hand the bag over, when it becomes that bag's errand at the same cut, or until its deadline passes. In that case alone, the whole cut goes from your purse to the runner's, once, and the booking is over.
+- **A booked rival comes (11).** If you hand over by the deadline, the appointment stands, and the bag is paid for on that turn. If you don't, the rival drops that appointment and no other.
 - **Traffic.** Buses keep apart, never reverse, drive at most 3 paces a turn and never run a red light.
 - **No crash.** No seed and no input makes the program panic, and every command comes to an end. This leaves out running out of memory, and assumes what Stet's own libraries claim.
 
 The proofs of the rules stop at `Contest`, which holds the state of the game. They don't say that a line you type reaches it as the right move, or that what's printed describes it.
 
 ## What's only tested
-- Reading commands, and all that's printed, including the words of a quote or a call, the table, the standings and the winner.
-- How `chase`, `walk` and `wait` are played out over several turns, that a shout interrupts them, and that a chase does what the table says.
+- Reading commands, and all that's printed, including the words of a quote or a call, the news of a booking or a let-down, the table, the standings and the winner.
+- How `chase`, `walk` and `wait` are played out over several turns, that a shout interrupts them and a let-down doesn't, and that a chase does what the table says.
 - That a course starts from the step that's due, that its later steps are the earliest too, and that its places are the farthest down the road. The table is compared with a model that tries every turn and place.
+- Where you can ask or book before the handover, which refusal you get elsewhere, and that a quote goes by the very offer and handover that the table shows.
 - What rivals choose to do: starting sales, calling you, hiring the cheapest runner, going after the money when there's none, and no longer calling once you've failed them.
 - The exact size of a cut that's asked or shouted, and which bids below the asking price are taken.
 - That the buses all get through, so that working out the timetable comes to an end.
