@@ -1,7 +1,7 @@
 # Notes
 
 ## Open questions
-- How far does offence reach, now that you can give it before the bag has gone? For now, it's between you and that rival, over that window. It outlasts a lapsed offer or a let-down, and never changes what the rival asks of another rival who sells there.
+- What should a rival ask of a leader when a bag is too cheap for 3 coins more? Kofi's hard price for a bag of 12 is 9, and 3 more would be the whole price, which rule 6 forbids. For now, rule 6 wins: a hard price stops 1 short of the bag's price, and a friendly one 2 short, so that it's still below the hard one. At that limit, offence adds no coin. It cuts hard prices on bags of up to 12, or 16 after offence, and a friendly price only on a bag of 8 after offence (6, and not 7).
 
 ## Rules that must always hold
 1. Nobody deals with a window that's out of their reach at that moment.
@@ -15,6 +15,8 @@
 9. Bidding at least the price that a rival last named for a window never offends them.
 10. Each booking's cut is paid exactly once, and in full: from the bag's price if you met the deadline, and otherwise from your purse.
 11. A booked rival always collects on the agreed turn, if you hand over by the deadline.
+12. Your purse only affects a rival's price while you're leading, and never lowers it.
+13. Gaining or losing the lead never changes a cut that's already agreed.
 
 ## Other rules
 - A passenger takes the bag 2 to 8 turns after an offer. Nobody else can deal there meanwhile, and then the offer lapses at no cost.
@@ -32,9 +34,13 @@
 - An errand's cut comes out of the bag's price when it's collected, so a failed errand pays no cut.
 - A fair cut grows with the price and the rival's detour, up to two fifths of the price. A rival secretly settles for 0 to 3 coins less, but at least 1.
 - If the seller can't catch up, Tunde asks 55% of the price, Mansa 65% and Kofi 75%, rounded down.
+- You lead when your purse on the board is fuller than each of the other three, even if it's empty or in debt. A tie isn't a lead, and money that's still to be collected doesn't count.
+- If you lead as you ask or bid, a rival's price and the least that they'd settle for are both 3 coins higher, as far as rule 6 allows. A past lead counts for nothing, and no lead changes what rivals charge each other or shout.
+- The answers to `ask` come after "You're in the lead, and they know it." if you lead and any of them names a price.
 - A price is named by an answer to `ask`, or by either kind of "Now it's". "I can't get there" names none, so the price before it is still the last. Named prices and offence carry over past the handover.
 - A bid that's too low, but at least the last price named, gets the price that `ask` would give now. Nothing is agreed, and the rival is no more or less offended.
-- After any other bid that's too low, that rival wants one coin more for that errand, and won't haggle over it.
+- After any other bid that's too low, that rival wants one coin more for that errand, as far as rule 6 allows, and won't haggle over it.
+- Offence is between you and that rival, over that window. It outlasts a lapsed offer, a let-down or a lead, and never changes what they ask of another rival who sells there.
 - A rival never moves an appointment to make room for an errand, and only starts sales within 16 paces.
 - Rivals may hire each other, and you. They may hand a bag over on a guess that they'll find a runner, and lose it if they don't.
 - A rival who needs a runner calls you first, if you can catch up, and hires the cheapest rival if you spend a turn without accepting. The cut is that rival's price, or half the bag's if there's nobody else.
