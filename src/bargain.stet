@@ -1,6 +1,8 @@
 // What a rival wants for collecting someone else's money.
 import ./sale { Price }
 
+const lead_premium = 3  // how many coins more a rival wants from you while you lead
+
 // The percentage of the price that a rival demands from a seller who can't catch up.
 pub type Greed = Int where 55 <= it <= 75
 
@@ -14,6 +16,7 @@ pub data Situation {
   give: Give,
   is_stranded: Bool,  // the seller can't catch up with the window
   is_offended: Bool,  // the seller has already bid too little for this errand
+  is_leading: Bool,   // the seller is you, and you're in the lead
 }
 
 // The rival names `asking`, and takes any bid of `floor` or more.
@@ -26,11 +29,15 @@ pub fn terms(situation: Situation) -> Terms {
   price = situation.price
   fair = min(1 + price / 7 + situation.detour / 12, price * 2 / 5)
   base = if situation.is_stranded { price * situation.greed / 100 } else { fair }
-  if situation.is_offended { return Terms { asking: base + 1, floor: base + 1 } }
-  Terms {
-    asking: base,
-    floor: if situation.is_stranded { base } else { max(base - situation.give, 1) },
-  }
+  premium = if situation.is_leading { lead_premium } else { 0 }
+  offence = if situation.is_offended { 1 } else { 0 }
+
+  // On a cheap bag, a leader's hard price has to stay below the whole price, and a friendly one
+  // below the hard one.
+  most = if situation.is_stranded { price - 1 } else { price - 2 }
+  asking = min(base + premium + offence, most)
+  if situation.is_stranded or situation.is_offended { return Terms { asking, floor: asking } }
+  Terms { asking, floor: max(base - situation.give, 1) + premium }
 }
 
 // All else being equal, a seller who can't catch up is asked for more, and can't haggle.
@@ -48,6 +55,7 @@ test "the terms for a bag that pays 12" {
     give: 1,
     is_stranded: false,
     is_offended: false,
+    is_leading: false,
   }
 
   expect terms(easy) == Terms { asking: 3, floor: 2 }

@@ -89,6 +89,11 @@ pub fn Market.is_closed(self) -> Bool { @turn >= @road.closing_turn() }
 // Purses aren't stored, so they can't disagree with the sales.
 pub fn Market.purse(self, seller: Seller) -> Int { @sales.sum(each => each.profit(seller)) }
 
+pub fn Market.are_you_leading(self) -> Bool {
+  yours = @purse(:you)
+  Seller.all.all(other => other == :you or @purse(other) < yours)
+}
+
 pub spec fn Market.has_dealt(self, earlier: Market, seller: Seller, window: Window) -> Bool {
   @sales[window].shows_new_step(earlier.sales[window], seller)
 }

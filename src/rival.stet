@@ -248,6 +248,7 @@ pub fn Rival.quote(self, market: Market, job: Job) -> Quote? {
     give: @give[job.window],
     is_stranded: job.is_stranded,
     is_offended: @offended_over.has((job.seller, job.window)),
+    is_leading: job.seller == :you and market.are_you_leading(),
   }
 
   fumbling = market.sales[job.window].passenger.fumbling

@@ -1,5 +1,5 @@
 import ./fixtures { one_stop, open_road, usual }
-import ./sale { Passenger, Step }
+import ./sale { Passenger, Seller, Step }
 
 fn new_rival(character: Character) -> Rival {
   Rival {
@@ -136,4 +136,25 @@ test "a rival's give differs from window to window, from 0 to 3 coins" {
 test "a rival only notices a passenger within 16 paces" {
   place = each(24, 25)
   expect new_rival(:kofi).notices(one_stop(12, [0, 0, place, 0]), 0) == (place == 24)
+}
+
+test "a rival only charges you for the lead, whoever has it" {
+  // The leader has been paid for A2, and the seller has just handed A1 a bag.
+  leader = each(Seller.you, :mansa)
+  seller = each(Seller.you, :mansa)
+  var market = one_stop(19, [9, 9, 61, 0], [usual, usual])
+  for (dealer, step, window) in [
+    (leader, Step.offer, 1),
+    (leader, Step.hand, 1),
+    (seller, Step.offer, 0),
+    (leader, Step.collect, 1),
+    (seller, Step.hand, 0),
+  ] {
+    for _ in 0..2 { market.end_turn() }
+    market.deal(dealer, step, window)
+  }
+
+  job = Job.for_bag(market, 0, market.sales[0].bag_to_delegate(seller))
+  expect new_rival(:kofi).quote(market, job)?.asking()
+    == if leader == :you and seller == :you { 7 } else { 4 }
 }

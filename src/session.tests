@@ -834,3 +834,40 @@ fn purses_by_news(contest: Contest) -> List<Int> {
 
   purses
 }
+
+// Leaves you on turn 12, with 7 coins to the others' 0, and an offer standing at B3.
+fn in_the_lead() -> Session {
+  var session = after_typing(47, ["A2", "A2", "A2", "B3"])
+  expect session.contest.market.turn == 12
+  expect Seller.all.map(seller => session.purse(seller)) == [7, 0, 0, 0]
+  session
+}
+
+test "while you lead, the least that a rival settles for is 3 coins more" {
+  var session = in_the_lead()
+  (line, answer) = each(
+    (
+      "hire kofi B3 5",
+      "Turn 12: Kofi agreed to collect at B3 for you, for a cut of 5, if you hand it over by turn 17.",
+    ),
+    ("hire kofi B3 4", `Kofi: "Don't insult me. Now it's 7."`),
+    (
+      "hire tunde B3 4",
+      "Turn 12: Tunde agreed to collect at B3 for you, for a cut of 4, if you hand it over by turn 17.",
+    ),
+    ("hire tunde B3 3", `Tunde: "Don't insult me. Now it's 8."`),
+  )
+
+  expect session.respond(line) == [answer]
+}
+
+test "a price that was named before you took the lead doesn't offend" {
+  var session = after_typing(47, ["A2", "A2"])
+  expect session.contest.market.turn == 5 and session.purse(:you) == -3
+  expect session.would_ask("B3") == [6, 3, 4]
+  for line in ["ask B3", "A2", "B3"] { _ = session.respond(line) }
+  expect session.respond("hire kofi B3 3") == [`Kofi: "Things have changed. Now it's 6."`]
+  expect session.respond("hire kofi B3 5") == [
+    "Turn 12: Kofi agreed to collect at B3 for you, for a cut of 5, if you hand it over by turn 17.",
+  ]
+}
