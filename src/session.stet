@@ -131,7 +131,9 @@ fn Session.ask(edit self, window: Window) -> List<Text> {
     fail Refused { message: words.bad_errand(@contest.market, reason, window) }
   }
 
-  answers.map(((rival, answer)) => words.quote(rival, answer, window))
+  lines = answers.map(((rival, answer)) => words.quote(rival, answer, window))
+  has_price = answers.any(((_, answer)) => answer is not none)
+  if has_price and @contest.market.are_you_leading() { [words.lead_warning] + lines } else { lines }
 }
 
 fn Session.hire(edit self, window: Window, errand: Errand) {

@@ -419,10 +419,27 @@ fn price_in(answer: Str) -> Int? {
   none
 }
 
+const lead_line = "You're in the lead, and they know it."
+
+// Goes by the purses at the top of the board.
+fn Session.shows_lead(self) -> Bool {
+  purses = board.draw(@contest)[1].words().filter_map(word => word.to_int()).last_items(4)
+  purses[1..].all(theirs => theirs < purses[0])
+}
+
+// Asks, checks that the line about the lead comes just when it should, and returns the rest.
+fn Session.checked_ask(edit self, name: Str) -> List<Text> {
+  reply = @respond("ask {name}")
+  answers = reply.filter(line => line != lead_line)
+  is_warned = answers.any(answer => price_in(answer) is not none) and @shows_lead()
+  expect reply == if is_warned { [lead_line] + answers } else { answers }
+  answers
+}
+
 // Asks on a copy of the session, so that the rivals don't know that they've named a price.
 fn Session.would_ask(self, name: Str) -> List<Int?> {
   var asker = copy self
-  asker.respond("ask {name}").map(answer => price_in(answer))
+  asker.checked_ask(name).map(answer => price_in(answer))
 }
 
 // Bids, and checks the answer against the price that this rival last named for the window.
@@ -473,7 +490,7 @@ test "a low bid offends unless it's at least the last price that you were told" 
         if not session.is_over() { _ = session.respond(buyer) }
       }
     } else if rng.below(2) == 0 {
-      for at, answer in session.respond("ask {name}") {
+      for at, answer in session.checked_ask(name) {
         if price_in(answer) is some(price) { named[(Seller.all[at + 1], window)] = price }
       }
     } else {
@@ -689,7 +706,7 @@ fn Session.check_early_quotes(self, window: Window) {
   market = @contest.market
   name = road.window_name(window)
   var asker = copy self
-  answers = asker.respond("ask {name}")
+  answers = asker.checked_ask(name)
   row = @row(name) else {
     expect answers == ["{name} doesn't owe you for a bag of yours."]
     return
@@ -870,4 +887,92 @@ test "a price that was named before you took the lead doesn't offend" {
   expect session.respond("hire kofi B3 5") == [
     "Turn 12: Kofi agreed to collect at B3 for you, for a cut of 5, if you hand it over by turn 17.",
   ]
+}
+
+test "the rivals know that you lead, but shout what they always did" {
+  var session = in_the_lead()
+  expect session.respond("ask B3") == [
+    lead_line,
+    `Mansa: "I can be there on turn 28. Call it 7. Hand it over by turn 17."`,
+    `Kofi: "I can be there on turn 28. Call it 6. Hand it over by turn 17."`,
+    `Tunde: "I can be there on turn 28. Call it 7. Hand it over by turn 17."`,
+  ]
+
+  for line in ["hire kofi B3 6", "B3"] { _ = session.respond(line) }
+  expect session.respond("wait 11")
+    .has(`Turn 20: Tunde shouts: "2 coins if you'll collect at B2 for me!"`)
+  expect session.contest.market.turn == 20
+  expect session.wait_until(29).has("Turn 28: Kofi collected 19 from B3, kept 6 and gave you 13.")
+}
+
+test "a hard price goes up too while you lead" {
+  var session = after_typing(28, ["A3", "A3", "A3", "B2"])
+  expect session.respond("ask B2") == [
+    lead_line,
+    `Mansa: "You'll never catch it, my friend. 16, and not a coin less. Hand it over by turn 19."`,
+    `Kofi: "You'll never catch it, my friend. 18, and not a coin less. Hand it over by turn 19."`,
+    `Tunde: "You'll never catch it, my friend. 14, and not a coin less. Hand it over by turn 19."`,
+  ]
+
+  expect session.respond("hire tunde B2 13") == [`Tunde: "Don't insult me. Now it's 15."`]
+}
+
+test "a tie isn't a lead, and nobody holds a past lead against you" {
+  var session = after_typing(68, ["A2", "A2", "A2"])
+  expect session.respond("ask B2").map(line => price_in(line)) == [none, 9, 6, 7]
+  _ = session.respond("B2")
+  expect session.contest.market.turn == 14
+  expect (session.purse(:you), session.purse(:tunde)) == (7, 7)
+  expect session.respond("ask B2").map(line => price_in(line)) == [4, 3, 4]
+}
+
+test "a lead counts after the handover too" {
+  var session = after_typing(110, ["A3", "A3", "A3", "A1", "A1"])
+  expect session.respond("ask A1") == [
+    lead_line,
+    `Mansa: "I can't get to A1 in time."`,
+    `Kofi: "I can be there on turn 26. Call it 6."`,
+    `Tunde: "I can be there on turn 26. Call it 7."`,
+  ]
+}
+
+test "nothing is said of your lead unless a price is named" {
+  var session = after_typing(13, ["A1", "A1", "A1"])
+  expect session.shows_lead()
+  expect session.respond("ask A1") == ["A1 doesn't owe you for a bag of yours."]
+  expect session.respond("ask B2") == [
+    `Mansa: "I can't get to B2 in time."`,
+    `Kofi: "I can't get to B2 in time."`,
+    `Tunde: "I can't get to B2 in time."`,
+  ]
+}
+
+test "losing the lead doesn't change a cut that's agreed" {
+  var session = after_typing(66, ["A3", "A3", "A3", "C1"])
+  expect (session.purse(:you), session.purse(:mansa)) == (16, 13)
+  expect session.respond("ask C1").map(line => price_in(line)) == [none, 6, 8, 6]
+  for line in ["hire tunde C1 6", "C1"] { _ = session.respond(line) }
+  expect session.purse(:you) == session.purse(:mansa)
+  expect session.row("C1") == "done         done         Tunde will, for 6"
+  expect session.wait_until(35).has("Turn 34: Tunde collected 17 from C1, kept 6 and gave you 11.")
+}
+
+test "even a leader is never asked for the whole price" {
+  // A1 pays 12, and Kofi would ask anyone else for 9.
+  var session = after_typing(145, ["A2", "A2", "A2"])
+  expect session.respond("ask A1").map(line => price_in(line)) == [none, none, 11, 9]
+}
+
+// The player sees each sale through, and so is often in the lead.
+test "you're told of your lead just when the board shows it and a price is named" (seed: u32) {
+  set_time_limit(120s)
+  var session = Session(Contest.draw(seed)), rng = random.stream(seed, 1)
+  while not session.is_over() {
+    buyer = road.window_name(random_window(session.contest.market, edit rng))
+    for line in [buyer, buyer, buyer, "wait"] {
+      if session.is_over() { break }
+      _ = session.checked_ask(road.window_name(random_window(session.contest.market, edit rng)))
+      _ = session.respond(line)
+    }
+  }
 }

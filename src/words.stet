@@ -36,6 +36,8 @@ pub const help = """
   While you can make a booking's deadline, a chase takes the earliest handover.
   """
 
+pub const lead_warning = "You're in the lead, and they know it."
+
 pub fn event(market: Market, happened: Event) -> Text {
   proved require happened.agrees_with(market)
 
