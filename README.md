@@ -55,6 +55,21 @@ B1's row now ends `Tunde will, for 4, if handed by t15`. Type `B1` to hand the b
 - While you can make the deadline, the table and a chase take the earliest handover. The runner comes on the agreed turn, even if you were early.
 - Once you can't make it, the row's note ends `too late for Tunde`. As the turn after the deadline begins, the whole cut goes from your purse to theirs, even if that leaves you in debt. If your offer still stands, you can hand over late, or book anyone afresh.
 
+## Leading costs more
+While your purse on the board is fuller than each of the other three, a rival wants 3 coins more for collecting your money, and the least that they'd settle for goes up as much. With `--seed 47`, after `A2`, `A2`, `A2` and `B3`, you have 7 and the others have 0:
+
+```
+ask B3
+You're in the lead, and they know it.
+Mansa: "I can be there on turn 28. Call it 7. Hand it over by turn 17."
+Kofi: "I can be there on turn 28. Call it 6. Hand it over by turn 17."
+Tunde: "I can be there on turn 28. Call it 7. Hand it over by turn 17."
+```
+
+- It goes by the purses at the moment that you ask or bid. A tie isn't a lead, money that's still to be collected doesn't count, and nobody holds a past lead against you.
+- On a cheap bag, the rise may be smaller: a hard price always leaves you 1 coin of the bag's price, and a friendly one 2.
+- A cut that's agreed stays as it is. So do appointments, deadlines, what rivals charge each other and what they shout.
+
 ## What's proved
 The numbers are those of the rules in NOTES.md.
 

@@ -25,6 +25,7 @@ pub const help = """
   accept B2       answer a rival's call to collect there for them
   look, help, quit
   Asking and hiring take no time, and cost more once you can't catch up.
+  While your purse is fuller than each rival's, they want up to 3 coins more.
   You can ask before you hand a bag over, and once you've made your offer, hire
   books a runner: B2, ask B2, hire kofi B2 4, and then B2 to hand it over. Miss
   the turn that they name for the handover, and you pay the cut from your purse.
