@@ -86,18 +86,21 @@ The numbers are those of the rules in NOTES.md.
 - **Making a booking.** Only a bid of yours makes one, while your offer stands and the window has no other. It moves no money. Its deadline and appointment are those that the rival would have quoted just then. The deadline is the last turn of your offer on which a handover has the money ready for the appointment, and you can make it if you drop everything else.
 - **A booking's cut (10).** A booking stands until you hand the bag over, when it becomes that bag's errand at the same cut, or until its deadline passes. In that case alone, the whole cut goes from your purse to the runner's, once, and the booking is over.
 - **A booked rival comes (11).** If you hand over by the deadline, the appointment stands, and the bag is paid for on that turn. If you don't, the rival drops that appointment and no other.
+- **The lead (12).** You count as leading exactly when your purse is fuller than each rival's. For the same errand, with the money ready on the same turn, the purses change nothing in a rival's quote unless the errand is yours and you lead. Then the price and the least that they'd settle for both rise by 3 coins, or by as many as rule 6 leaves room for, and never fall. The appointment and the deadline don't change.
+- **An agreed cut (13).** No move of anyone's changes the runner or the cut of an errand, or of a booking while it stands, whatever happens to the purses.
 - **Traffic.** Buses keep apart, never reverse, drive at most 3 paces a turn and never run a red light.
 - **No crash.** No seed and no input makes the program panic, and every command comes to an end. This leaves out running out of memory, and assumes what Stet's own libraries claim.
 
 The proofs of the rules stop at `Contest`, which holds the state of the game. They don't say that a line you type reaches it as the right move, or that what's printed describes it.
 
 ## What's only tested
-- Reading commands, and all that's printed, including the words of a quote or a call, the news of a booking or a let-down, the table, the standings and the winner.
+- Reading commands, and all that's printed, including the words of a quote or a call, the line about your lead, the news of a booking or a let-down, the table, the standings and the winner.
 - How `chase`, `walk` and `wait` are played out over several turns, that a shout interrupts them and a let-down doesn't, and that a chase does what the table says.
 - That a course starts from the step that's due, that its later steps are the earliest too, and that its places are the farthest down the road. The table is compared with a model that tries every turn and place.
 - Where you can ask or book before the handover, which refusal you get elsewhere, and that a quote goes by the very offer and handover that the table shows.
+- That the handover which an early quote goes by doesn't depend on anyone's purse.
 - What rivals choose to do: starting sales, calling you, hiring the cheapest runner, going after the money when there's none, and no longer calling once you've failed them.
-- The exact size of a cut that's asked or shouted, and which bids below the asking price are taken.
+- The exact size of a cut that's asked or shouted, apart from what your lead adds, and which bids below the asking price are taken.
 - That the buses all get through, so that working out the timetable comes to an end.
 
 No rule relies on a check at run time. The `panic` calls that are left in the code are proved to be out of reach.

@@ -47,6 +47,20 @@ claim every situation: Situation {
   stranded.asking > free.asking and stranded.floor == stranded.asking
 }
 
+// The lead never lowers a price, or the least that's settled for. Both rise by the same coins, and
+// by fewer than 3 only where one more would take a hard price to the whole price, or a friendly
+// one to the hard one.
+claim every situation: Situation {
+  leading = terms(Situation { ..situation, is_leading: true })
+  usual = terms(Situation { ..situation, is_leading: false })
+  hard = terms(Situation { ..situation, is_leading: true, is_stranded: true })
+  rise = leading.asking - usual.asking
+  0 <= rise <= 3
+    and leading.floor == usual.floor + rise
+    and (rise == 3
+      or leading.asking + 1 == if situation.is_stranded { situation.price } else { hard.asking })
+}
+
 test "the terms for a bag that pays 12" {
   easy = Situation {
     price: 12,

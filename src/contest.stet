@@ -85,6 +85,9 @@ pub type Contest {
   // Each booking ends in just one way: as its bag's errand, or as one forfeit of its cut.
   claim every pub method { settles_bookings(old @market, @market) }
 
+  // Whatever happens to the purses, a bag's runner and cut never change once they're agreed.
+  claim every pub method { keeps_errands(old @market, @market) }
+
   // Everyone gets one move a turn, and nobody moves between turns.
   claim every pub method {
     every seller: Seller {
@@ -155,6 +158,14 @@ spec fn settles_bookings(earlier: Market, later: Market) -> Bool {
           now.booking == booking
             or (now.stage is :owing(bag) and bag.seller == :you and bag.errand == booking.errand)
         }
+    }
+  }
+}
+
+spec fn keeps_errands(earlier: Market, later: Market) -> Bool {
+  every window in 0..window_count {
+    if earlier.sales[window].bag() is some(bag) and bag.errand is not none {
+      later.sales[window].bag() == bag
     }
   }
 }
@@ -419,7 +430,7 @@ fn Contest.finish_turn(edit self) {
   proved require not @market.is_closed()
   proved require @calls.is_empty()
   claim @keeps_appointments(old self) and @rivals_remember_same(old self)
-  claim settles_bookings(old @market, @market)
+  claim settles_bookings(old @market, @market) and keeps_errands(old @market, @market)
   claim adds_no_errand_of_yours(old @market, @market) and leaves_your_sales(old @market, @market)
   claim @market.turn == old @market.turn + 1 and @market.road == old @market.road
   claim @market.is_idle(old @market, :you)
@@ -434,7 +445,7 @@ fn Contest.finish_turn(edit self) {
     invariant @keeps_appointments(old self) and adds_no_errand_of_yours(old @market, @market)
     invariant leaves_your_sales(old @market, @market) and @rivals_remember_same(old self)
     invariant @market.turn == old @market.turn and @market.road == old @market.road
-    invariant settles_bookings(old @market, @market)
+    invariant settles_bookings(old @market, @market) and keeps_errands(old @market, @market)
     invariant every seller: Seller { @market.is_one_move(old @market, seller) }
 
     // Without this, the search for a proof that the next rival may move is slow.
@@ -509,13 +520,13 @@ fn Contest.find_runners(edit self) {
   proved require @calls.is_empty()
   claim @calls.is_empty() and @only_adds_to(old self) and @rivals_remember_same(old self)
   claim adds_no_errand_of_yours(old @market, @market) and leaves_your_sales(old @market, @market)
-  claim settles_bookings(old @market, @market)
+  claim settles_bookings(old @market, @market) and keeps_errands(old @market, @market)
 
   for index in 0..@rivals.size {
     for window in 0..window_count {
       invariant @calls.is_empty() and @only_adds_to(old self) and @rivals_remember_same(old self)
       invariant adds_no_errand_of_yours(old @market, @market)
-      invariant settles_bookings(old @market, @market)
+      invariant settles_bookings(old @market, @market) and keeps_errands(old @market, @market)
 
       // Without this, the search for a proof is slow.
       invariant leaves_your_sales(old @market, @market)

@@ -90,6 +90,8 @@ pub fn Market.is_closed(self) -> Bool { @turn >= @road.closing_turn() }
 pub fn Market.purse(self, seller: Seller) -> Int { @sales.sum(each => each.profit(seller)) }
 
 pub fn Market.are_you_leading(self) -> Bool {
+  claim result == (@purse(:you) > max(@purse(:mansa), max(@purse(:kofi), @purse(:tunde))))
+
   yours = @purse(:you)
   Seller.all.all(other => other == :you or @purse(other) < yours)
 }

@@ -1,4 +1,5 @@
 import ./fixtures { drawn_market, one_stop, open_road, usual }
+import ./job { Job }
 
 test "a seller has to meet the window for each step" {
   var market = open_road([9, 0, 0, 0])
@@ -62,4 +63,23 @@ test "an empty purse leads if every rival is in debt" {
 
   market.hand_over(:tunde, 2)
   expect market.purse(:you) == 0 and market.are_you_leading()
+}
+
+test "the job that a rival quotes for doesn't depend on anyone's purse" (seed: u32) {
+  var market = drawn_market(seed), rng = random.stream(seed, 1)
+  market.turn = rng.below(market.road.closing_turn())
+  market.places[0] = rng.between(0, 70)
+
+  // Someone has been paid for a bag at the last window.
+  var richer = copy market, paid = Sale(usual)
+  seller = each(Seller.all)
+  for at, step in Step.all { paid.advance(seller, step, at * 4) }
+  richer.sales[window_count - 1] = paid
+  expect richer.purse(seller) == 9
+
+  for window in 0..window_count - 1 { expect richer.job_at(window) == market.job_at(window) }
+}
+
+fn Market.job_at(self, window: Window) -> Job? {
+  Job.yours(self, window) catch _ { none }
 }

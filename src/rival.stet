@@ -220,6 +220,11 @@ pub fn Rival.quote(self, market: Market, job: Job) -> Quote? {
       and quote.situation.is_offended == @offended_over.has((job.seller, job.window))
   }
 
+  // Only you pay for a lead, and only while you have it.
+  claim if result is some(quote) {
+    quote.situation.is_leading == (job.seller == :you and market.are_you_leading())
+  }
+
   // The turn that it names is in the plan that it would take on.
   claim if result is some(quote) {
     quote.collects_on >= job.money_at
@@ -254,6 +259,32 @@ pub fn Rival.quote(self, market: Market, job: Job) -> Quote? {
   fumbling = market.sales[job.window].passenger.fumbling
   deadline = job.offer_ends.map(last => min(collects_on - fumbling, last))
   Quote { runner: @seller(), collects_on, deadline, situation, plan: extended }
+}
+
+// The least that the rival would settle for.
+spec fn Quote.floor(self) -> Int { bargain.terms(@situation).floor }
+
+// Take two markets whose sales, and so whose purses, may differ in any way. For the same job, a
+// rival names the same turns in both. The price and the least that they'd settle for are the same
+// too, unless the job is yours and you lead in just one, where they're up to 3 coins higher.
+pub proof fn only_your_lead_raises_a_price(rival: Rival, job: Job, market: Market, other: Market) {
+  require market.road == other.road and market.turn == other.turn and market.places == other.places
+  require market.sales[job.window].passenger == other.sales[job.window].passenger
+  require rival.is_on_track(market, market.turn)
+  require market.are_you_leading() or not other.are_you_leading()
+
+  claim match (rival.quote(market, job), rival.quote(other, job)) {
+    (none, none) => true
+    (some(quote), some(usual)) => {
+      is_dearer = job.seller == :you and market.are_you_leading() and not other.are_you_leading()
+      rise = quote.asking() - usual.asking()
+      quote.collects_on == usual.collects_on
+        and quote.deadline == usual.deadline
+        and quote.floor() == usual.floor() + rise
+        and if is_dearer { 0 <= rise <= 3 } else { rise == 0 }
+    }
+    else => false
+  }
 }
 
 // Gives you a quote, and remembers its price.
