@@ -71,36 +71,48 @@ Tunde: "I can be there on turn 28. Call it 7. Hand it over by turn 17."
 - A cut that's agreed stays as it is. So do appointments, deadlines, what rivals charge each other and what they shout.
 
 ## What's proved
-The numbers are those of the rules in NOTES.md.
+The numbers are those of the rules in NOTES.md. A *deal* is an offer, a handover or a collection. An *errand* is an agreement that a *runner* will collect a seller's money for a cut.
 
-- **Reach (1).** A deal only happens within one pace of where the timetable has the window on that turn. From there, a step that's due is never refused, and it's the step that you asked for that's taken.
-- **The steps of a sale (2).** An offer needs a hungry passenger and no live offer. The same seller hands the bag over 2 to 8 turns later, and the money can be collected once the passenger's fumbling is over, by the runner if there is one and otherwise by the seller.
-- **One payment (3).** A collection marks the bag as paid, and nothing changes that sale again.
-- **Cuts (4).** A collection pays the runner exactly the agreed cut, the seller exactly the rest, and nobody else. An agreed errand never changes. The only other money that moves is 3 coins for each bag handed over, and the cut of a booking that you miss.
-- **Agreeing a cut (4).** A rival who has time for an errand names a price, and accepts a bid of that price if it's your next move and, before the handover, your offer stands. A hire records the cut that you bid, and accepting a call records the cut that was last shouted for that window. There's no other way for you to get a runner, or to become one. A low bid only offends a rival over that window. You can reach the money of any one open call, if you drop everything else.
-- **Rivals keep their word (5).** A rival who takes an errand has an appointment to collect on the turn that they'd have quoted just then. No appointment is moved, none is dropped unless you miss its booking's deadline, and the referee never refuses one, whatever anyone else does. So by closing, a rival has collected every errand that they took.
-- **Hard bargains (6).** A rival bargains hard exactly when the seller couldn't reach the money even by dropping everything else. Before the handover, that means that no way of walking and waiting would finish the sale, going by your offer if it stands. All else being equal, they then ask for more and won't haggle. They never ask for the whole price.
-- **One move a turn (7).** In a whole turn, each seller at most walks two paces, or else stands still and deals at one window. Hiring, accepting and a refused deal move nobody and take no time.
-- **How far a sale can go (8).** The course that's worked out for the table and for a chase can really be walked, with each step in reach and on time. No way of walking and waiting gets through more of the steps that are left, or through as many with an earlier next step. With a booking, the handover that's worked out is the earliest by its deadline, and there is one whenever you could make that deadline.
-- **A rival's own price (9).** A rival remembers the last price that they named for each window, in answer to `ask` or to a bid, and nothing else changes that memory. Bidding that price or more never offends them, however many turns have passed, and nothing but a bid of yours ever does. "Things have changed" is only said to a bid of at least that price, and names the price that they'd now ask.
-- **Making a booking.** Only a bid of yours makes one, while your offer stands and the window has no other. It moves no money. Its deadline and appointment are those that the rival would have quoted just then. The deadline is the last turn of your offer on which a handover has the money ready for the appointment, and you can make it if you drop everything else.
-- **A booking's cut (10).** A booking stands until you hand the bag over, when it becomes that bag's errand at the same cut, or until its deadline passes. In that case alone, the whole cut goes from your purse to the runner's, once, and the booking is over.
-- **A booked rival comes (11).** If you hand over by the deadline, the appointment stands, and the bag is paid for on that turn. If you don't, the rival drops that appointment and no other.
-- **The lead (12).** You count as leading exactly when your purse is fuller than each rival's. For the same errand, with the money ready on the same turn, the purses change nothing in a rival's quote unless the errand is yours and you lead. Then the price and the least that they'd settle for both rise by 3 coins, or by as many as rule 6 leaves room for, and never fall. The appointment and the deadline don't change.
-- **An agreed cut (13).** No move of anyone's changes the runner or the cut of an errand, or of a booking while it stands, whatever happens to the purses.
+These rules are proved of the game's moves, and of the prices and routes that it works out. Getting from the line that you type to the right move, and from there to what's printed, is only tested.
+
+**Selling**
+- **Reach (1).** A deal only happens within one pace of where the window is on that turn. From there, a step that's due is never refused, and no other step is taken in its place.
+- **The steps of a sale (2).** An offer needs a hungry passenger with no other offer standing. The same seller hands the bag over 2 to 8 turns later. Once the fumbling is over, the runner can collect, or the seller if there's no runner.
+- **One payment (3).** Once a bag is paid for, nothing changes that sale again.
+- **One move a turn (7).** In a turn, each seller walks at most two paces, or stands still and deals at one window. Hiring, accepting and a refused deal move nobody and take no time.
+- **How far a sale can go (8).** You can really walk the route that's worked out for the table and a chase, if no rival gets in first. No other route gets through more steps, or through as many with an earlier next step. This leaves out letting your offer lapse and making another. If you can make a booking's deadline, the route takes the earliest handover.
+
+**Errands**
+- **Cuts (4).** A collection pays the runner exactly the agreed cut, the seller exactly the rest, and nobody else. The only other money that moves is 3 coins for each bag handed over, and the cut of a booking that you miss.
+- **Agreeing a cut (4).** You only get a runner by bidding, at the cut that you bid. You only become one by accepting a call, at the cut that was last shouted for that window. You can reach the money of any one open call, if you drop everything else.
+- **An agreed cut stays (13).** No move changes the runner or the cut of an errand, or of a booking while it stands, whatever happens to the purses.
+- **Rivals keep their word (5).** A rival who takes an errand collects on the turn that they'd have quoted as they took it, whatever anyone else does. No appointment is ever moved, and one is only dropped if you miss its booking's deadline.
+
+**Bookings**
+- **Making a booking.** Only a bid of yours makes one, while your offer stands and the window has no other. It moves no money, and has the deadline and appointment that the rival would have quoted just then.
+- **The deadline.** It's the last turn of your offer on which a handover has the money ready for the appointment. When you book, you can make it if you drop everything else, including your other bookings.
+- **If you meet it (10, 11).** The booking becomes that bag's errand at the same cut, and the runner collects on the agreed turn.
+- **If you miss it (10, 11).** The whole cut goes from your purse to the runner's, once. The booking is over, and the rival drops that appointment and no other.
+
+**Prices**
+- **A rival's price (4).** A rival who has time for an errand has a price for it, which is never the bag's whole price. They accept a bid of that price, though before the handover your offer has to stand.
+- **Hard bargains (6).** A rival bargains hard exactly when the seller couldn't reach the money even by dropping everything else. Before the handover, that means that no route would finish the sale, going by your offer if it stands. All else being equal, they then ask for more and won't haggle.
+- **Offence (9).** Only a bid of yours offends a rival, and only over that window. Bidding at least the last price that they named for it never does, however many turns have passed. "Things have changed" is only said to such a bid, and names the price that they'd now ask.
+- **The lead (12).** You lead exactly when your purse is fuller than each rival's. For the same errand, with the money ready on the same turn, the purses only affect a price if you're the seller and you lead. It then rises by 3 coins, or by as many as a cheap bag has room for, and never falls. The appointment and the deadline don't change. The least that the rival would settle for rises as much, but that your bids are held to that figure is only tested.
+
+**The rest**
 - **Traffic.** Buses keep apart, never reverse, drive at most 3 paces a turn and never run a red light.
-- **No crash.** No seed and no input makes the program panic, and every command comes to an end. This leaves out running out of memory, and assumes what Stet's own libraries claim.
-
-The proofs of the rules stop at `Contest`, which holds the state of the game. They don't say that a line you type reaches it as the right move, or that what's printed describes it.
+- **No crash.** No seed and no input makes the program crash, and every command comes to an end. This leaves out running out of memory, and assumes what Stet's own libraries claim.
 
 ## What's only tested
-- Reading commands, and all that's printed, including the words of a quote or a call, the line about your lead, the news of a booking or a let-down, the table, the standings and the winner.
+- Reading commands, and all that's printed, including the words of a quote or a call, the line about your lead, the news, the table, the standings and the winner.
+- That `ask` answers wherever it should, before the handover or after it, and tells you the same price that a bid would be judged by.
+- Where you can book, and which refusal you get elsewhere.
+- That a quote before the handover goes by the offer and handover that the table shows, and that the purses don't affect which those are.
+- The exact size of a cut that's asked or shouted, apart from what your lead adds, and which bids below a friendly price are taken.
 - How `chase`, `walk` and `wait` are played out over several turns, that a shout interrupts them and a let-down doesn't, and that a chase does what the table says.
-- That a course starts from the step that's due, that its later steps are the earliest too, and that its places are the farthest down the road. The table is compared with a model that tries every turn and place.
-- Where you can ask or book before the handover, which refusal you get elsewhere, and that a quote goes by the very offer and handover that the table shows.
-- That the handover which an early quote goes by doesn't depend on anyone's purse.
+- That a route starts from the step that's due, that its later steps are the earliest too, and that its places are the farthest down the road. The table is compared with a model that tries every turn and place.
 - What rivals choose to do: starting sales, calling you, hiring the cheapest runner, going after the money when there's none, and no longer calling once you've failed them.
-- The exact size of a cut that's asked or shouted, apart from what your lead adds, and which bids below the asking price are taken.
-- That the buses all get through, so that working out the timetable comes to an end.
+- That the buses all get through, so that working out the day's traffic comes to an end.
 
 No rule relies on a check at run time. The `panic` calls that are left in the code are proved to be out of reach.
