@@ -976,3 +976,45 @@ test "you're told of your lead just when the board shows it and a price is named
     }
   }
 }
+
+// Mansa asked 9 for B2 while you led. Now it's turn 14, your offer stands, and she'd ask 4.
+fn after_fallen_price() -> Session {
+  var session = after_typing(68, ["A2", "A2", "A2"])
+  expect session.checked_ask("B2")[0].contains("Call it 9.")
+  _ = session.respond("B2")
+  session
+}
+
+fn mansa_booked_at_b2(cut: Int) -> Text {
+  "Turn 14: Mansa agreed to collect at B2 for you, for a cut of {cut}, if you hand it over by turn 20."
+}
+
+test "a bid above a price that has fallen gets the new price, and then you may bid what you like" {
+  var session = after_fallen_price()
+  expect session.respond("hire mansa B2 {each(5, 6, 9, 10)}")
+    == [`Mansa: "Things have changed. Now it's 4."`]
+
+  cut = each(4, 9)
+  expect session.respond("hire mansa B2 {cut}") == [mansa_booked_at_b2(cut)]
+}
+
+test "a bid of no more than a fallen price is judged as usual" {
+  var session = after_fallen_price()
+  (cut, answer) =
+    each((4, mansa_booked_at_b2(4)), (3, Text(`Mansa: "Don't insult me. Now it's 5."`)))
+  expect session.respond("hire mansa B2 {cut}") == [answer]
+}
+
+test "a rival takes a high bid if you never asked" {
+  var session = after_typing(68, ["A2", "A2", "A2", "B2"])
+  expect session.respond("hire mansa B2 9") == [mansa_booked_at_b2(9)]
+}
+
+test "you're told of a fallen price after the handover too" {
+  var session = after_typing(43, ["A1"])
+  expect session.checked_ask("A1").map(answer => price_in(answer))[0] == 5
+  _ = session.respond("A1")
+  expect session.respond("hire mansa A1 5") == [`Mansa: "Things have changed. Now it's 3."`]
+  expect session.respond("hire mansa A1 3")
+    == ["Turn 14: Mansa agreed to collect at A1 for you, for a cut of 3."]
+}
