@@ -311,6 +311,17 @@ pub fn Contest.hire(edit self, window: Window, errand: Errand) {
     }
   }
 
+  // Nobody takes more than their present price while the last that they named you is higher.
+  claim if succeeds and Job.yours(old @market, window) returns job {
+    every rival in old @rivals {
+      if rival.seller() == errand.runner
+          and rival.quote(old @market, job) is some(quote)
+          and rival.last_named.get(window) is some(named) {
+        errand.cut <= quote.asking() or named <= quote.asking()
+      }
+    }
+  }
+
   // Bidding at least the price that a rival last named never offends them.
   claim every at, rival in old @rivals {
     if rival.seller() == errand.runner and rival.is_met_by(window, errand.cut) {

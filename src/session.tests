@@ -452,9 +452,14 @@ fn Session.checked_bid(edit self, runner: Seller, name: Str, cut: Int, named: In
     return answer
   }
 
-  if answer.contains("agreed to collect") { return answer }
-  expect cut < asking and @contest.market == market
-  if named is some(price) and cut >= price {
+  is_overbid = named is some(price) and price > asking and cut > asking
+  if answer.contains("agreed to collect") {
+    expect not is_overbid
+    return answer
+  }
+
+  expect (cut < asking or is_overbid) and @contest.market == market
+  if is_overbid or (named is some(price) and cut >= price) {
     expect answer == "{runner.title}: \"Things have changed. Now it's {asking}.\""
     expect @would_ask(name) == prices
   } else {
@@ -1017,4 +1022,41 @@ test "you're told of a fallen price after the handover too" {
   expect session.respond("hire mansa A1 5") == [`Mansa: "Things have changed. Now it's 3."`]
   expect session.respond("hire mansa A1 3")
     == ["Turn 14: Mansa agreed to collect at A1 for you, for a cut of 3."]
+}
+
+// The player asks before each step of a sale, and bids after it, when the price may have moved.
+test "a bid goes by the present price and the last one that you were told" (seed: u32) {
+  set_time_limit(120s)
+  var session = Session(Contest.draw(seed)), rng = random.stream(seed, 1)
+  var named = Map<(Seller, Window), Int>()
+  while not session.is_over() {
+    window = random_window(session.contest.market, edit rng)
+    name = road.window_name(window)
+    for line in [name, name, "wait"] {
+      for at, answer in session.checked_ask(name) {
+        if price_in(answer) is some(price) { named[(Seller.all[at + 1], window)] = price }
+      }
+
+      _ = session.respond(line)
+      if session.is_over() { return }
+      for _ in 0..rng.below(3) {
+        runner = Seller.all[rng.between(1, 3)]
+        last = named.get((runner, window))
+        cut = (last else 2) + rng.between(-3, 1)
+        if not session.can_bid(window, cut) { continue }
+        answer = session.checked_bid(runner, name, cut, last)
+        if price_in(answer) is some(price) { named[(runner, window)] = price }
+      }
+    }
+  }
+}
+
+// A bid of this cut would get as far as the rival.
+fn Session.can_bid(self, window: Window, cut: Int) -> Bool {
+  market = @contest.market
+  sale = market.sales[window]
+  has_offer = sale.stage is :offered(offer) and market.turn <= offer.made_at + 8
+  (has_offer or sale.bag() is not none)
+    and 1 <= cut <= sale.passenger.price
+    and @would_ask(road.window_name(window)).size == 3
 }
