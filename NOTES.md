@@ -17,6 +17,7 @@
 11. A booked rival always collects on the agreed turn, if you hand over by the deadline.
 12. Your purse only affects a rival's price while you're leading, and never lowers it.
 13. Gaining or losing the lead never changes a cut that's already agreed.
+14. Nobody takes more than their present price while the last that they named you for that window is higher.
 
 ## Other rules
 - A passenger takes the bag 2 to 8 turns after an offer. Nobody else can deal there meanwhile, and then the offer lapses at no cost.
@@ -38,7 +39,7 @@
 - If you lead as you ask or bid, a rival's price and the least that they'd settle for are both 3 coins higher, as far as rule 6 allows. A past lead counts for nothing, and no lead changes what rivals charge each other or shout.
 - The answers to `ask` come after "You're in the lead, and they know it." if you lead and any of them names a price.
 - A price is named by an answer to `ask`, or by either kind of "Now it's". "I can't get there" names none, so the price before it is still the last. Named prices and offence carry over past the handover.
-- A bid that's too low, but at least the last price named, gets the price that `ask` would give now. Nothing is agreed, and the rival is no more or less offended.
+- A bid that's too low, but at least the last price named, gets the price that `ask` would give now. So does a bid above that price, if it's lower than the last one named. Nothing is agreed, and the rival is no more or less offended.
 - After any other bid that's too low, that rival wants one coin more for that errand, as far as rule 6 allows, and won't haggle over it.
 - Offence is between you and that rival, over that window. It outlasts a lapsed offer, a let-down or a lead, and never changes what they ask of another rival who sells there.
 - A rival never moves an appointment to make room for an errand, and only starts sales within 16 paces.

@@ -34,7 +34,7 @@ The table and a chase get as far through a sale as you could, if you did nothing
 | `accept B1` | answer a rival's call to collect for them |
 | `look`, `help`, `quit` | see the board, see the commands, or leave |
 
-For a first sale with `--seed 2`, type `wait 11`, `B1`, `B1`, `ask B1`, `hire tunde B1 4` and `wait 8`. Hire early: once you can't catch up, the rivals know it. A price can go up after you've heard it, but bidding the last one that you heard never offends: the rival just tells you the new one.
+For a first sale with `--seed 2`, type `wait 11`, `B1`, `B1`, `ask B1`, `hire tunde B1 4` and `wait 8`. Hire early: once you can't catch up, the rivals know it. A price can go up after you've heard it, but bidding the last one that you heard never offends: the rival just tells you the new one. If it has gone down, a bid above the new price agrees nothing and offends nobody. You hear `Things have changed. Now it's 4.`, and may then bid what you like.
 
 ## Booking a runner
 You needn't risk a bag to find a runner. `ask` works wherever the table shows a handover that you can make, even before your offer, and `hire` books a rival while your offer stands. With `--seed 2`, after `wait 11` and `B1`:
@@ -96,8 +96,9 @@ These rules are proved of the game's moves, and of the prices and routes that it
 
 **Prices**
 - **A rival's price (4).** A rival who has time for an errand has a price for it, which is never the bag's whole price. They accept a bid of that price, though before the handover your offer has to stand.
+- **A price that has fallen (14).** While a rival's price is below the last that they named you for that window, they take no bid above it.
 - **Hard bargains (6).** A rival bargains hard exactly when the seller couldn't reach the money even by dropping everything else. Before the handover, that means that no route would finish the sale, going by your offer if it stands. All else being equal, they then ask for more and won't haggle.
-- **Offence (9).** Only a bid of yours offends a rival, and only over that window. Bidding at least the last price that they named for it never does, however many turns have passed. "Things have changed" is only said to such a bid, and names the price that they'd now ask.
+- **Offence (9).** Only a bid of yours offends a rival, and only over that window. Bidding at least the last price that they named for it never does, however many turns have passed. "Things have changed" is only said to such a bid, or to one above a price that has fallen. It offends nobody, and names the price that they'd now ask.
 - **The lead (12).** You lead exactly when your purse is fuller than each rival's. For the same errand, with the money ready on the same turn, the purses only affect a price if you're the seller and you lead. It then rises by 3 coins, or by as many as a cheap bag has room for, and never falls. The appointment and the deadline don't change. The least that the rival would settle for rises as much, but that your bids are held to that figure is only tested.
 
 **The rest**

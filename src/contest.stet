@@ -305,7 +305,7 @@ pub fn Contest.hire(edit self, window: Window, errand: Errand) {
           @market.sales[window].booking?.deadline == quote.deadline
             and @rivals[at].plan.adds_to(rival.plan, window, :collect, quote.collects_on)
         } else {
-          errand.cut < quote.asking()
+          errand.cut < quote.asking() or rival.is_overbid(window, quote.asking(), errand.cut)
         }
       }
     }
@@ -327,6 +327,16 @@ pub fn Contest.hire(edit self, window: Window, errand: Errand) {
     if rival.seller() == errand.runner and rival.is_met_by(window, errand.cut) {
       identical(@rivals[at].offended_over, rival.offended_over)
         and not fails Declined(:too_little(_))
+    }
+  }
+
+  // "Things have changed" offends nobody, and is only said when the price has.
+  claim if fails Declined(:price_changed(asking)) {
+    every at, rival in old @rivals {
+      if rival.seller() == errand.runner {
+        identical(@rivals[at].offended_over, rival.offended_over)
+          and rival.is_stale_bid(window, asking, errand.cut)
+      }
     }
   }
 

@@ -78,6 +78,16 @@ pub spec fn Rival.is_met_by(self, window: Window, cut: Int) -> Bool {
   @last_named.get(window) is some(price) and cut >= price
 }
 
+// The rival now asks less than they last named for the window, and the bid is more than they ask.
+pub spec fn Rival.is_overbid(self, window: Window, asking: Int, cut: Int) -> Bool {
+  @last_named.get(window) is some(named) and asking < named and asking < cut
+}
+
+// The bid is above a price that has fallen, or below one that has risen from a price that it meets.
+pub spec fn Rival.is_stale_bid(self, window: Window, asking: Int, cut: Int) -> Bool {
+  @is_overbid(window, asking, cut) or (@is_met_by(window, cut) and cut < asking)
+}
+
 // Walks or deals, and returns the window if it dealt.
 pub fn Rival.take_turn(edit self, edit market: Market) -> Window? {
   proved require @is_on_track(market, market.turn) and @plans_legally(market)
@@ -301,7 +311,7 @@ pub fn Rival.name_price(edit self, market: Market, job: Job) -> Quote? {
 pub type Declined =
   | no_route
   | too_little(asking: Int)     // the bid offends the rival
-  | price_changed(asking: Int)  // the bid is too low now, but meets the price that was last named
+  | price_changed(asking: Int)  // the price has risen or fallen since it was last named
 
 // The rival would name this price for collecting the money that's owed at the window.
 pub spec fn Rival.asks(self, market: Market, window: Window, cut: Int) -> Bool {
@@ -311,20 +321,33 @@ pub spec fn Rival.asks(self, market: Market, window: Window, cut: Int) -> Bool {
     and quote.asking() == cut
 }
 
-// Returns the rival's quote if the bid is enough.
+// Returns the rival's quote if the bid will do.
 fn Rival.haggle(edit self, market: Market, job: Job, cut: Int) -> Quote {
   proved require @is_on_track(market, market.turn)
   claim @plan == old @plan and @character == old @character
   claim if succeeds { (old self).quote(market, job) == result }
 
-  // A bid of the asking price or more is enough, and a seller who can't catch up can't haggle.
+  // A bid of the asking price or more is accepted, unless it's above a price that has fallen. A
+  // seller who can't catch up can't haggle.
   claim if (old self).quote(market, job) is some(quote) {
-    if cut >= quote.asking() { succeeds } else if quote.is_hard() { fails }
+    if (old self).is_overbid(job.window, quote.asking(), cut) {
+      fails Declined(:price_changed(_))
+    } else if cut >= quote.asking() {
+      succeeds
+    } else if quote.is_hard() {
+      fails
+    }
   }
 
   // Either kind of "Now it's" names the price that you'd now be asked.
   claim if fails Declined(:too_little(asking) | :price_changed(asking)) {
-    cut < asking and @quote(market, job)?.asking() == asking
+    @quote(market, job)?.asking() == asking
+  }
+
+  claim if fails Declined(:too_little(asking)) { cut < asking }
+  claim if fails Declined(:price_changed(asking)) {
+    identical(@offended_over, old @offended_over)
+      and (old self).is_stale_bid(job.window, asking, cut)
   }
 
   // Offence is only taken at this seller over this window, and only the last price excuses a low
@@ -336,8 +359,6 @@ fn Rival.haggle(edit self, market: Market, job: Job, cut: Int) -> Quote {
 
   claim if (old self).is_met_by(job.window, cut) {
     identical(@offended_over, old @offended_over) and not fails Declined(:too_little(_))
-  } else {
-    never fails Declined(:price_changed(_))
   }
 
   claim if fails Declined(:too_little(asking) | :price_changed(asking)) {
@@ -347,19 +368,24 @@ fn Rival.haggle(edit self, market: Market, job: Job, cut: Int) -> Quote {
   }
 
   quote = @quote(market, job) else fail Declined.no_route
-  if cut >= bargain.terms(quote.situation).floor { return quote }
-  if @last_named.get(job.window) is some(named) and cut >= named {
-    @last_named[job.window] = quote.asking()
-    fail Declined.price_changed(quote.asking())
+  terms = bargain.terms(quote.situation)
+  if @last_named.get(job.window) is some(named) {
+    is_too_low_now = named <= cut < terms.floor
+    is_too_high_now = terms.asking < named and terms.asking < cut
+    if is_too_low_now or is_too_high_now {
+      @last_named[job.window] = terms.asking
+      fail Declined.price_changed(terms.asking)
+    }
   }
 
+  if cut >= terms.floor { return quote }
   raised = bargain.terms(Situation { ..quote.situation, is_offended: true }).asking
   @offended_over.add((job.seller, job.window))
   @last_named[job.window] = raised
   fail Declined.too_little(raised)
 }
 
-// Takes on the errand if the bid is enough.
+// Takes on the errand if the bid will do.
 pub fn Rival.consider(edit self, edit market: Market, seller: Seller, window: Window, cut: Int) {
   proved require @is_on_track(market, market.turn)
 
@@ -378,11 +404,18 @@ pub fn Rival.consider(edit self, edit market: Market, seller: Seller, window: Wi
     (old market).sales[window].allows_errand(seller, Errand { runner: @seller(), cut })
   }
 
-  // A bid of the asking price or more is accepted, and a seller who can't catch up can't haggle.
+  // A bid of the asking price or more is accepted, unless it's above a price that has fallen. A
+  // seller who can't catch up can't haggle.
   claim if (old market).sales[window].allows_errand(seller, Errand { runner: @seller(), cut })
       and (old market).sales[window].stage is :owing(bag)
       and (old self).quote(old market, Job.for_bag(old market, window, bag)) returns some(quote) {
-    if cut >= quote.asking() { succeeds } else if quote.is_hard() { fails }
+    if (old self).is_overbid(window, quote.asking(), cut) {
+      fails Declined(:price_changed(_))
+    } else if cut >= quote.asking() {
+      succeeds
+    } else if quote.is_hard() {
+      fails
+    }
   }
 
   // The appointment is for the turn that the rival quoted.
@@ -405,7 +438,9 @@ pub fn Rival.consider(edit self, edit market: Market, seller: Seller, window: Wi
   }
 
   claim if fails Declined(:price_changed(asking)) {
-    (old self).is_met_by(window, cut) and cut < asking and (old self).asks(market, window, asking)
+    identical(@offended_over, old @offended_over)
+      and (old self).is_stale_bid(window, asking, cut)
+      and (old self).asks(market, window, asking)
   }
 
   // Either kind of "Now it's" names a price, and no other answer does.
@@ -438,7 +473,7 @@ pub fn Rival.consider(edit self, edit market: Market, seller: Seller, window: Wi
   @plan = quote.plan
 }
 
-// Takes your booking if the bid is enough.
+// Takes your booking if the bid will do.
 pub fn Rival.consider_booking(edit self, edit market: Market, window: Window, cut: Int) -> Booking {
   proved require @is_on_track(market, market.turn)
   proved require @plans_legally(market) and @plans_every_errand(market)
@@ -461,11 +496,18 @@ pub fn Rival.consider_booking(edit self, edit market: Market, window: Window, cu
       and @plan.adds_to(old @plan, window, :collect, quote.collects_on)
   }
 
-  // A bid of the asking price or more is accepted, and a seller who can't catch up can't haggle.
+  // A bid of the asking price or more is accepted, unless it's above a price that has fallen. A
+  // seller who can't catch up can't haggle.
   claim if (old market).sales[window].allows_booking(Errand { runner: @seller(), cut }, market.turn)
       and Job.before_handover(old market, window) returns job
       and (old self).quote(old market, job) is some(quote) {
-    if cut >= quote.asking() { succeeds } else if quote.is_hard() { fails }
+    if (old self).is_overbid(window, quote.asking(), cut) {
+      fails Declined(:price_changed(_))
+    } else if cut >= quote.asking() {
+      succeeds
+    } else if quote.is_hard() {
+      fails
+    }
   }
 
   errand = Errand { runner: @seller(), cut }
