@@ -1060,3 +1060,20 @@ fn Session.can_bid(self, window: Window, cut: Int) -> Bool {
     and 1 <= cut <= sale.passenger.price
     and @would_ask(road.window_name(window)).size == 3
 }
+
+// You lead, and A1 only pays 12, so Kofi's price of 11 has no room to rise.
+fn at_a_cheap_bag() -> Session { after_typing(145, ["A2", "A2", "A2", "A1"]) }
+
+test "an insult that leaves the price at the last one named doesn't announce a rise" {
+  var session = at_a_cheap_bag()
+  _ = session.respond("ask A1")
+  expect session.respond("hire kofi A1 1") == [`Kofi: "Don't insult me. It's still 11."`]
+  expect session.contest.rivals[1].offended_over.has((:you, 0))
+  expect session.respond("hire tunde A1 1") == [`Tunde: "Don't insult me. Now it's 10."`]
+  expect session.respond("hire tunde A1 1") == [`Tunde: "Don't insult me. It's still 10."`]
+}
+
+test "a price that was never named is news, even if the insult didn't raise it" {
+  var session = at_a_cheap_bag()
+  expect session.respond("hire kofi A1 1") == [`Kofi: "Don't insult me. Now it's 11."`]
+}
