@@ -410,7 +410,7 @@ test "a low bid offends if you never asked" {
 
 // The price in a rival's answer, if it names one.
 fn price_in(answer: Str) -> Int? {
-  for phrase in ["Call it ", "my friend. ", "Now it's "] {
+  for phrase in ["Call it ", "my friend. ", "Now it's ", "It's still "] {
     if answer.cut_text(phrase) is (_, some(rest)) {
       return rest[..rest.skip(0, ascii_set("0123456789"))].to_int()
     }
@@ -463,8 +463,9 @@ fn Session.checked_bid(edit self, runner: Seller, name: Str, cut: Int, named: In
     expect answer == "{runner.title}: \"Things have changed. Now it's {asking}.\""
     expect @would_ask(name) == prices
   } else {
-    expect answer.starts_with("{runner.title}: \"Don't insult me.")
-    expect price_in(answer) == @would_ask(name)[Int(runner) - 1]
+    raised = @would_ask(name)[Int(runner) - 1] else panic("an insult changes no route")
+    phrase = if named == raised { "It's still" } else { "Now it's" }
+    expect answer == "{runner.title}: \"Don't insult me. {phrase} {raised}.\""
   }
 
   answer
@@ -1039,8 +1040,8 @@ test "a bid goes by the present price and the last one that you were told" (seed
 
       _ = session.respond(line)
       if session.is_over() { return }
-      for _ in 0..rng.below(3) {
-        runner = Seller.all[rng.between(1, 3)]
+      runner = Seller.all[rng.between(1, 3)]
+      for _ in 0..rng.below(4) {
         last = named.get((runner, window))
         cut = (last else 2) + rng.between(-3, 1)
         if not session.can_bid(window, cut) { continue }
