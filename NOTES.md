@@ -38,9 +38,9 @@
 - You lead when your purse on the board is fuller than each of the other three, even if it's empty or in debt. A tie isn't a lead, and money that's still to be collected doesn't count.
 - If you lead as you ask or bid, a rival's price and the least that they'd settle for are both 3 coins higher, as far as rule 6 allows. A past lead counts for nothing, and no lead changes what rivals charge each other or shout.
 - The answers to `ask` come after "You're in the lead, and they know it." if you lead and any of them names a price.
-- A price is named by an answer to `ask`, or by either kind of "Now it's". "I can't get there" names none, so the price before it is still the last. Named prices and offence carry over past the handover.
+- A price is named by an answer to `ask`, by "Things have changed" or by "Don't insult me". "I can't get there" names none, so the price before it is still the last. Named prices and offence carry over past the handover.
 - A bid that's too low, but at least the last price named, gets the price that `ask` would give now. So does a bid above that price, if it's lower than the last one named. Nothing is agreed, and the rival is no more or less offended.
-- After any other bid that's too low, that rival wants one coin more for that errand, as far as rule 6 allows, and won't haggle over it.
+- After any other bid that's too low, that rival wants one coin more for that errand, as far as rule 6 allows, and won't haggle over it. They say "It's still 11" if that's the last price that they named for the window, and otherwise "Now it's 11".
 - Offence is between you and that rival, over that window. It outlasts a lapsed offer, a let-down or a lead, and never changes what they ask of another rival who sells there.
 - A rival never moves an appointment to make room for an errand, and only starts sales within 16 paces.
 - Rivals may hire each other, and you. They may hand a bag over on a guess that they'll find a runner, and lose it if they don't.

@@ -326,7 +326,7 @@ pub fn Contest.hire(edit self, window: Window, errand: Errand) {
   claim every at, rival in old @rivals {
     if rival.seller() == errand.runner and rival.is_met_by(window, errand.cut) {
       identical(@rivals[at].offended_over, rival.offended_over)
-        and not fails Declined(:too_little(_))
+        and not fails Declined(:too_little(_, _))
     }
   }
 
@@ -340,10 +340,10 @@ pub fn Contest.hire(edit self, window: Window, errand: Errand) {
     }
   }
 
-  // Only the rival who says "Now it's" has named a price.
+  // Only the rival who says "Don't insult me" or "Things have changed" has named a price.
   claim every at, rival in old @rivals {
     if rival.seller() == errand.runner
-        and fails Declined(:too_little(asking) | :price_changed(asking)) {
+        and fails Declined(:too_little(asking, _) | :price_changed(asking)) {
       @rivals[at].has_named(rival, window, asking)
     } else {
       @rivals[at].remembers_same(rival)

@@ -310,7 +310,7 @@ pub fn Rival.name_price(edit self, market: Market, job: Job) -> Quote? {
 
 pub type Declined =
   | no_route
-  | too_little(asking: Int)     // the bid offends the rival
+  | too_little(asking: Int, is_unchanged: Bool)  // the bid offends the rival
   | price_changed(asking: Int)  // the price has risen or fallen since it was last named
 
 // The rival would name this price for collecting the money that's owed at the window.
@@ -339,12 +339,15 @@ fn Rival.haggle(edit self, market: Market, job: Job, cut: Int) -> Quote {
     }
   }
 
-  // Either kind of "Now it's" names the price that you'd now be asked.
-  claim if fails Declined(:too_little(asking) | :price_changed(asking)) {
+  // "Don't insult me" and "Things have changed" name the price that you'd now be asked.
+  claim if fails Declined(:too_little(asking, _) | :price_changed(asking)) {
     @quote(market, job)?.asking() == asking
   }
 
-  claim if fails Declined(:too_little(asking)) { cut < asking }
+  claim if fails Declined(:too_little(asking, is_unchanged)) {
+    cut < asking and is_unchanged == ((old @last_named).get(job.window) == asking)
+  }
+
   claim if fails Declined(:price_changed(asking)) {
     identical(@offended_over, old @offended_over)
       and (old self).is_stale_bid(job.window, asking, cut)
@@ -358,10 +361,10 @@ fn Rival.haggle(edit self, market: Market, job: Job, cut: Int) -> Quote {
   }
 
   claim if (old self).is_met_by(job.window, cut) {
-    identical(@offended_over, old @offended_over) and not fails Declined(:too_little(_))
+    identical(@offended_over, old @offended_over) and not fails Declined(:too_little(_, _))
   }
 
-  claim if fails Declined(:too_little(asking) | :price_changed(asking)) {
+  claim if fails Declined(:too_little(asking, _) | :price_changed(asking)) {
     @has_named(old self, job.window, asking)
   } else {
     @remembers_same(old self)
@@ -380,9 +383,10 @@ fn Rival.haggle(edit self, market: Market, job: Job, cut: Int) -> Quote {
 
   if cut >= terms.floor { return quote }
   raised = bargain.terms(Situation { ..quote.situation, is_offended: true }).asking
+  is_unchanged = @last_named.get(job.window) == raised
   @offended_over.add((job.seller, job.window))
   @last_named[job.window] = raised
-  fail Declined.too_little(raised)
+  fail Declined.too_little(raised, is_unchanged)
 }
 
 // Takes on the errand if the bid will do.
@@ -426,7 +430,7 @@ pub fn Rival.consider(edit self, edit market: Market, seller: Seller, window: Wi
 
   // After a low bid, the price that the rival names is their new asking price, for this window
   // only.
-  claim if fails Declined(:too_little(asking)) { cut < asking and @asks(market, window, asking) }
+  claim if fails Declined(:too_little(asking, _)) { cut < asking and @asks(market, window, asking) }
 
   claim every other: (Seller, Window) {
     other == (seller, window) or @offended_over.has(other) == (old @offended_over).has(other)
@@ -434,7 +438,7 @@ pub fn Rival.consider(edit self, edit market: Market, seller: Seller, window: Wi
 
   // Bidding the last price that was named never offends, and nothing else excuses a low bid.
   claim if (old self).is_met_by(window, cut) {
-    identical(@offended_over, old @offended_over) and not fails Declined(:too_little(_))
+    identical(@offended_over, old @offended_over) and not fails Declined(:too_little(_, _))
   }
 
   claim if fails Declined(:price_changed(asking)) {
@@ -443,8 +447,8 @@ pub fn Rival.consider(edit self, edit market: Market, seller: Seller, window: Wi
       and (old self).asks(market, window, asking)
   }
 
-  // Either kind of "Now it's" names a price, and no other answer does.
-  claim if fails Declined(:too_little(asking) | :price_changed(asking)) {
+  // "Don't insult me" and "Things have changed" name a price, and no other answer does.
+  claim if fails Declined(:too_little(asking, _) | :price_changed(asking)) {
     @has_named(old self, window, asking)
   } else {
     @remembers_same(old self)

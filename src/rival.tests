@@ -58,13 +58,13 @@ test "a rival who is behind the bus refuses any cut" {
 
 test "a rival bargains hard when you can't catch up" {
   var market = owing(3, 61), kofi = new_rival(:kofi)
-  expect kofi.consider(edit market, :you, 0, each(1..9)) fails :too_little(10)
+  expect kofi.consider(edit market, :you, 0, each(1..9)) fails :too_little(10, false)
 }
 
 test "a bid that's too low puts the price up, once" {
   var market = owing(9, 61), kofi = new_rival(:kofi)
-  expect kofi.consider(edit market, :you, 0, 1) fails :too_little(5)
-  expect kofi.consider(edit market, :you, 0, 4) fails :too_little(5)
+  expect kofi.consider(edit market, :you, 0, 1) fails :too_little(5, false)
+  expect kofi.consider(edit market, :you, 0, 4) fails :too_little(5, true)
   kofi.consider(edit market, :you, 0, 5)
 }
 
@@ -89,7 +89,7 @@ test "a low bid only offends a rival over that window" {
   var market = both_owing(12), kofi = new_rival(:kofi)
   insulted = each(0, 1)
   other = 1 - insulted
-  expect kofi.consider(edit market, :you, insulted, 1) fails :too_little(5)
+  expect kofi.consider(edit market, :you, insulted, 1) fails :too_little(5, false)
   expect kofi.asking(market, other) == 4
   kofi.consider(edit market, :you, other, 2)
 }
@@ -97,7 +97,7 @@ test "a low bid only offends a rival over that window" {
 test "a low bid of yours doesn't put the price up for a rival who sells there later" {
   var market = one_stop(19, [9, 9, 61, 0]), kofi = new_rival(:kofi)
   market.deal(:you, :offer, 0)
-  expect kofi.consider_booking(edit market, 0, 1) fails :too_little(5)
+  expect kofi.consider_booking(edit market, 0, 1) fails :too_little(5, false)
 
   // Your offer lapses, and Mansa takes the sale.
   for _ in 0..9 { market.end_turn() }
@@ -126,7 +126,7 @@ test "an errand that's on the way costs less" {
 test "a rival's give differs from window to window, from 0 to 3 coins" {
   var market = both_owing(12), kofi = new_rival(:kofi)
   kofi.give[0] = 0
-  expect kofi.consider(edit market, :you, 0, 3) fails :too_little(5)
+  expect kofi.consider(edit market, :you, 0, 3) fails :too_little(5, false)
   kofi.consider(edit market, :you, 1, 2)
 
   var rng = random.new(1)

@@ -107,7 +107,10 @@ pub fn quote(rival: Seller, answer: Quote?, window: Window) -> Text {
 pub fn declined(rival: Seller, reason: Declined, window: Window) -> Text {
   match reason {
     :no_route => "{rival.title}: \"I can't get to {window_name(window)} in time.\""
-    :too_little(asking) => "{rival.title}: \"Don't insult me. Now it's {asking}.\""
+    :too_little(asking, is_unchanged) => {
+      phrase = if is_unchanged { "It's still" } else { "Now it's" }
+      "{rival.title}: \"Don't insult me. {phrase} {asking}.\""
+    }
     :price_changed(asking) => "{rival.title}: \"Things have changed. Now it's {asking}.\""
   }
 }
