@@ -1078,3 +1078,80 @@ test "a price that was never named is news, even if the insult didn't raise it" 
   var session = at_a_cheap_bag()
   expect session.respond("hire kofi A1 1") == [`Kofi: "Don't insult me. Now it's 11."`]
 }
+
+fn warning(name: Str) -> Text {
+  "You can't do that and keep your word at {name}. Type it again if you mean it."
+}
+
+// It's turn 4. A3's bag is booked for turn 5, which is also Mansa's deadline for A1.
+fn before_clashing_booking() -> Session { after_typing(12, ["A3", "A1", "hire tunde A3 3"]) }
+
+const mansa_booked_at_a1 =
+  "Turn 4: Mansa agreed to collect at A1 for you, for a cut of 2, if you hand it over by turn 5."
+
+test "a booking that clashes with another gets a warning, and goes through if you mean it" {
+  var session = before_clashing_booking()
+  before = copy session.contest
+  expect session.respond("hire mansa A1 2") == [warning("A3")]
+  expect session.contest == before
+  _ = session.respond("look")
+  expect session.row("A1")?.contains("Mansa") == false
+  expect session.respond("hire mansa A1 2") == [warning("A3")]
+  expect session.respond(each("hire mansa A1 2", " HIRE m a1  2")) == [mansa_booked_at_a1]
+  expect session.respond("A3").has("Turn 6: You let Mansa down at A1, and paid the cut of 2.")
+}
+
+test "after any other line, you're warned afresh" {
+  var session = before_clashing_booking()
+  _ = session.respond("hire mansa A1 2")
+  _ = session.respond(each("help", "ask A1", "accept A1", "offer C1", "hire mansa A1 3", "dance"))
+  expect session.respond("hire mansa A1 2") == [warning("A3")]
+}
+
+test "a booking that you can keep is agreed at once, even after a warning" {
+  var session = before_clashing_booking()
+  expect session.respond("hire mansa A1 2") == [warning("A3")]
+  expect session.respond("hire kofi A1 3") == [
+    "Turn 4: Kofi agreed to collect at A1 for you, for a cut of 3, if you hand it over by turn 10.",
+  ]
+
+  lines = session.respond("A3") + session.respond("A1") + session.wait_until(12)
+  expect lines.has("Turn 5: You handed a bag to A3.")
+    and lines.has("Turn 7: You handed a bag to A1.")
+  expect not lines.any(line => line.contains("You let"))
+}
+
+// It's turn 13. You've agreed to collect at A2, and Tunde is calling you to A1.
+fn before_clashing_call() -> Session { after_typing(45, ["walk 40", "accept A2", "walk 40"]) }
+
+test "a call that clashes with one that you've accepted gets a warning" {
+  var session = before_clashing_call()
+  expect session.respond("accept A1") == [warning("A2")]
+  reply = session.respond("A2")
+  expect reply.has("Turn 13: You collected 15 from A2, kept 8 and gave Mansa 7.")
+  expect reply.has("Turn 13: Kofi agreed to collect at A1 for Tunde, for a cut of 10.")
+}
+
+test "a call that clashes is accepted if you mean it" {
+  var session = before_clashing_call()
+  _ = session.respond("accept A1")
+  expect session.respond("accept A1")
+    == ["Turn 13: You agreed to collect at A1 for Tunde, for a cut of 10."]
+  expect session.respond("accept A1") == ["Nobody is asking you to collect at A1."]
+}
+
+test "a booking can clash with a call" {
+  var session = after_typing(66, ["wait 20", "accept A2", "B3"])
+  expect session.respond("hire mansa B3 3") == [warning("A2")]
+}
+
+test "a call that fits with your booking is accepted at once" {
+  var session = after_typing(208, ["A2", "hire kofi A2 3", "wait 8"])
+  expect session.respond("accept A3")[0].contains("You agreed to collect at A3")
+}
+
+test "a call that you can no longer catch isn't a promise" {
+  var session = after_typing(16, ["wait 20", "accept A3", "B2"])
+  expect session.row("A3")?.contains("can't catch") == true
+  expect session.respond("hire mansa B2 3")[0].contains("Mansa agreed to collect at B2")
+}
