@@ -3,7 +3,7 @@ import ./fixtures { asleep, drawn_market, one_stop, open_road, usual }
 import ./market { Market }
 import ./rival { Character }
 import ./sale { Booking, Passenger, Seller }
-import ./ways
+import ./ways { Duty }
 
 fn session_on(market: Market, rivals: [Character] = []) -> Session {
   var rng = random.new(1)
@@ -442,11 +442,17 @@ fn Session.would_ask(self, name: Str) -> List<Int?> {
   asker.checked_ask(name).map(answer => price_in(answer))
 }
 
+// Types the line, and again if it gets a warning.
+fn Session.insist(edit self, line: Str) -> List<Text> {
+  reply = @respond(line)
+  if reply[0].ends_with("Type it again if you mean it.") { @respond(line) } else { reply }
+}
+
 // Bids, and checks the answer against the price that this rival last named for the window.
 fn Session.checked_bid(edit self, runner: Seller, name: Str, cut: Int, named: Int?) -> Text {
   market = copy @contest.market
   prices = @would_ask(name)
-  [answer] = @respond("hire {runner.name} {name} {cut}") else panic("a bid has one answer")
+  [answer] = @insist("hire {runner.name} {name} {cut}") else panic("a bid has one answer")
   asking = prices[Int(runner) - 1] else {
     expect answer == "{runner.title}: \"I can't get to {name} in time.\""
     return answer
@@ -755,6 +761,18 @@ test "a quote before the handover goes by the table" (seed: u32) {
 // A booking, as it was quoted.
 data Promise { window: Window, runner: Seller, cut: Int, deadline: Int, collects_on: Int }
 
+// Types a line that makes a promise. If the slow model finds a clash, that has to bring just a
+// warning, and so it's typed again.
+fn Session.checked_promise(edit self, line: Str, duty: Duty) -> List<Text> {
+  if ways.clashes(@contest.market, duty).first() is some(held) {
+    before = copy @contest
+    expect @respond(line) == [warning(road.window_name(held))]
+    expect @contest == before
+  }
+
+  @respond(line)
+}
+
 // Bids a rival's asking price, if they name one.
 fn Session.book_at_asking(edit self, window: Window, runner: Seller) -> Promise? {
   name = road.window_name(window)
@@ -762,7 +780,9 @@ fn Session.book_at_asking(edit self, window: Window, runner: Seller) -> Promise?
   quote = try answers[Int(runner) - 1].1
   deadline = try quote.deadline
   cut = quote.asking()
-  expect @respond("hire {runner.name} {name} {cut}") == [
+  :offered(offer) = @contest.market.sales[window].stage else panic("a booking needs an offer")
+  duty = Duty { window, from: offer.made_at + 2, until: deadline }
+  expect @checked_promise("hire {runner.name} {name} {cut}", duty) == [
     "Turn {@contest.market.turn}: {runner.title} agreed to collect at {name} for you, for a cut of {cut}, if you hand it over by turn {deadline}.",
   ]
 
@@ -1154,4 +1174,44 @@ test "a call that you can no longer catch isn't a promise" {
   var session = after_typing(16, ["wait 20", "accept A3", "B2"])
   expect session.row("A3")?.contains("can't catch") == true
   expect session.respond("hire mansa B2 3")[0].contains("Mansa agreed to collect at B2")
+}
+
+// The player accepts every call, books the tightest deadline for every offer, and often starts
+// another sale before keeping their word.
+test "you're warned just when a promise can't be kept along with one that you hold" (seed: u32) {
+  set_time_limit(120s)
+  var session = Session(Contest.draw(seed)), rng = random.stream(seed, 1)
+  while not session.is_over() {
+    market = copy session.contest.market
+    for call in copy session.contest.calls {
+      name = road.window_name(call.window)
+      bag = market.sales[call.window].bag() else panic("a call is for a bag")
+      duty = Duty { window: call.window, from: bag.money_at }
+      expect session.checked_promise("accept {name}", duty)[0].contains("You agreed to collect")
+    }
+
+    windows = List.filled_by(road.window_count, window => window)
+    for window in windows.filter(window => session.can_bid(window, 1)) {
+      bookings = Seller.all[1..].filter_map(runner => {
+        var trial = copy session
+        trial.book_at_asking(window, runner)
+      })
+
+      tightest = bookings.min_by(booking => booking.deadline) else continue
+      _ = session.book_at_asking(window, tightest.runner)
+    }
+
+    chances = windows.filter_map(window => {
+      visit = market.sales[window].next_visit(:you, market.turn) catch _ { return none }
+      if visit.step == :hand and rng.below(4) > 0 { return none }
+      some((window, try course.best(market, window, visit).first()))
+    })
+
+    (window, _) = chances.min_by(((_, spot)) => spot.turn) else {
+      _ = session.respond("wait")
+      continue
+    }
+
+    _ = session.respond(road.window_name(window))
+  }
 }

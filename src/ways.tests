@@ -1,7 +1,8 @@
-// A slow model of the best way through a sale. It tries every turn and every place for each step.
+// Slow models of the best way through a sale, and of keeping your word. They try every turn and
+// every place.
 import ./market { Market }
 import ./plan { Spot }
-import ./road { Window }
+import ./road { Window, window_count }
 
 // Where and when you'd take each step that's left, up to the last one that you could take at all.
 // While you can make a booking's deadline, that's just the earliest handover.
@@ -42,4 +43,51 @@ fn best_from(here: Spot, beside: [Spot], since: Int, gaps: [(Int, Int)]) -> List
   }
 
   ways.min_by(way => (-way.size, way.map(spot => spot.turn), way.map(spot => -spot.place))) else []
+}
+
+// You've given your word to deal at the window, on one of these turns.
+pub data Duty { window: Window, from: Int, until: Int = 1000 }
+
+// Returns the windows, in the table's order, whose duty you could do alone but not with this one.
+pub fn clashes(market: Market, added: Duty) -> List<Window> {
+  List
+    .filled_by(window_count, window => window)
+    .filter_map(window => duty_at(market, window))
+    .filter(held => can_do(market, [held]) and not can_do(market, [held, added]))
+    .map(held => held.window)
+}
+
+fn duty_at(market: Market, window: Window) -> Duty? {
+  sale = market.sales[window]
+  match sale.stage {
+    :offered(offer) => Duty { window, from: offer.made_at + 2, until: try sale.booking?.deadline }
+    :owing(bag) if bag.errand?.runner == :you => Duty { window, from: bag.money_at }
+    else => none
+  }
+}
+
+// Plays out every way of walking, waiting and dealing. A state is your place, and a bit for each
+// duty that's left.
+fn can_do(market: Market, duties: [Duty]) -> Bool {
+  var states = Set.of([(Int(market.place(:you)), (1 << duties.size) - 1)])
+  for turn in market.turn..market.road.closing_turn() {
+    places = duties.map(duty => market.road.window_place(duty.window, turn))
+    if places.all(at => at is none) or duties.all(duty => turn > duty.until) { break }
+    var next = Set<(Int, Int)>()
+    for (place, left) in states {
+      for goal in max(place - 2, 0)..=min(place + 2, 70) { next.add((goal, left)) }
+      for index, duty in duties {
+        if duty.from <= turn <= duty.until
+            and places[index] is some(at)
+            and (at - place).abs() <= 1 {
+          if left == 1 << index { return true }
+          next.add((place, left & ~(1 << index)))
+        }
+      }
+    }
+
+    states = next
+  }
+
+  false
 }
