@@ -18,6 +18,7 @@
 12. Your purse only affects a rival's price while you're leading, and never lowers it.
 13. Gaining or losing the lead never changes a cut that's already agreed.
 14. Nobody takes more than their present price while the last that they named you for that window is higher.
+15. You're warned before a promise exactly when it can't be kept along with one that you hold, unless you've just been warned of that very command.
 
 ## Other rules
 - A passenger takes the bag 2 to 8 turns after an offer. Nobody else can deal there meanwhile, and then the offer lapses at no cost.
@@ -32,6 +33,7 @@
 - While you can make a booking's deadline, the table and a chase take the earliest handover. Once you can't, they ignore the booking, and the row's note says that it's too late.
 - A handover by the deadline turns the booking into an ordinary errand. Otherwise you pay the cut as the next turn begins, even into debt, and may then book there afresh. A booking that's open when you quit costs nothing.
 - A let-down is the first news of its turn, and several come in the order of their windows. It interrupts nothing, offends nobody and doesn't stop the calls.
+- After a warning, the same command may be spelled in any way, such as `HIRE m a1 2` for `hire mansa A1 2`. Another cut is another command, and a line that isn't a command also has you warned afresh.
 - An errand's cut comes out of the bag's price when it's collected, so a failed errand pays no cut.
 - A fair cut grows with the price and the rival's detour, up to two fifths of the price. A rival secretly settles for 0 to 3 coins less, but at least 1.
 - If the seller can't catch up, Tunde asks 55% of the price, Mansa 65% and Kofi 75%, rounded down.

@@ -55,6 +55,20 @@ B1's row now ends `Tunde will, for 4, if handed by t15`. Type `B1` to hand the b
 - While you can make the deadline, the table and a chase take the earliest handover. The runner comes on the agreed turn, even if you were early.
 - Once you can't make it, the row's note ends `too late for Tunde`. As the turn after the deadline begins, the whole cut goes from your purse to theirs, even if that leaves you in debt. If your offer still stands, you can hand over late, or book anyone afresh.
 
+## Keeping your word
+A *promise* is a booking whose deadline you can still make, or an accepted call that you can still collect. If `hire` or `accept` would make a new one, and no way of walking, waiting and dealing keeps both it and one that you hold, you're warned first. With `--seed 12`, after `A3`, `A1` and `hire tunde A3 3`:
+
+```
+hire mansa A1 2
+You can't do that and keep your word at A3. Type it again if you mean it.
+```
+
+- The warning takes no time, agrees nothing, names no price and offends nobody. If several promises clash with the new one, it names the first in the table.
+- The same command goes through if it's your very next one. After any other, you're warned afresh.
+- A refusal, "Don't insult me" or "Things have changed" comes instead of the warning.
+- Only pairs are checked, so three promises may still be too many.
+- Where there's no warning, some way keeps both, but it may not be the one in the table. Each row, like a chase, goes by just its own window.
+
 ## Leading costs more
 While your purse on the board is fuller than each of the other three, a rival wants 3 coins more for collecting your money, and the least that they'd settle for goes up as much. With `--seed 47`, after `A2`, `A2`, `A2` and `B3`, you have 7 and the others have 0:
 

@@ -4,6 +4,7 @@ import ./command { Command }
 import ./contest { Contest }
 import ./course
 import ./market { OutOfReach }
+import ./promise
 import ./rival { Declined }
 import ./road { Window }
 import ./sale { BadErrand, Errand, Refusal, Step }
@@ -12,7 +13,11 @@ import ./words
 // Why a command can't be carried out, in words for the player.
 type Refused { message: Text }
 
-pub type Session { contest: Contest, has_quit: Bool = false }
+pub type Session {
+  contest: Contest,
+  has_quit: Bool = false,
+  warned_of: Command? = none,  // the last line, if it was answered with a warning
+}
 
 pub fn Session.new(take contest: Contest) -> Session { Session { contest } }
 
@@ -38,10 +43,13 @@ pub fn Session.respond(edit self, line: Str) -> List<Text> {
   proved require not @is_over()
   claim terminates
 
+  warned_of = @warned_of.take()
   order = command.parse(line) catch mistake { return [mistake.message] }
   turn_before = @contest.market.turn
   news_before = @contest.news.size
-  answer = @obey(order) catch refused { [refused.message] }
+  answer = (if warned_of == order { @obey(order) } else { @obey_or_warn(order) }) catch refused {
+    [refused.message]
+  }
 
   market = @contest.market
   var lines = @contest.news[news_before..].map(news => {
@@ -51,6 +59,20 @@ pub fn Session.respond(edit self, line: Str) -> List<Text> {
   lines.append(answer)
   if market.turn > turn_before and not @is_over() { lines.append(board.draw(@contest)) }
   lines
+}
+
+// Only a command that goes through can be warned of, and a booking's deadline isn't known until it
+// does. So this carries it out, and then takes it back if its promise clashes with another.
+fn Session.obey_or_warn(edit self, order: Command) -> List<Text> {
+  proved require not @is_over()
+
+  (:hire(_, window, _) | :accept(window)) = order else return @obey(order)
+  earlier = copy @contest
+  answer = @obey(order)
+  held = promise.first_clash(@contest.market, window) else return answer
+  @contest = earlier
+  @warned_of = order
+  [words.clash_warning(held)]
 }
 
 fn Session.obey(edit self, order: Command) -> List<Text> {
@@ -73,7 +95,7 @@ fn Session.obey(edit self, order: Command) -> List<Text> {
       if @should_pause() { break }
     }
     :accept(window) => @contest.accept(window) catch _ {
-      return ["Nobody is asking you to collect at {road.window_name(window)}."]
+      fail Refused { message: "Nobody is asking you to collect at {road.window_name(window)}." }
     }
     :ask(window) => return @ask(window)
     :hire(runner, window, cut) => @hire(window, Errand { runner, cut })

@@ -1141,6 +1141,23 @@ test "a booking that you can keep is agreed at once, even after a warning" {
   expect not lines.any(line => line.contains("You let"))
 }
 
+test "any other answer to a bid comes instead of the warning" {
+  var session = after_typing(16, ["A3", "ask A2", "A2", "hire mansa A3 8"])
+  (cut, answer) = each(
+    (21, "A cut has to be from 1 to 20."),
+    (1, `Mansa: "Don't insult me. It's still 4."`),
+    (4, `Mansa: "Things have changed. Now it's 3."`),
+  )
+
+  expect session.respond("hire mansa A2 {cut}") == [answer]
+}
+
+test "being told of a new price doesn't count as the warning" {
+  var session = after_typing(16, ["A3", "ask A2", "A2", "hire mansa A3 8", "hire mansa A2 4"])
+  expect session.respond("hire mansa A2 4") == [warning("A3")]
+  expect session.respond("hire mansa A2 4")[0].contains("Mansa agreed to collect at A2")
+}
+
 // It's turn 13. You've agreed to collect at A2, and Tunde is calling you to A1.
 fn before_clashing_call() -> Session { after_typing(45, ["walk 40", "accept A2", "walk 40"]) }
 

@@ -29,6 +29,8 @@ pub const help = """
   You can ask before you hand a bag over, and once you've made your offer, hire
   books a runner: B2, ask B2, hire kofi B2 4, and then B2 to hand it over. Miss
   the turn that they name for the handover, and you pay the cut from your purse.
+  If a booking or a call can't be kept along with one that you hold, you're
+  warned. Type the same command again if you mean it.
   On a bus, a number is a window for you, and m, k or t is a rival's. The table
   says when and where you'd take each step if you chased just that window:
   "t12 at 40" is turn 12, at 40 paces. A chase gets as far through the sale as
@@ -38,6 +40,10 @@ pub const help = """
   """
 
 pub const lead_warning = "You're in the lead, and they know it."
+
+pub fn clash_warning(held: Window) -> Text {
+  "You can't do that and keep your word at {window_name(held)}. Type it again if you mean it."
+}
 
 pub fn event(market: Market, happened: Event) -> Text {
   proved require happened.agrees_with(market)
