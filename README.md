@@ -108,8 +108,12 @@ These rules are proved of the game's moves, and of the prices and routes that it
 - **If you meet it (10, 11).** The booking becomes that bag's errand at the same cut, and the runner collects on the agreed turn.
 - **If you miss it (10, 11).** The whole cut goes from your purse to the runner's, once. The booking is over, and the rival drops that appointment and no other.
 
+**Promises (15)**
+- **Finding a clash.** Two promises are found to clash exactly when you could keep either, but no walk and two deals keep both, in either order. Of several, the first window is the one that's found.
+- **The warning.** A `hire` or an `accept` that's checked never leaves you with a new promise that clashes with another. A warning only comes when a clash was found, and leaves the whole contest as it was. That the check is only skipped when you've just typed the same command is only tested.
+
 **Prices**
-- **A rival's price (4).** A rival who has time for an errand has a price for it, which is never the bag's whole price. They accept a bid of that price, though before the handover your offer has to stand.
+- **A rival's price (4).** A rival who has time for an errand has a price for it, which is never the bag's whole price. They accept a bid of that price, though before the handover your offer has to stand, and you may be warned of a clash first.
 - **A price that has fallen (14).** While a rival's price is below the last that they named you for that window, they take no bid above it.
 - **Hard bargains (6).** A rival bargains hard exactly when the seller couldn't reach the money even by dropping everything else. Before the handover, that means that no route would finish the sale, going by your offer if it stands. All else being equal, they then ask for more and won't haggle.
 - **Offence (9).** Only a bid of yours offends a rival, and only over that window. Bidding at least the last price that they named for it never does, however many turns have passed. "Things have changed" is only said to such a bid, or to one above a price that has fallen. It offends nobody, and names the price that they'd now ask.
@@ -122,7 +126,7 @@ These rules are proved of the game's moves, and of the prices and routes that it
 ## What's only tested
 - Reading commands, and all that's printed, including the words of a quote or a call, the line about your lead, the news, the table, the standings and the winner.
 - That `ask` answers wherever it should, before the handover or after it, and tells you the same price that a bid would be judged by.
-- Where you can book, and which refusal you get elsewhere.
+- Where you can book, which refusal you get elsewhere, and that any refusal comes instead of a warning. Warnings are compared with a model that tries every way of walking, waiting and dealing.
 - That a quote before the handover goes by the offer and handover that the table shows, and that the purses don't affect which those are.
 - The exact size of a cut that's asked or shouted, apart from what your lead adds, and which bids below a friendly price are taken.
 - How `chase`, `walk` and `wait` are played out over several turns, that a shout interrupts them and a let-down doesn't, and that a chase does what the table says.

@@ -6,7 +6,7 @@ import ./course
 import ./market { OutOfReach }
 import ./promise
 import ./rival { Declined }
-import ./road { Window }
+import ./road { Window, window_count }
 import ./sale { BadErrand, Errand, Refusal, Step }
 import ./words
 
@@ -64,7 +64,19 @@ pub fn Session.respond(edit self, line: Str) -> List<Text> {
 // Only a command that goes through can be warned of, and a booking's deadline isn't known until it
 // does. So this carries it out, and then takes it back if its promise clashes with another.
 fn Session.obey_or_warn(edit self, order: Command) -> List<Text> {
-  proved require not @is_over()
+  proved require not @is_over() and @warned_of is none
+
+  // Without a warning, a new promise can be kept along with any one that you hold.
+  claim if succeeds and @warned_of is none and order is :hire(_, window, _) | :accept(window) {
+    every other in 0..window_count { not promise.is_clash(@contest.market, window, other) }
+  }
+
+  // A warning is only given for a clash, and changes nothing in the contest.
+  claim if @warned_of is not none {
+    @warned_of == order
+      and promise.first_clash returned some(_)
+      and identical(@contest, old @contest)
+  }
 
   (:hire(_, window, _) | :accept(window)) = order else return @obey(order)
   earlier = copy @contest
