@@ -1232,3 +1232,15 @@ test "you're warned just when a promise can't be kept along with one that you ho
     _ = session.respond(road.window_name(window))
   }
 }
+
+test "the help says that a sale you can't catch may be made with another offer" {
+  var session = after_typing(1, ["wait 21", "offer C2"])
+  expect session.row("C2") == "done         can't catch               hand it by t29"
+  expect session.respond("C2") == ["You can't catch up with C2."]
+  for line in ["walk 28", "C2", "C2"] { _ = session.respond(line) }
+  expect session.respond("C2").has("Turn 39: You collected 8 from C2.")
+
+  help = session.respond("help")[0].replace("\n", " ")
+  expect help.contains("While your offer stands, the table and a chase go by that offer.")
+  expect help.contains("you can let the offer lapse and make another")
+}
