@@ -11,7 +11,7 @@
 5. A rival only accepts an errand with a plan that reaches the window in time, and then keeps to it. The only appointment that's ever dropped is that of a booking whose deadline you missed.
 6. A rival asks for more when you can't catch up, but never for the whole price.
 7. Rivals walk no faster than you, and like you they either walk or deal in a turn.
-8. The table says "can't catch" only where no way of walking and waiting would get you through that step, and a chase does what the table says.
+8. The table says "can't catch" only where no way of walking and waiting would get you through that step, going by your offer while it stands, and a chase does what the table says.
 9. Bidding at least the price that a rival last named for a window never offends them.
 10. Each booking's cut is paid exactly once, and in full: from the bag's price if you met the deadline, and otherwise from your purse.
 11. A booked rival always collects on the agreed turn, if you hand over by the deadline.
@@ -22,7 +22,6 @@
 
 ## Other rules
 - A passenger takes the bag 2 to 8 turns after an offer. Nobody else can deal there meanwhile, and then the offer lapses at no cost.
-- While your offer stands, the table and a chase go by that offer, even if letting it lapse and offering again would get farther.
 - You move before the rivals, so you win a tie for a window.
 - Asking, hiring, accepting and a refused command take no time. Sellers can bargain at any distance.
 - A quote holds until a turn passes, or that rival takes another errand or booking, or is offended over this one.

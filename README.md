@@ -24,6 +24,8 @@ You're the `@`. You walk 2 paces a turn and a bus drives 3, so only a red light 
 
 The table and a chase get as far through a sale as you could, if you did nothing else and no rival got in first. So "can't catch" means that no way of walking and waiting gets you through that step, and a chase may walk on, or stand and wait, past a chance to deal. Of the ways that get that far, it takes the earliest offer, then the earliest handover, then the earliest collection, each at the place farthest down the road. `offer`, `hand` and `collect` don't wait: they take the step at once, even if it leads nowhere.
 
+While your offer stands, the table and a chase go by that offer. So even if a row says "can't catch", you can let the offer lapse and make another, which may get farther. With `--seed 1`, `wait 21` and `offer C2` bring "can't catch", and yet `walk 28`, `C2`, `C2` and `C2` then collect 8 coins.
+
 | Type | To |
 |-|-|
 | `B1` or `chase B1` | go to meet that window, and take the next step when and where the table says |

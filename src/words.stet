@@ -36,6 +36,9 @@ pub const help = """
   "t12 at 40" is turn 12, at 40 paces. A chase gets as far through the sale as
   you could, so it may walk on or wait past a chance to deal. But offer, hand and
   collect don't wait: they take the step at once, even if it leads nowhere.
+  While your offer stands, the table and a chase go by that offer. So even if a
+  row says "can't catch", you can let the offer lapse and make another, which
+  may get farther.
   While you can make a booking's deadline, a chase takes the earliest handover.
   """
 
