@@ -1,7 +1,7 @@
 # Notes
 
 ## Open questions
-- What should a rival ask of a leader when a bag is too cheap for 3 coins more? Kofi's hard price for a bag of 12 is 9, and 3 more would be the whole price, which rule 6 forbids. For now, rule 6 wins: a hard price stops 1 short of the bag's price, and a friendly one 2 short, so that it's still below the hard one. At that limit, offence adds no coin. It cuts hard prices on bags of up to 12, or 16 after offence, and a friendly price only on a bag of 8 after offence (6, and not 7).
+None.
 
 ## Rules that must always hold
 1. Nobody deals with a window that's out of their reach at that moment.
@@ -36,6 +36,7 @@
 - An errand's cut comes out of the bag's price when it's collected, so a failed errand pays no cut.
 - A fair cut grows with the price and the rival's detour, up to two fifths of the price. A rival secretly settles for 0 to 3 coins less, but at least 1.
 - If the seller can't catch up, Tunde asks 55% of the price, Mansa 65% and Kofi 75%, rounded down.
+- On a cheap bag, a hard price stops 1 short of the bag's price, and a friendly one 2 short. At that limit, offence adds no coin.
 - You lead when your purse on the board is fuller than each of the other three, even if it's empty or in debt. A tie isn't a lead, and money that's still to be collected doesn't count.
 - If you lead as you ask or bid, a rival's price and the least that they'd settle for are both 3 coins higher, as far as rule 6 allows. A past lead counts for nothing, and no lead changes what rivals charge each other or shout.
 - The answers to `ask` come after "You're in the lead, and they know it." if you lead and any of them names a price.
