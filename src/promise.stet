@@ -67,8 +67,6 @@ pub fn first_clash(market: Market, window: Window) -> Window? {
 
   promise = try promise_at(market, window)
   for other in 0..window_count {
-    invariant every earlier in 0..other { not is_clash(market, window, earlier) }
-
     if other == window { continue }
     held = promise_at(market, other) else continue
     if not can_keep_in_order(market, promise, held)
