@@ -1244,3 +1244,103 @@ test "the help says that a sale you can't catch may be made with another offer" 
   expect help.contains("While your offer stands, the table and a chase go by that offer.")
   expect help.contains("you can let the offer lapse and make another")
 }
+
+// It's turn 4, and both A2 and A1 are booked, in that order, to be handed over by turn 6.
+fn after_two_bookings() -> Session {
+  var session = after_typing(600, ["A3", "A2", "A1"])
+  expect session.respond("hire tunde A2 2") == [
+    "Turn 4: Tunde agreed to collect at A2 for you, for a cut of 2, if you hand it over by turn 6.",
+  ]
+
+  expect session.respond("hire kofi A1 4") == [
+    "Turn 4: Kofi agreed to collect at A1 for you, for a cut of 4, if you hand it over by turn 6.",
+  ]
+
+  session
+}
+
+test "a booking that clashes with two others is warned of the first in the table" {
+  var session = after_two_bookings()
+  expect session.respond("hire mansa A3 6") == [warning("A1")]
+
+  lines = session.respond("A1") + session.respond("A2") + session.wait_until(12)
+  expect lines.has("Turn 5: You handed a bag to A1.")
+  expect lines.has("Turn 6: You handed a bag to A2.")
+  expect not lines.any(line => line.contains("You let"))
+}
+
+test "let-downs come in the order of their windows, not of their booking" {
+  var session = after_two_bookings()
+  for _ in 0..2 { _ = session.respond("hire mansa A3 6") }
+  expect session.respond("wait 3").filter(line => line.contains("You let")) == [
+    "Turn 7: You let Kofi down at A1, and paid the cut of 4.",
+    "Turn 7: You let Tunde down at A2, and paid the cut of 2.",
+    "Turn 7: You let Mansa down at A3, and paid the cut of 6.",
+  ]
+}
+
+test "offence outlasts a let-down" {
+  var session = after_typing(2, ["wait 11", "B1"])
+  (is_insulted, asking) = each((true, 8), (false, 7))
+  if is_insulted {
+    expect session.respond("hire tunde B1 1") == [`Tunde: "Don't insult me. Now it's 5."`]
+  }
+
+  _ = session.respond("hire tunde B1 5")
+  expect session.respond("wait 3").has("Turn 16: You let Tunde down at B1, and paid the cut of 5.")
+  expect session.respond("ask B1").last()
+    == "Tunde: \"You'll never catch it, my friend. {asking}, and not a coin less. Hand it over by turn 17.\""
+}
+
+test "a step that isn't due is answered with the one that is" {
+  var session = after_typing(2, ["wait 11"])
+  expect session.respond(each("hand B3", "collect B3")) == ["The next step there is: offer B3."]
+  expect session.contest.market.turn == 11
+}
+
+test "a question mark asks for the help" {
+  var session = after_typing(2, ["wait 11"])
+  help = session.respond("help")
+  expect session.respond("?") == help and session.contest.market.turn == 11
+}
+
+test "a mistyped command gets one line, and takes no time" (seed: u32) {
+  var session = after_typing(seed, [])
+  before = copy session.contest
+  for (line, answer) in [
+    ("hand J1", "A window is a bus from A to I and a number from 1 to 3, such as B2."),
+    ("walk 71", "A place is a number from 0 to 70."),
+    ("wait 0", "Wait for a whole number of turns, from 1 up."),
+    ("hire you A1 4", "You can hire Mansa, Kofi or Tunde."),
+    ("hire kofi A1", "Name a rival, a window and a number of coins, as in: hire kofi B2 4"),
+  ] {
+    expect session.respond(line) == [answer] and session.contest == before
+  }
+}
+
+test "the board says when a bus won't stop again" {
+  var session = after_typing(19, ["wait 10"])
+  expect session.respond("look").join("\n") == """
+
+    Turn 10 of 96      You 0   Mansa 8   Kofi 0   Tunde 0
+                      green 4                RED 5                 RED 9
+           [B 1 . 3> [A 1 2 .>                |                     |
+    ____________@____M_____________________T______________K________________
+    0    '    10   '    20   '    30   '    40   '    50   '    60   '    70
+          Pays  Fumbles  Offer        Hand         Collect
+    Bus B won't stop again; gone by t31
+      B1     9        3  t11 at 14    can't catch
+    """
+}
+
+test "equal purses tie, however many bags each sold" {
+  expect after_typing(27, ["wait 200"]).closing().join("\n") == """
+
+           Coins  Bags sold  Bags unpaid
+    Mansa     43          5            0
+    Tunde     43          3            0
+    Kofi      33          3            0
+    You        0          0            0
+    The last bus has gone. It's a tie between Mansa and Tunde.
+    """
+}
