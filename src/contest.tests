@@ -1,4 +1,4 @@
-import ./fixtures { asleep, one_stop, usual }
+import ./fixtures { all_windows, asleep, one_stop, usual }
 import ./plan
 import ./sale { Passenger }
 
@@ -21,7 +21,7 @@ fn Contest.attempt(edit self, action: Try) {
 // Spends a turn on the sale that's farthest along, or else on a new one.
 fn Contest.pursue(edit self) {
   market = copy @market
-  chances = List.filled_by(window_count, window => window).filter_map(window => {
+  chances = all_windows.filter_map(window => {
     visit = market.sales[window].next_visit(:you, market.turn) catch _ { return none }
     some((window, visit.step, try plan.chase(market, :you, window, visit)))
   })

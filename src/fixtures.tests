@@ -1,12 +1,14 @@
 import random
 import ./market { Market }
-import ./road { Light, Place, Road, window_count }
+import ./road { Light, Place, Road, Window, window_count }
 import ./sale { Passenger }
 
 pub fn drawn_market(seed: u32) -> Market {
   var rng = random.new(seed)
   Market.draw(edit rng)
 }
+
+pub const all_windows = List.filled_by(window_count, window => Window(window))
 
 pub const usual = Passenger { price: 12, hungry_at: 0, fumbling: 4 }
 pub const asleep = Passenger { ..usual, hungry_at: 1000 }

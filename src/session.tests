@@ -1,5 +1,5 @@
 import random
-import ./fixtures { asleep, drawn_market, one_stop, open_road, usual }
+import ./fixtures { all_windows, asleep, drawn_market, one_stop, open_road, usual }
 import ./market { Market }
 import ./rival { Character }
 import ./sale { Booking, Passenger, Seller }
@@ -37,14 +37,14 @@ test "a whole sale at a long red light wins the contest" {
   expect session.respond("collect a1")[0] == "Turn 6: You collected 12 from A1."
   expect session.respond("collect a1") == ["A1 has already paid."]
   _ = session.respond("wait 1000")
-  expect session.contest.market.purse(:you) == 9
+  expect purse(session, :you) == 9
   expect session.closing().last() == "The last bus has gone. You win!"
 }
 
 test "a bag that rides off unpaid is a loss" {
   var session = after_handover(3, [70, 70, 70])
   expect session.respond("wait 1000") == ["Turn 24: A1 rode off without paying you!"]
-  expect session.contest.market.purse(:you) == -3
+  expect purse(session, :you) == -3
   expect session.closing().last()
     == "The last bus has gone. It's a tie between Mansa, Kofi and Tunde."
 }
@@ -83,7 +83,7 @@ test "a stranded seller pays dearly, and gets exactly the rest" {
     .has("  A1    12        4  done         done         Tunde will, for 7")
   expect session.respond("wait 1000")
     == ["Turn 9: Tunde collected 12 from A1, kept 7 and gave you 5."]
-  expect Seller.all.map(seller => session.contest.market.purse(seller)) == [2, 0, 0, 7]
+  expect purses(session) == [2, 0, 0, 7]
 }
 
 test "a seller who could still catch up gets a fair price" {
@@ -104,7 +104,7 @@ test "a call interrupts a wait, and you earn exactly what was shouted" {
     == "  A1    12        4  done         done         t8 at 24     your cut is 6"
   expect session.respond("hire tunde a1 5") == ["A1 doesn't owe you for a bag of yours."]
   expect session.respond("a1")[0] == "Turn 8: You collected 12 from A1, kept 6 and gave Mansa 6."
-  expect Seller.all.map(seller => session.contest.market.purse(seller)) == [6, 3, 0, 0]
+  expect purses(session) == [6, 3, 0, 0]
 }
 
 test "an errand that you fail pays nobody" {
@@ -112,7 +112,7 @@ test "an errand that you fail pays nobody" {
   for line in ["wait 3", "accept a1"] { _ = session.respond(line) }
   expect session.respond("wait 1000")
     == ["Turn 24: A1 rode off with Mansa's money. Nobody will hire you now."]
-  expect Seller.all.map(seller => session.contest.market.purse(seller)) == [0, -3, 0, 0]
+  expect purses(session) == [0, -3, 0, 0]
 }
 
 test "the board and the standings show each seller's purse" {
@@ -192,10 +192,7 @@ test "the table warns of a sale that you couldn't finish alone" {
 }
 
 fn random_window(market: Market, edit rng: random.Rng) -> Window {
-  in_sight = List
-    .filled_by(road.window_count, window => window)
-    .filter(window => market.window_place(window) is not none)
-  rng.choice(in_sight) else 0
+  rng.choice(all_windows.filter(window => market.window_place(window) is not none)) else 0
 }
 
 // Picks a command about a window on the road, so that most of them do something.
@@ -219,21 +216,15 @@ test "whatever you type, the purses add up and rivals keep their word" (seed: u3
     _ = session.respond(random_line(session.contest.market, edit rng))
   }
 
-  market = session.contest.market
-  var total = 0, paid = Set<Window>()
+  expect purses(session) == purses_by_news(session.contest)
+
+  var paid = Set<Window>()
   for news in session.contest.news {
-    match news.event {
-      :handed(_, _) => total -= 3
-      :collected(_, window) => {
-        expect not paid.has(window)
-        paid.add(window)
-        total += market.sales[window].passenger.price
-      }
-      else => {}
-    }
+    :collected(_, window) = news.event else continue
+    expect not paid.has(window)
+    paid.add(window)
   }
 
-  expect Seller.all.sum(seller => market.purse(seller)) == total
   for news in session.contest.news {
     if news.event is :hired(_, errand, window) { expect errand.runner == :you or paid.has(window) }
   }
@@ -484,7 +475,7 @@ test "a low bid offends unless it's at least the last price that you were told" 
   var named = Map<(Seller, Window), Int>()
   while not session.is_over() {
     market = copy session.contest.market
-    loose = List.filled_by(road.window_count, window => window).filter(window => {
+    loose = all_windows.filter(window => {
       market.window_place(window) is not none
         and market.sales[window].stage is :owing(bag)
         and bag.seller == :you
@@ -569,7 +560,10 @@ test "a price that was named before your offer doesn't offend after the handover
   expect session.respond("hire tunde B1 4") == [`Tunde: "Things have changed. Now it's 7."`]
 }
 
-fn Session.purse(self, seller: Seller) -> Int { @contest.market.purse(seller) }
+fn purse(session: Session, seller: Seller) -> Int { session.contest.market.purse(seller) }
+
+// Yours, Mansa's, Kofi's and Tunde's.
+fn purses(session: Session) -> List<Int> { Seller.all.map(seller => purse(session, seller)) }
 
 // Waits until that turn, through any calls, and returns all that was printed.
 fn Session.wait_until(edit self, turn: Int) -> List<Text> {
@@ -590,7 +584,7 @@ fn after_booking() -> Session {
 
 test "a booking that you keep becomes an ordinary errand" {
   var session = after_booking()
-  expect session.contest.market.turn == 13 and session.purse(:you) == 0
+  expect session.contest.market.turn == 13 and purse(session, :you) == 0
   expect session.respond(each("ask B1", "hire kofi B1 4", "hire tunde B1 0"))
     == ["Tunde has already agreed to collect there."]
   expect session.row("B1") == "done         t14 at 14    Tunde will, for 4, if handed by t15"
@@ -600,7 +594,7 @@ test "a booking that you keep becomes an ordinary errand" {
     == ["Turn 14: You handed a bag to B1."]
   expect session.row("B1") == "done         done         Tunde will, for 4"
   expect session.wait_until(22).has("Turn 21: Tunde collected 14 from B1, kept 4 and gave you 10.")
-  expect session.purse(:you) == 7
+  expect purse(session, :you) == 7
 }
 
 test "a handover on the deadline itself lets nobody down" {
@@ -614,11 +608,11 @@ test "a handover on the deadline itself lets nobody down" {
 test "a missed deadline costs the whole cut, and then you can book afresh" {
   var session = after_booking()
   _ = session.respond("wait 2")
-  expect session.purse(:you) == 0
+  expect purse(session, :you) == 0
   expect session.row("B1")
     == "done         t16 at 14    can't catch  hand it by t20; too late for Tunde"
   expect session.respond("wait").has("Turn 16: You let Tunde down at B1, and paid the cut of 4.")
-  expect (session.purse(:you), session.purse(:tunde)) == (-4, 10)
+  expect (purse(session, :you), purse(session, :tunde)) == (-4, 10)
   expect session.row("B1")?.ends_with("  hand it by t20") == true
 
   expect session.respond("hire tunde B1 7") == [
@@ -627,7 +621,7 @@ test "a missed deadline costs the whole cut, and then you can book afresh" {
 
   expect session.respond("B1").has("Turn 17: You handed a bag to B1.")
   expect session.wait_until(24).has("Turn 23: Tunde collected 14 from B1, kept 7 and gave you 7.")
-  expect session.purse(:you) == 0
+  expect purse(session, :you) == 0
 }
 
 test "a let-down doesn't interrupt, and a late handover has no runner" {
@@ -636,7 +630,7 @@ test "a let-down doesn't interrupt, and a late handover has no runner" {
   expect session.contest.market.turn == 17
   _ = session.respond("B1")
   expect session.wait_until(40).any(line => line.ends_with("B1 rode off without paying you!"))
-  expect session.purse(:you) == -7
+  expect purse(session, :you) == -7
 }
 
 test "a booking that's open when you quit costs nothing" {
@@ -683,7 +677,7 @@ test "you can hold two bookings, and missing one leaves the other" {
   expect session.respond("hand a2")[0] == "Turn 9: You handed a bag to A2."
   expect session.respond("wait 1000")
     == ["Turn 18: Kofi collected 12 from A2, kept 5 and gave you 7."]
-  expect Seller.all.map(seller => session.purse(seller)) == [0, 0, 9, 0]
+  expect purses(session) == [0, 0, 9, 0]
 }
 
 test "with a booking, a chase hands over at once, and the runner still comes when agreed" {
@@ -758,8 +752,7 @@ test "a quote before the handover goes by the table" (seed: u32) {
   }
 }
 
-// A booking, as it was quoted.
-data Promise { window: Window, runner: Seller, cut: Int, deadline: Int, collects_on: Int }
+data QuotedBooking { window: Window, runner: Seller, cut: Int, deadline: Int, collects_on: Int }
 
 // Types a line that makes a promise. If the slow model finds a clash, that has to bring just a
 // warning, and so it's typed again.
@@ -774,7 +767,7 @@ fn Session.checked_promise(edit self, line: Str, duty: Duty) -> List<Text> {
 }
 
 // Bids a rival's asking price, if they name one.
-fn Session.book_at_asking(edit self, window: Window, runner: Seller) -> Promise? {
+fn Session.book_at_asking(edit self, window: Window, runner: Seller) -> QuotedBooking? {
   name = road.window_name(window)
   answers = @contest.ask(window) catch _ { return none }
   quote = try answers[Int(runner) - 1].1
@@ -786,7 +779,7 @@ fn Session.book_at_asking(edit self, window: Window, runner: Seller) -> Promise?
     "Turn {@contest.market.turn}: {runner.title} agreed to collect at {name} for you, for a cut of {cut}, if you hand it over by turn {deadline}.",
   ]
 
-  Promise { window, runner, cut, deadline, collects_on: quote.collects_on }
+  QuotedBooking { window, runner, cut, deadline, collects_on: quote.collects_on }
 }
 
 // If the row shows a booked handover, a chase on a copy of the session makes it just then.
@@ -806,10 +799,10 @@ fn Session.check_booked_chase(self, window: Window) {
 test "each booking is paid for once, and a runner comes when agreed" (seed: u32) {
   set_time_limit(120s)
   var session = Session(Contest.draw(seed)), rng = random.stream(seed, 1)
-  var promises = List<Promise>(), lines = List<Text>()
+  var bookings = List<QuotedBooking>(), lines = List<Text>()
   while not session.is_over() {
     market = copy session.contest.market
-    offers = List.filled_by(road.window_count, window => window).filter(window => {
+    offers = all_windows.filter(window => {
       market.sales[window].stage is :offered(offer)
         and offer.seller == :you
         and market.turn <= offer.made_at + 8
@@ -817,7 +810,7 @@ test "each booking is paid for once, and a runner comes when agreed" (seed: u32)
 
     for window in offers {
       runner = Seller.all[rng.between(1, 3)]
-      if session.book_at_asking(window, runner) is some(promise) { promises.push(promise) }
+      if session.book_at_asking(window, runner) is some(booking) { bookings.push(booking) }
       if session.contest.market.sales[window].booking is not none {
         session.check_row(window)
         session.check_booked_chase(window)
@@ -836,7 +829,7 @@ test "each booking is paid for once, and a runner comes when agreed" (seed: u32)
 
   market = session.contest.market
   var let_downs = 0
-  for Promise { window, runner, cut, deadline, collects_on } in promises {
+  for QuotedBooking { window, runner, cut, deadline, collects_on } in bookings {
     name = road.window_name(window)
     price = market.sales[window].passenger.price
     was_kept = session.contest.news.any(news => {
@@ -854,7 +847,7 @@ test "each booking is paid for once, and a runner comes when agreed" (seed: u32)
   }
 
   expect lines.count(line => line.contains("You let")) == let_downs
-  expect Seller.all.map(seller => session.purse(seller)) == purses_by_news(session.contest)
+  expect purses(session) == purses_by_news(session.contest)
 }
 
 fn purses_by_news(contest: Contest) -> List<Int> {
@@ -882,7 +875,7 @@ fn purses_by_news(contest: Contest) -> List<Int> {
 fn in_the_lead() -> Session {
   var session = after_typing(47, ["A2", "A2", "A2", "B3"])
   expect session.contest.market.turn == 12
-  expect Seller.all.map(seller => session.purse(seller)) == [7, 0, 0, 0]
+  expect purses(session) == [7, 0, 0, 0]
   session
 }
 
@@ -906,7 +899,7 @@ test "while you lead, the least that a rival settles for is 3 coins more" {
 
 test "a price that was named before you took the lead doesn't offend" {
   var session = after_typing(47, ["A2", "A2"])
-  expect session.contest.market.turn == 5 and session.purse(:you) == -3
+  expect session.contest.market.turn == 5 and purse(session, :you) == -3
   expect session.would_ask("B3") == [6, 3, 4]
   for line in ["ask B3", "A2", "B3"] { _ = session.respond(line) }
   expect session.respond("hire kofi B3 3") == [`Kofi: "Things have changed. Now it's 6."`]
@@ -948,7 +941,7 @@ test "a tie isn't a lead, and nobody holds a past lead against you" {
   expect session.respond("ask B2").map(line => price_in(line)) == [none, 9, 6, 7]
   _ = session.respond("B2")
   expect session.contest.market.turn == 14
-  expect (session.purse(:you), session.purse(:tunde)) == (7, 7)
+  expect (purse(session, :you), purse(session, :tunde)) == (7, 7)
   expect session.respond("ask B2").map(line => price_in(line)) == [4, 3, 4]
 }
 
@@ -975,10 +968,10 @@ test "nothing is said of your lead unless a price is named" {
 
 test "losing the lead doesn't change a cut that's agreed" {
   var session = after_typing(66, ["A3", "A3", "A3", "C1"])
-  expect (session.purse(:you), session.purse(:mansa)) == (16, 13)
+  expect (purse(session, :you), purse(session, :mansa)) == (16, 13)
   expect session.respond("ask C1").map(line => price_in(line)) == [none, 6, 8, 6]
   for line in ["hire tunde C1 6", "C1"] { _ = session.respond(line) }
-  expect session.purse(:you) == session.purse(:mansa)
+  expect purse(session, :you) == purse(session, :mansa)
   expect session.row("C1") == "done         done         Tunde will, for 6"
   expect session.wait_until(35).has("Turn 34: Tunde collected 17 from C1, kept 6 and gave you 11.")
 }
@@ -1207,8 +1200,7 @@ test "you're warned just when a promise can't be kept along with one that you ho
       expect session.checked_promise("accept {name}", duty)[0].contains("You agreed to collect")
     }
 
-    windows = List.filled_by(road.window_count, window => window)
-    for window in windows.filter(window => session.can_bid(window, 1)) {
+    for window in all_windows.filter(window => session.can_bid(window, 1)) {
       bookings = Seller.all[1..].filter_map(runner => {
         var trial = copy session
         trial.book_at_asking(window, runner)
@@ -1218,7 +1210,7 @@ test "you're warned just when a promise can't be kept along with one that you ho
       _ = session.book_at_asking(window, tightest.runner)
     }
 
-    chances = windows.filter_map(window => {
+    chances = all_windows.filter_map(window => {
       visit = market.sales[window].next_visit(:you, market.turn) catch _ { return none }
       if visit.step == :hand and rng.below(4) > 0 { return none }
       some((window, try course.best(market, window, visit).first()))

@@ -1,8 +1,9 @@
 // Slow models of the best way through a sale, and of keeping your word. They try every turn and
 // every place.
+import ./fixtures { all_windows }
 import ./market { Market }
 import ./plan { Spot }
-import ./road { Window, window_count }
+import ./road { Window }
 
 // Where and when you'd take each step that's left, up to the last one that you could take at all.
 // While you can make a booking's deadline, that's just the earliest handover.
@@ -50,8 +51,7 @@ pub data Duty { window: Window, from: Int, until: Int = 1000 }
 
 // Returns the windows, in the table's order, whose duty you could do alone but not with this one.
 pub fn clashes(market: Market, added: Duty) -> List<Window> {
-  List
-    .filled_by(window_count, window => window)
+  all_windows
     .filter_map(window => duty_at(market, window))
     .filter(held => can_do(market, [held]) and not can_do(market, [held, added]))
     .map(held => held.window)
