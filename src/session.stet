@@ -14,7 +14,7 @@ import ./words
 type Refused { message: Text }
 
 pub type Session {
-  contest: Contest,
+  pub readonly contest: Contest,
   has_quit: Bool = false,
   warned_of: Command? = none,  // the last line, if it was answered with a warning
 }

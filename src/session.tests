@@ -1,6 +1,8 @@
 import random
 import ./fixtures { all_windows, asleep, drawn_market, one_stop, open_road, usual }
 import ./market { Market }
+import ./plan { Spot }
+import ./play/screen { price_in, row }
 import ./rival { Character }
 import ./sale { Booking, Passenger, Seller }
 import ./ways { Duty }
@@ -231,21 +233,14 @@ test "whatever you type, the purses add up and rivals keep their word" (seed: u3
 }
 
 // Chases the window on a copy of the session, and says when and where each step was taken.
-fn chased_cells(take session: Session, name: Str, steps_done: Size) -> List<Text> {
-  now = session.contest.market.turn
-  var chaser = session, cells = List.filled(steps_done, Text("done"))
-  while cells.size < 3 {
-    if chaser.respond(name) == ["You can't catch up with {name}."] {
-      cells.push("can't catch")
-      cells.grow_to(3, "")
-    } else {
-      dealt_on = chaser.contest.market.turn - 1
-      place = chaser.contest.market.place(:you)
-      cells.push(if dealt_on == now { "NOW" } else { "t{dealt_on} at {place}" })
-    }
+fn chased_way(take session: Session, name: Str, steps_left: Int) -> List<Spot> {
+  var chaser = session, way = List<Spot>()
+  while way.size < steps_left and chaser.respond(name) != ["You can't catch up with {name}."] {
+    market = chaser.contest.market
+    way.push(Spot { turn: market.turn - 1, place: market.place(:you) })
   }
 
-  cells
+  way
 }
 
 test "under each heading, the table has just what a chase then does" (seed: u32) {
@@ -254,13 +249,10 @@ test "under each heading, the table has just what a chase then does" (seed: u32)
   // There are no rivals, so nobody gets in first.
   var session = session_on(drawn_market(seed)), rng = random.stream(seed, 1)
   while not session.is_over() and session.contest.market.turn < 30 {
-    lines = session.respond("look")
-    if lines.find_where(line => line.contains("Fumbles")) is some(top) {
-      columns = ["Offer", "Hand", "Collect"].filter_map(title => lines[top].find_bytes(title))
-      for row in lines[top + 1..].filter(line => not line.starts_with("Bus")) {
-        cells = columns.map(at => Text(row.pad_end(80)[at..at + 13].trim()))
-        expect cells == chased_cells(session, row[2..4], cells.count(cell => cell == "done"))
-      }
+    for (name, line) in screen.table_in(session.respond("look")) {
+      done = line.count("done")
+      way = chased_way(session, name, 3 - done)
+      expect screen.cells(line) == screen.cells_for(done, way, session.contest.market.turn)
     }
 
     _ = session.respond(random_line(session.contest.market, edit rng))
@@ -273,17 +265,10 @@ fn after_typing(seed: u32, lines: [Str]) -> Session {
   session
 }
 
-// The window's row in the table, from the Offer column on.
-fn Session.row(self, name: Str) -> Text? {
-  lines = board.draw(@contest)
-  row = try lines.first_where(line => line.starts_with("  {name} "))
-  Text(row[lines.filter_map(line => line.find_bytes("Offer"))[0]..])
-}
-
 test "a chase holds back an offer until the sale can be finished" {
   var session = after_typing(42, [])
-  expect session.row("A2") == "t6 at 24     t14 at 38    t26 at 60"
-  expect session.row("A3") == "t14 at 40    t16 at 41    t27 at 61"
+  expect row(session, "A2") == "t6 at 24     t14 at 38    t26 at 60"
+  expect row(session, "A3") == "t14 at 40    t16 at 41    t27 at 61"
   expect session.respond("A3").has("Turn 14: You offered chips to A3.")
   expect session.respond("A3").has("Turn 16: You handed a bag to A3.")
   expect session.respond("A3").has("Turn 27: You collected 14 from A3.")
@@ -291,11 +276,11 @@ test "a chase holds back an offer until the sale can be finished" {
 
 test "a chase holds back a handover until the money can be collected" {
   var session = after_typing(46, [])
-  expect session.row("A1") == "t2 at 12     t4 at 14     t7 at 18"
-  expect session.row("A2") == "t3 at 17     t10 at 29    t26 at 59"
+  expect row(session, "A1") == "t2 at 12     t4 at 14     t7 at 18"
+  expect row(session, "A2") == "t3 at 17     t10 at 29    t26 at 59"
   _ = session.respond("A2")
   expect session.contest.market.turn == 4
-  expect session.row("A2") == "done         t10 at 29    t26 at 59    hand it by t11"
+  expect row(session, "A2") == "done         t10 at 29    t26 at 59    hand it by t11"
   expect session.respond("A2").has("Turn 10: You handed a bag to A2.")
   expect session.respond("A2").any(line => line.starts_with("Turn 25:") and line.contains("shouts"))
   expect session.contest.market.turn == 25
@@ -303,16 +288,16 @@ test "a chase holds back a handover until the money can be collected" {
 }
 
 test "a sale that can't be finished is taken as far as it can go" {
-  expect after_typing(54, []).row("A2") == "t6 at 24     t14 at 38    can't catch"
+  expect row(after_typing(54, []), "A2") == "t6 at 24     t14 at 38    can't catch"
 
   var session = after_typing(24, [])
-  expect session.row("A2") == "t1 at 11     can't catch"
+  expect row(session, "A2") == "t1 at 11     can't catch"
   expect session.respond("A2").has("Turn 1: You offered chips to A2.")
 }
 
 test "a chase that's holding back stops when a rival gets in first" {
   var session = after_typing(31, [])
-  expect session.row("A3") == "t14 at 40    t16 at 41    t27 at 61"
+  expect row(session, "A3") == "t14 at 40    t16 at 41    t27 at 61"
   reply = session.respond("A3")
   expect reply.has("Turn 7: Mansa offered chips to A3.") and reply.has("A3 is dealing with Mansa.")
   expect session.contest.market.turn == 8
@@ -321,33 +306,29 @@ test "a chase that's holding back stops when a rival gets in first" {
 test "an offer is made at once, even if it leads nowhere" {
   var session = after_typing(42, ["wait"])
   expect session.respond("offer A3").has("Turn 1: You offered chips to A3.")
-  expect session.row("A3") == "done         can't catch               hand it by t9"
+  expect row(session, "A3") == "done         can't catch               hand it by t9"
 }
 
 // Compares the window's row, if it has one, with the slow model.
-fn Session.check_row(self, window: Window) {
-  market = @contest.market
+fn check_row(session: Session, window: Window) {
+  market = session.contest.market
   sale = market.sales[window]
-  row = @row(road.window_name(window)) else return
+  line = row(session, road.window_name(window)) else return
   if sale.bag()?.errand is some(errand) and errand.runner != :you { return }
   way = ways.best_way(market, window)
-  var cells = List.filled(row.count("done"), Text("done"))
-  for spot in way {
-    cells.push(if spot.turn == market.turn { "NOW" } else { "t{spot.turn} at {spot.place}" })
-  }
-
+  expected = screen.cells_for(line.count("done"), way, market.turn)
   if sale.booking is some(Booking { errand, deadline }) {
     if way.first() is some(handover) and handover.turn <= deadline {
-      cells.push("{errand.runner.title} will, for {errand.cut}, if handed by t{deadline}")
-      expect row == cells.map(cell => cell.pad_end(13)).join("")
+      expect screen.cells(line)[..2] == expected[..2]
+      expect screen.from_column(line, :collect)
+        == "{errand.runner.title} will, for {errand.cut}, if handed by t{deadline}"
       return
     }
 
-    expect row.ends_with("; too late for {errand.runner.title}")
+    expect line.ends_with("; too late for {errand.runner.title}")
   }
 
-  if cells.size < 3 { cells.push("can't catch") }
-  expect row.pad_end(39)[..39] == cells.map(cell => cell.pad_end(13)).join("").pad_end(39)
+  expect screen.cells(line) == expected
 }
 
 test "the table shows the best of all the ways through a sale" (seed: u32) {
@@ -356,7 +337,7 @@ test "the table shows the best of all the ways through a sale" (seed: u32) {
   while not session.is_over() {
     market = copy session.contest.market
     window = random_window(market, edit rng)
-    session.check_row(window)
+    check_row(session, window)
     _ = session.respond(random_line(market, edit rng))
   }
 }
@@ -399,30 +380,13 @@ test "a low bid offends if you never asked" {
   expect session.respond("hire tunde B1 4") == [`Tunde: "Don't insult me. Now it's 8."`]
 }
 
-// The price in a rival's answer, if it names one.
-fn price_in(answer: Str) -> Int? {
-  for phrase in ["Call it ", "my friend. ", "Now it's ", "It's still "] {
-    if answer.cut_text(phrase) is (_, some(rest)) {
-      return rest[..rest.skip(0, ascii_set("0123456789"))].to_int()
-    }
-  }
-
-  none
-}
-
 const lead_line = "You're in the lead, and they know it."
-
-// Goes by the purses at the top of the board.
-fn Session.shows_lead(self) -> Bool {
-  purses = board.draw(@contest)[1].words().filter_map(word => word.to_int()).last_items(4)
-  purses[1..].all(theirs => theirs < purses[0])
-}
 
 // Asks, checks that the line about the lead comes just when it should, and returns the rest.
 fn Session.checked_ask(edit self, name: Str) -> List<Text> {
   reply = @respond("ask {name}")
   answers = reply.filter(line => line != lead_line)
-  is_warned = answers.any(answer => price_in(answer) is not none) and @shows_lead()
+  is_warned = answers.any(answer => price_in(answer) is not none) and screen.shows_lead(self)
   expect reply == if is_warned { [lead_line] + answers } else { answers }
   answers
 }
@@ -587,12 +551,12 @@ test "a booking that you keep becomes an ordinary errand" {
   expect session.contest.market.turn == 13 and purse(session, :you) == 0
   expect session.respond(each("ask B1", "hire kofi B1 4", "hire tunde B1 0"))
     == ["Tunde has already agreed to collect there."]
-  expect session.row("B1") == "done         t14 at 14    Tunde will, for 4, if handed by t15"
+  expect row(session, "B1") == "done         t14 at 14    Tunde will, for 4, if handed by t15"
 
   reply = session.respond("B1")
   expect reply.filter(line => line.starts_with("Turn 1") and line.contains("B1"))
     == ["Turn 14: You handed a bag to B1."]
-  expect session.row("B1") == "done         done         Tunde will, for 4"
+  expect row(session, "B1") == "done         done         Tunde will, for 4"
   expect session.wait_until(22).has("Turn 21: Tunde collected 14 from B1, kept 4 and gave you 10.")
   expect purse(session, :you) == 7
 }
@@ -609,11 +573,11 @@ test "a missed deadline costs the whole cut, and then you can book afresh" {
   var session = after_booking()
   _ = session.respond("wait 2")
   expect purse(session, :you) == 0
-  expect session.row("B1")
+  expect row(session, "B1")
     == "done         t16 at 14    can't catch  hand it by t20; too late for Tunde"
   expect session.respond("wait").has("Turn 16: You let Tunde down at B1, and paid the cut of 4.")
   expect (purse(session, :you), purse(session, :tunde)) == (-4, 10)
-  expect session.row("B1")?.ends_with("  hand it by t20") == true
+  expect row(session, "B1")?.ends_with("  hand it by t20") == true
 
   expect session.respond("hire tunde B1 7") == [
     "Turn 16: Tunde agreed to collect at B1 for you, for a cut of 7, if you hand it over by turn 17.",
@@ -682,9 +646,9 @@ test "you can hold two bookings, and missing one leaves the other" {
 
 test "with a booking, a chase hands over at once, and the runner still comes when agreed" {
   var session = after_typing(46, ["A2"])
-  expect session.row("A2") == "done         t10 at 29    t26 at 59    hand it by t11"
+  expect row(session, "A2") == "done         t10 at 29    t26 at 59    hand it by t11"
   _ = session.respond("hire kofi A2 3")
-  expect session.row("A2") == "done         t5 at 17     Kofi will, for 3, if handed by t10"
+  expect row(session, "A2") == "done         t5 at 17     Kofi will, for 3, if handed by t10"
   expect session.respond("A2").has("Turn 5: You handed a bag to A2.")
   expect session.wait_until(22).has("Turn 21: Kofi collected 19 from A2, kept 3 and gave you 16.")
 }
@@ -695,15 +659,7 @@ test "a chase that's too late for its booking carries on through the let-down" {
   reply = session.respond("B1")
   expect reply.has("Turn 16: You let Tunde down at B1, and paid the cut of 4.")
   expect reply.has("Turn 16: You handed a bag to B1.")
-  expect session.row("B1") == "done         done         can't catch"
-}
-
-// The turn in one of a row's cells, or none if the cell has no step that's still to be taken.
-fn turn_in(row: Str, step: Step, now: Int) -> Int? {
-  padded = row.pad_end(39)
-  cell = padded[Int(step) * 13..].first_bytes(13).trim()
-  if cell == "NOW" { return now }
-  (try cell.cut(' ').0.strip_prefix("t")).to_int()
+  expect row(session, "B1") == "done         done         can't catch"
 }
 
 // Checks the answers to `ask` against the table, at a window where you haven't handed over or
@@ -713,18 +669,18 @@ fn Session.check_early_quotes(self, window: Window) {
   name = road.window_name(window)
   var asker = copy self
   answers = asker.checked_ask(name)
-  row = @row(name) else {
+  line = row(self, name) else {
     expect answers == ["{name} doesn't owe you for a bag of yours."]
     return
   }
 
-  handed_at = turn_in(row, :hand, market.turn) else {
+  handed_at = screen.turn_in(line, :hand, market.turn) else {
     expect answers == ["You can't get a bag to {name}."]
     return
   }
 
-  offer_ends = turn_in(row, :offer, market.turn).map(turn => turn + 8)
-    else row.cut_text("hand it by t").1?.to_int()
+  offer_ends = screen.turn_in(line, :offer, market.turn).map(turn => turn + 8)
+    else line.cut_text("hand it by t").1?.to_int()
     else panic("a row says when your offer is made, or when it ends")
   fumbling = market.sales[window].passenger.fumbling
   for at, (_, answer) in asker.contest.ask(window) {
@@ -734,7 +690,7 @@ fn Session.check_early_quotes(self, window: Window) {
         .last_where(turn => turn + fumbling <= quote.collects_on)
       else panic("some handover has the money ready")
     expect deadline >= handed_at and answers[at].ends_with(" Hand it over by turn {deadline}.\"")
-    expect answers[at].contains("never catch it") == row.contains("can't catch")
+    expect answers[at].contains("never catch it") == line.contains("can't catch")
   }
 }
 
@@ -785,14 +741,14 @@ fn Session.book_at_asking(edit self, window: Window, runner: Seller) -> QuotedBo
 // If the row shows a booked handover, a chase on a copy of the session makes it just then.
 fn Session.check_booked_chase(self, window: Window) {
   name = road.window_name(window)
-  row = @row(name) else panic("a booked window has a row")
-  if not row.contains("if handed by") { return }
+  line = row(self, name) else panic("a booked window has a row")
+  if not line.contains("if handed by") { return }
   var chaser = copy self
   while chaser.contest.market.sales[window].booking is not none { _ = chaser.respond(name) }
   market = chaser.contest.market
   expect market.sales[window].bag()?.errand is not none
-  expect turn_in(row, :hand, @contest.market.turn) == market.turn - 1
-  expect row.contains("NOW") or row.contains(" at {market.place(:you)} ")
+  expect screen.turn_in(line, :hand, @contest.market.turn) == market.turn - 1
+  expect line.contains("NOW") or line.contains(" at {market.place(:you)} ")
 }
 
 // The player makes offers and books runners, and then hands over, dawdles or starts another sale.
@@ -812,7 +768,7 @@ test "each booking is paid for once, and a runner comes when agreed" (seed: u32)
       runner = Seller.all[rng.between(1, 3)]
       if session.book_at_asking(window, runner) is some(booking) { bookings.push(booking) }
       if session.contest.market.sales[window].booking is not none {
-        session.check_row(window)
+        check_row(session, window)
         session.check_booked_chase(window)
       }
     }
@@ -957,7 +913,7 @@ test "a lead counts after the handover too" {
 
 test "nothing is said of your lead unless a price is named" {
   var session = after_typing(13, ["A1", "A1", "A1"])
-  expect session.shows_lead()
+  expect screen.shows_lead(session)
   expect session.respond("ask A1") == ["A1 doesn't owe you for a bag of yours."]
   expect session.respond("ask B2") == [
     `Mansa: "I can't get to B2 in time."`,
@@ -972,7 +928,7 @@ test "losing the lead doesn't change a cut that's agreed" {
   expect session.respond("ask C1").map(line => price_in(line)) == [none, 6, 8, 6]
   for line in ["hire tunde C1 6", "C1"] { _ = session.respond(line) }
   expect purse(session, :you) == purse(session, :mansa)
-  expect session.row("C1") == "done         done         Tunde will, for 6"
+  expect row(session, "C1") == "done         done         Tunde will, for 6"
   expect session.wait_until(35).has("Turn 34: Tunde collected 17 from C1, kept 6 and gave you 11.")
 }
 
@@ -1108,7 +1064,7 @@ test "a booking that clashes with another gets a warning, and goes through if yo
   expect session.respond("hire mansa A1 2") == [warning("A3")]
   expect session.contest == before
   _ = session.respond("look")
-  expect session.row("A1")?.contains("Mansa") == false
+  expect row(session, "A1")?.contains("Mansa") == false
   expect session.respond("hire mansa A1 2") == [warning("A3")]
   expect session.respond(each("hire mansa A1 2", " HIRE m a1  2")) == [mansa_booked_at_a1]
   expect session.respond("A3").has("Turn 6: You let Mansa down at A1, and paid the cut of 2.")
@@ -1182,7 +1138,7 @@ test "a call that fits with your booking is accepted at once" {
 
 test "a call that you can no longer catch isn't a promise" {
   var session = after_typing(16, ["wait 20", "accept A3", "B2"])
-  expect session.row("A3")?.contains("can't catch") == true
+  expect row(session, "A3")?.contains("can't catch") == true
   expect session.respond("hire mansa B2 3")[0].contains("Mansa agreed to collect at B2")
 }
 
@@ -1227,7 +1183,7 @@ test "you're warned just when a promise can't be kept along with one that you ho
 
 test "the help says that a sale you can't catch may be made with another offer" {
   var session = after_typing(1, ["wait 21", "offer C2"])
-  expect session.row("C2") == "done         can't catch               hand it by t29"
+  expect row(session, "C2") == "done         can't catch               hand it by t29"
   expect session.respond("C2") == ["You can't catch up with C2."]
   for line in ["walk 28", "C2", "C2"] { _ = session.respond(line) }
   expect session.respond("C2").has("Turn 39: You collected 8 from C2.")
