@@ -1,16 +1,13 @@
 import random
 import ./fixtures { all_windows, asleep, drawn_market, one_stop, open_road, usual }
-import ./market { Market }
 import ./plan { Spot }
+import ./play/player {
+  after_handover, after_typing, purse, purses, random_line, random_window, session_on, wait_until,
+}
 import ./play/screen { price_in, row }
 import ./rival { Character }
 import ./sale { Booking, Passenger, Seller }
 import ./ways { Duty }
-
-fn session_on(market: Market, rivals: [Character] = []) -> Session {
-  var rng = random.new(1)
-  Session(Contest(market, rivals, edit rng))
-}
 
 test "a refused command takes no time, and says why" {
   var session = session_on(open_road([11, 0, 0, 0]))
@@ -21,15 +18,6 @@ test "a refused command takes no time, and says why" {
   expect session.respond("dance") == ["That isn't a command. Type help for the list."]
   expect session.respond("help") == [words.help]
   expect session.contest.market.turn == 0
-}
-
-// Leaves you on turn 3, with A1 owing you 12 from turn 6.
-fn after_handover(last_turn: Int, places: [Int; 3], rivals: [Character] = []) -> Session {
-  var session = session_on(one_stop(last_turn, [9, places[0], places[1], places[2]]), rivals)
-  expect session.respond("offer a1")[0] == "Turn 0: You offered chips to A1."
-  _ = session.respond("wait")
-  expect session.respond("hand a1")[0] == "Turn 2: You handed a bag to A1."
-  session
 }
 
 test "a whole sale at a long red light wins the contest" {
@@ -193,24 +181,6 @@ test "the table warns of a sale that you couldn't finish alone" {
     == "  A1    12        4  NOW          t2 at 9      can't catch"
 }
 
-fn random_window(market: Market, edit rng: random.Rng) -> Window {
-  rng.choice(all_windows.filter(window => market.window_place(window) is not none)) else 0
-}
-
-// Picks a command about a window on the road, so that most of them do something.
-fn random_line(market: Market, edit rng: random.Rng) -> Text {
-  name = road.window_name(random_window(market, edit rng))
-  match rng.below(12) {
-    0 => "wait"
-    1 => "walk {(market.place(:you) + rng.between(-6, 6)).clamp(0, 70)}"
-    2 => "{Step.all[rng.below(3)].name} {name}"
-    3 => "ask {name}"
-    4..=6 => "hire {Seller.all[rng.between(1, 3)].name} {name} {rng.between(0, 21)}"
-    7..=8 => "accept {name}"
-    else => name
-  }
-}
-
 test "whatever you type, the purses add up and rivals keep their word" (seed: u32) {
   set_time_limit(120s)
   var session = Session(Contest.draw(seed)), rng = random.stream(seed, 1)
@@ -257,12 +227,6 @@ test "under each heading, the table has just what a chase then does" (seed: u32)
 
     _ = session.respond(random_line(session.contest.market, edit rng))
   }
-}
-
-fn after_typing(seed: u32, lines: [Str]) -> Session {
-  var session = Session(Contest.draw(seed))
-  for line in lines { _ = session.respond(line) }
-  session
 }
 
 test "a chase holds back an offer until the sale can be finished" {
@@ -524,18 +488,6 @@ test "a price that was named before your offer doesn't offend after the handover
   expect session.respond("hire tunde B1 4") == [`Tunde: "Things have changed. Now it's 7."`]
 }
 
-fn purse(session: Session, seller: Seller) -> Int { session.contest.market.purse(seller) }
-
-// Yours, Mansa's, Kofi's and Tunde's.
-fn purses(session: Session) -> List<Int> { Seller.all.map(seller => purse(session, seller)) }
-
-// Waits until that turn, through any calls, and returns all that was printed.
-fn Session.wait_until(edit self, turn: Int) -> List<Text> {
-  var lines = List<Text>()
-  while @contest.market.turn < turn { lines.append(@respond("wait {turn - @contest.market.turn}")) }
-  lines
-}
-
 // Leaves you on turn 13, with Tunde booked for B1.
 fn after_booking() -> Session {
   var session = after_typing(2, ["wait 11", "B1"])
@@ -557,13 +509,14 @@ test "a booking that you keep becomes an ordinary errand" {
   expect reply.filter(line => line.starts_with("Turn 1") and line.contains("B1"))
     == ["Turn 14: You handed a bag to B1."]
   expect row(session, "B1") == "done         done         Tunde will, for 4"
-  expect session.wait_until(22).has("Turn 21: Tunde collected 14 from B1, kept 4 and gave you 10.")
+  expect wait_until(edit session, 22)
+    .has("Turn 21: Tunde collected 14 from B1, kept 4 and gave you 10.")
   expect purse(session, :you) == 7
 }
 
 test "a handover on the deadline itself lets nobody down" {
   var session = after_booking()
-  lines = session.respond("wait") + session.respond("B1") + session.wait_until(22)
+  lines = session.respond("wait") + session.respond("B1") + wait_until(edit session, 22)
   expect lines.has("Turn 15: You handed a bag to B1.")
   expect lines.has("Turn 21: Tunde collected 14 from B1, kept 4 and gave you 10.")
   expect not lines.any(line => line.contains("You let"))
@@ -584,7 +537,8 @@ test "a missed deadline costs the whole cut, and then you can book afresh" {
   ]
 
   expect session.respond("B1").has("Turn 17: You handed a bag to B1.")
-  expect session.wait_until(24).has("Turn 23: Tunde collected 14 from B1, kept 7 and gave you 7.")
+  expect wait_until(edit session, 24)
+    .has("Turn 23: Tunde collected 14 from B1, kept 7 and gave you 7.")
   expect purse(session, :you) == 0
 }
 
@@ -593,7 +547,7 @@ test "a let-down doesn't interrupt, and a late handover has no runner" {
   expect session.respond("wait 4").has("Turn 16: You let Tunde down at B1, and paid the cut of 4.")
   expect session.contest.market.turn == 17
   _ = session.respond("B1")
-  expect session.wait_until(40).any(line => line.ends_with("B1 rode off without paying you!"))
+  expect wait_until(edit session, 40).any(line => line.ends_with("B1 rode off without paying you!"))
   expect purse(session, :you) == -7
 }
 
@@ -613,7 +567,8 @@ test "a booking needs your offer, and a bid before it doesn't offend" {
   ]
 
   expect session.respond("A2").has("Turn 14: You handed a bag to A2.")
-  expect session.wait_until(25).has("Turn 24: Tunde collected 17 from A2, kept 9 and gave you 8.")
+  expect wait_until(edit session, 25)
+    .has("Turn 24: Tunde collected 17 from A2, kept 9 and gave you 8.")
 }
 
 test "offence carries over past the handover" {
@@ -650,7 +605,8 @@ test "with a booking, a chase hands over at once, and the runner still comes whe
   _ = session.respond("hire kofi A2 3")
   expect row(session, "A2") == "done         t5 at 17     Kofi will, for 3, if handed by t10"
   expect session.respond("A2").has("Turn 5: You handed a bag to A2.")
-  expect session.wait_until(22).has("Turn 21: Kofi collected 19 from A2, kept 3 and gave you 16.")
+  expect wait_until(edit session, 22)
+    .has("Turn 21: Kofi collected 19 from A2, kept 3 and gave you 16.")
 }
 
 test "a chase that's too late for its booking carries on through the let-down" {
@@ -877,7 +833,8 @@ test "the rivals know that you lead, but shout what they always did" {
   expect session.respond("wait 11")
     .has(`Turn 20: Tunde shouts: "2 coins if you'll collect at B2 for me!"`)
   expect session.contest.market.turn == 20
-  expect session.wait_until(29).has("Turn 28: Kofi collected 19 from B3, kept 6 and gave you 13.")
+  expect wait_until(edit session, 29)
+    .has("Turn 28: Kofi collected 19 from B3, kept 6 and gave you 13.")
 }
 
 test "a hard price goes up too while you lead" {
@@ -929,7 +886,8 @@ test "losing the lead doesn't change a cut that's agreed" {
   for line in ["hire tunde C1 6", "C1"] { _ = session.respond(line) }
   expect purse(session, :you) == purse(session, :mansa)
   expect row(session, "C1") == "done         done         Tunde will, for 6"
-  expect session.wait_until(35).has("Turn 34: Tunde collected 17 from C1, kept 6 and gave you 11.")
+  expect wait_until(edit session, 35)
+    .has("Turn 34: Tunde collected 17 from C1, kept 6 and gave you 11.")
 }
 
 test "even a leader is never asked for the whole price" {
@@ -1084,7 +1042,7 @@ test "a booking that you can keep is agreed at once, even after a warning" {
     "Turn 4: Kofi agreed to collect at A1 for you, for a cut of 3, if you hand it over by turn 10.",
   ]
 
-  lines = session.respond("A3") + session.respond("A1") + session.wait_until(12)
+  lines = session.respond("A3") + session.respond("A1") + wait_until(edit session, 12)
   expect lines.has("Turn 5: You handed a bag to A3.")
     and lines.has("Turn 7: You handed a bag to A1.")
   expect not lines.any(line => line.contains("You let"))
@@ -1211,7 +1169,7 @@ test "a booking that clashes with two others is warned of the first in the table
   var session = after_two_bookings()
   expect session.respond("hire mansa A3 6") == [warning("A1")]
 
-  lines = session.respond("A1") + session.respond("A2") + session.wait_until(12)
+  lines = session.respond("A1") + session.respond("A2") + wait_until(edit session, 12)
   expect lines.has("Turn 5: You handed a bag to A1.")
   expect lines.has("Turn 6: You handed a bag to A2.")
   expect not lines.any(line => line.contains("You let"))
