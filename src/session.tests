@@ -1,6 +1,10 @@
 import random
 import ./fixtures { all_windows, asleep, drawn_market, one_stop, open_road, usual }
 import ./plan { Spot }
+import ./play/checks {
+  QuotedBooking, book_at_asking, can_bid, check_row, checked_ask, checked_promise, lead_line,
+  purses_by_news, warning, would_ask,
+}
 import ./play/player {
   after_handover, after_typing, purse, purses, random_line, random_window, session_on, wait_until,
 }
@@ -273,28 +277,6 @@ test "an offer is made at once, even if it leads nowhere" {
   expect row(session, "A3") == "done         can't catch               hand it by t9"
 }
 
-// Compares the window's row, if it has one, with the slow model.
-fn check_row(session: Session, window: Window) {
-  market = session.contest.market
-  sale = market.sales[window]
-  line = row(session, road.window_name(window)) else return
-  if sale.bag()?.errand is some(errand) and errand.runner != :you { return }
-  way = ways.best_way(market, window)
-  expected = screen.cells_for(line.count("done"), way, market.turn)
-  if sale.booking is some(Booking { errand, deadline }) {
-    if way.first() is some(handover) and handover.turn <= deadline {
-      expect screen.cells(line)[..2] == expected[..2]
-      expect screen.from_column(line, :collect)
-        == "{errand.runner.title} will, for {errand.cut}, if handed by t{deadline}"
-      return
-    }
-
-    expect line.ends_with("; too late for {errand.runner.title}")
-  }
-
-  expect screen.cells(line) == expected
-}
-
 test "the table shows the best of all the ways through a sale" (seed: u32) {
   set_time_limit(120s)
   var session = Session(Contest.draw(seed)), rng = random.stream(seed, 1)
@@ -344,23 +326,6 @@ test "a low bid offends if you never asked" {
   expect session.respond("hire tunde B1 4") == [`Tunde: "Don't insult me. Now it's 8."`]
 }
 
-const lead_line = "You're in the lead, and they know it."
-
-// Asks, checks that the line about the lead comes just when it should, and returns the rest.
-fn Session.checked_ask(edit self, name: Str) -> List<Text> {
-  reply = @respond("ask {name}")
-  answers = reply.filter(line => line != lead_line)
-  is_warned = answers.any(answer => price_in(answer) is not none) and screen.shows_lead(self)
-  expect reply == if is_warned { [lead_line] + answers } else { answers }
-  answers
-}
-
-// Asks on a copy of the session, so that the rivals don't know that they've named a price.
-fn Session.would_ask(self, name: Str) -> List<Int?> {
-  var asker = copy self
-  asker.checked_ask(name).map(answer => price_in(answer))
-}
-
 // Types the line, and again if it gets a warning.
 fn Session.insist(edit self, line: Str) -> List<Text> {
   reply = @respond(line)
@@ -370,7 +335,7 @@ fn Session.insist(edit self, line: Str) -> List<Text> {
 // Bids, and checks the answer against the price that this rival last named for the window.
 fn Session.checked_bid(edit self, runner: Seller, name: Str, cut: Int, named: Int?) -> Text {
   market = copy @contest.market
-  prices = @would_ask(name)
+  prices = would_ask(self, name)
   [answer] = @insist("hire {runner.name} {name} {cut}") else panic("a bid has one answer")
   asking = prices[Int(runner) - 1] else {
     expect answer == "{runner.title}: \"I can't get to {name} in time.\""
@@ -386,9 +351,9 @@ fn Session.checked_bid(edit self, runner: Seller, name: Str, cut: Int, named: In
   expect (cut < asking or is_overbid) and @contest.market == market
   if is_overbid or (named is some(price) and cut >= price) {
     expect answer == "{runner.title}: \"Things have changed. Now it's {asking}.\""
-    expect @would_ask(name) == prices
+    expect would_ask(self, name) == prices
   } else {
-    raised = @would_ask(name)[Int(runner) - 1] else panic("an insult changes no route")
+    raised = would_ask(self, name)[Int(runner) - 1] else panic("an insult changes no route")
     phrase = if named == raised { "It's still" } else { "Now it's" }
     expect answer == "{runner.title}: \"Don't insult me. {phrase} {raised}.\""
   }
@@ -421,7 +386,7 @@ test "a low bid offends unless it's at least the last price that you were told" 
         if not session.is_over() { _ = session.respond(buyer) }
       }
     } else if rng.below(2) == 0 {
-      for at, answer in session.checked_ask(name) {
+      for at, answer in checked_ask(edit session, name) {
         if price_in(answer) is some(price) { named[(Seller.all[at + 1], window)] = price }
       }
     } else {
@@ -624,7 +589,7 @@ fn Session.check_early_quotes(self, window: Window) {
   market = @contest.market
   name = road.window_name(window)
   var asker = copy self
-  answers = asker.checked_ask(name)
+  answers = checked_ask(edit asker, name)
   line = row(self, name) else {
     expect answers == ["{name} doesn't owe you for a bag of yours."]
     return
@@ -639,7 +604,8 @@ fn Session.check_early_quotes(self, window: Window) {
     else line.cut_text("hand it by t").1?.to_int()
     else panic("a row says when your offer is made, or when it ends")
   fumbling = market.sales[window].passenger.fumbling
-  for at, (_, answer) in asker.contest.ask(window) {
+  var contest = copy asker.contest
+  for at, (_, answer) in contest.ask(window) {
     quote = answer else continue
     deadline = List
         .filled_by(offer_ends + 1, turn => turn)
@@ -662,36 +628,6 @@ test "a quote before the handover goes by the table" (seed: u32) {
 
     _ = session.respond(random_line(market, edit rng))
   }
-}
-
-data QuotedBooking { window: Window, runner: Seller, cut: Int, deadline: Int, collects_on: Int }
-
-// Types a line that makes a promise. If the slow model finds a clash, that has to bring just a
-// warning, and so it's typed again.
-fn Session.checked_promise(edit self, line: Str, duty: Duty) -> List<Text> {
-  if ways.clashes(@contest.market, duty).first() is some(held) {
-    before = copy @contest
-    expect @respond(line) == [warning(road.window_name(held))]
-    expect @contest == before
-  }
-
-  @respond(line)
-}
-
-// Bids a rival's asking price, if they name one.
-fn Session.book_at_asking(edit self, window: Window, runner: Seller) -> QuotedBooking? {
-  name = road.window_name(window)
-  answers = @contest.ask(window) catch _ { return none }
-  quote = try answers[Int(runner) - 1].1
-  deadline = try quote.deadline
-  cut = quote.asking()
-  :offered(offer) = @contest.market.sales[window].stage else panic("a booking needs an offer")
-  duty = Duty { window, from: offer.made_at + 2, until: deadline }
-  expect @checked_promise("hire {runner.name} {name} {cut}", duty) == [
-    "Turn {@contest.market.turn}: {runner.title} agreed to collect at {name} for you, for a cut of {cut}, if you hand it over by turn {deadline}.",
-  ]
-
-  QuotedBooking { window, runner, cut, deadline, collects_on: quote.collects_on }
 }
 
 // If the row shows a booked handover, a chase on a copy of the session makes it just then.
@@ -722,7 +658,7 @@ test "each booking is paid for once, and a runner comes when agreed" (seed: u32)
 
     for window in offers {
       runner = Seller.all[rng.between(1, 3)]
-      if session.book_at_asking(window, runner) is some(booking) { bookings.push(booking) }
+      if book_at_asking(edit session, window, runner) is some(booking) { bookings.push(booking) }
       if session.contest.market.sales[window].booking is not none {
         check_row(session, window)
         session.check_booked_chase(window)
@@ -762,27 +698,6 @@ test "each booking is paid for once, and a runner comes when agreed" (seed: u32)
   expect purses(session) == purses_by_news(session.contest)
 }
 
-fn purses_by_news(contest: Contest) -> List<Int> {
-  var purses = List.filled(Seller.all.size, 0)
-  for news in contest.news {
-    match news.event {
-      :handed(bag, _) => purses[Int(bag.seller)] -= 3
-      :collected(bag, window) => {
-        cut = bag.errand?.cut else 0
-        purses[Int(bag.seller)] += contest.market.sales[window].passenger.price - cut
-        purses[Int(bag.collector())] += cut
-      }
-      :let_down(errand, _) => {
-        purses[Int(Seller.you)] -= errand.cut
-        purses[Int(errand.runner)] += errand.cut
-      }
-      else => {}
-    }
-  }
-
-  purses
-}
-
 // Leaves you on turn 12, with 7 coins to the others' 0, and an offer standing at B3.
 fn in_the_lead() -> Session {
   var session = after_typing(47, ["A2", "A2", "A2", "B3"])
@@ -812,7 +727,7 @@ test "while you lead, the least that a rival settles for is 3 coins more" {
 test "a price that was named before you took the lead doesn't offend" {
   var session = after_typing(47, ["A2", "A2"])
   expect session.contest.market.turn == 5 and purse(session, :you) == -3
-  expect session.would_ask("B3") == [6, 3, 4]
+  expect would_ask(session, "B3") == [6, 3, 4]
   for line in ["ask B3", "A2", "B3"] { _ = session.respond(line) }
   expect session.respond("hire kofi B3 3") == [`Kofi: "Things have changed. Now it's 6."`]
   expect session.respond("hire kofi B3 5") == [
@@ -904,7 +819,10 @@ test "you're told of your lead just when the board shows it and a price is named
     buyer = road.window_name(random_window(session.contest.market, edit rng))
     for line in [buyer, buyer, buyer, "wait"] {
       if session.is_over() { break }
-      _ = session.checked_ask(road.window_name(random_window(session.contest.market, edit rng)))
+      _ = checked_ask(
+        edit session,
+        road.window_name(random_window(session.contest.market, edit rng)),
+      )
       _ = session.respond(line)
     }
   }
@@ -913,7 +831,7 @@ test "you're told of your lead just when the board shows it and a price is named
 // Mansa asked 9 for B2 while you led. Now it's turn 14, your offer stands, and she'd ask 4.
 fn after_fallen_price() -> Session {
   var session = after_typing(68, ["A2", "A2", "A2"])
-  expect session.checked_ask("B2")[0].contains("Call it 9.")
+  expect checked_ask(edit session, "B2")[0].contains("Call it 9.")
   _ = session.respond("B2")
   session
 }
@@ -945,7 +863,7 @@ test "a rival takes a high bid if you never asked" {
 
 test "you're told of a fallen price after the handover too" {
   var session = after_typing(43, ["A1"])
-  expect session.checked_ask("A1").map(answer => price_in(answer))[0] == 5
+  expect checked_ask(edit session, "A1").map(answer => price_in(answer))[0] == 5
   _ = session.respond("A1")
   expect session.respond("hire mansa A1 5") == [`Mansa: "Things have changed. Now it's 3."`]
   expect session.respond("hire mansa A1 3")
@@ -961,7 +879,7 @@ test "a bid goes by the present price and the last one that you were told" (seed
     window = random_window(session.contest.market, edit rng)
     name = road.window_name(window)
     for line in [name, name, "wait"] {
-      for at, answer in session.checked_ask(name) {
+      for at, answer in checked_ask(edit session, name) {
         if price_in(answer) is some(price) { named[(Seller.all[at + 1], window)] = price }
       }
 
@@ -971,22 +889,12 @@ test "a bid goes by the present price and the last one that you were told" (seed
       for _ in 0..rng.below(4) {
         last = named.get((runner, window))
         cut = (last else 2) + rng.between(-3, 1)
-        if not session.can_bid(window, cut) { continue }
+        if not can_bid(session, window, cut) { continue }
         answer = session.checked_bid(runner, name, cut, last)
         if price_in(answer) is some(price) { named[(runner, window)] = price }
       }
     }
   }
-}
-
-// A bid of this cut would get as far as the rival.
-fn Session.can_bid(self, window: Window, cut: Int) -> Bool {
-  market = @contest.market
-  sale = market.sales[window]
-  has_offer = sale.stage is :offered(offer) and market.turn <= offer.made_at + 8
-  (has_offer or sale.bag() is not none)
-    and 1 <= cut <= sale.passenger.price
-    and @would_ask(road.window_name(window)).size == 3
 }
 
 // You lead, and A1 only pays 12, so Kofi's price of 11 has no room to rise.
@@ -1004,10 +912,6 @@ test "an insult that leaves the price at the last one named doesn't announce a r
 test "a price that was never named is news, even if the insult didn't raise it" {
   var session = at_a_cheap_bag()
   expect session.respond("hire kofi A1 1") == [`Kofi: "Don't insult me. Now it's 11."`]
-}
-
-fn warning(name: Str) -> Text {
-  "You can't do that and keep your word at {name}. Type it again if you mean it."
 }
 
 // It's turn 4. A3's bag is booked for turn 5, which is also Mansa's deadline for A1.
@@ -1111,17 +1015,18 @@ test "you're warned just when a promise can't be kept along with one that you ho
       name = road.window_name(call.window)
       bag = market.sales[call.window].bag() else panic("a call is for a bag")
       duty = Duty { window: call.window, from: bag.money_at }
-      expect session.checked_promise("accept {name}", duty)[0].contains("You agreed to collect")
+      expect checked_promise(edit session, "accept {name}", duty)[0]
+        .contains("You agreed to collect")
     }
 
-    for window in all_windows.filter(window => session.can_bid(window, 1)) {
+    for window in all_windows.filter(window => can_bid(session, window, 1)) {
       bookings = Seller.all[1..].filter_map(runner => {
         var trial = copy session
-        trial.book_at_asking(window, runner)
+        book_at_asking(edit trial, window, runner)
       })
 
       tightest = bookings.min_by(booking => booking.deadline) else continue
-      _ = session.book_at_asking(window, tightest.runner)
+      _ = book_at_asking(edit session, window, tightest.runner)
     }
 
     chances = all_windows.filter_map(window => {

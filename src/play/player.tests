@@ -1,5 +1,5 @@
 // Starts sessions and types at them. Each topic in this folder has a file of tests, and they share
-// the helpers here and in screen.tests.
+// the helpers here, in screen.tests and in checks.tests.
 import random
 import ../contest { Contest }
 import ../fixtures { all_windows, one_stop }
