@@ -361,11 +361,31 @@ fn Session.checked_bid(edit self, runner: Seller, name: Str, cut: Int, named: In
   answer
 }
 
+// Asks and bids, and keeps the last price that each rival named for each window.
+type Bidder { heard: Map<(Seller, Window), Int> = Map() }
+
+fn Bidder.last_price(self, runner: Seller, window: Window) -> Int? { @heard.get((runner, window)) }
+
+fn Bidder.hear(edit self, runner: Seller, window: Window, answer: Str) {
+  if price_in(answer) is some(price) { @heard[(runner, window)] = price }
+}
+
+fn Bidder.ask(edit self, edit session: Session, window: Window) {
+  for at, answer in checked_ask(edit session, road.window_name(window)) {
+    @hear(Seller.all[at + 1], window, answer)
+  }
+}
+
+fn Bidder.bid(edit self, edit session: Session, runner: Seller, window: Window, cut: Int) {
+  answer = session.checked_bid(runner, road.window_name(window), cut, @last_price(runner, window))
+  @hear(runner, window, answer)
+}
+
 // The player hands over bags, and then asks, waits and bids close to the last price.
 test "a low bid offends unless it's at least the last price that you were told" (seed: u32) {
   set_time_limit(120s)
   var session = Session(Contest.draw(seed)), rng = random.stream(seed, 1)
-  var named = Map<(Seller, Window), Int>()
+  var bidder = Bidder {}
   while not session.is_over() {
     market = copy session.contest.market
     loose = all_windows.filter(window => {
@@ -376,7 +396,6 @@ test "a low bid offends unless it's at least the last price that you were told" 
     })
 
     window = rng.choice(loose) else 0
-    name = road.window_name(window)
     runner = Seller.all[rng.between(1, 3)]
     if rng.below(3) == 0 {
       _ = session.respond("wait")
@@ -386,14 +405,10 @@ test "a low bid offends unless it's at least the last price that you were told" 
         if not session.is_over() { _ = session.respond(buyer) }
       }
     } else if rng.below(2) == 0 {
-      for at, answer in checked_ask(edit session, name) {
-        if price_in(answer) is some(price) { named[(Seller.all[at + 1], window)] = price }
-      }
+      bidder.ask(edit session, window)
     } else {
-      last = named.get((runner, window))
-      cut = max((last else 2) + rng.between(-1, 1), 1)
-      answer = session.checked_bid(runner, name, cut, last)
-      if price_in(answer) is some(price) { named[(runner, window)] = price }
+      cut = max((bidder.last_price(runner, window) else 2) + rng.between(-1, 1), 1)
+      bidder.bid(edit session, runner, window, cut)
     }
   }
 }
@@ -874,24 +889,18 @@ test "you're told of a fallen price after the handover too" {
 test "a bid goes by the present price and the last one that you were told" (seed: u32) {
   set_time_limit(120s)
   var session = Session(Contest.draw(seed)), rng = random.stream(seed, 1)
-  var named = Map<(Seller, Window), Int>()
+  var bidder = Bidder {}
   while not session.is_over() {
     window = random_window(session.contest.market, edit rng)
     name = road.window_name(window)
     for line in [name, name, "wait"] {
-      for at, answer in checked_ask(edit session, name) {
-        if price_in(answer) is some(price) { named[(Seller.all[at + 1], window)] = price }
-      }
-
+      bidder.ask(edit session, window)
       _ = session.respond(line)
       if session.is_over() { return }
       runner = Seller.all[rng.between(1, 3)]
       for _ in 0..rng.below(4) {
-        last = named.get((runner, window))
-        cut = (last else 2) + rng.between(-3, 1)
-        if not can_bid(session, window, cut) { continue }
-        answer = session.checked_bid(runner, name, cut, last)
-        if price_in(answer) is some(price) { named[(runner, window)] = price }
+        cut = (bidder.last_price(runner, window) else 2) + rng.between(-3, 1)
+        if can_bid(session, window, cut) { bidder.bid(edit session, runner, window, cut) }
       }
     }
   }
