@@ -61,3 +61,17 @@ pub fn purse(session: Session, seller: Seller) -> Int { session.contest.market.p
 
 // Yours, Mansa's, Kofi's and Tunde's.
 pub fn purses(session: Session) -> List<Int> { Seller.all.map(seller => purse(session, seller)) }
+
+// It's turn 4, and both A2 and A1 are booked, in that order, to be handed over by turn 6.
+pub fn after_two_bookings() -> Session {
+  var session = after_typing(600, ["A3", "A2", "A1"])
+  expect session.respond("hire tunde A2 2") == [
+    "Turn 4: Tunde agreed to collect at A2 for you, for a cut of 2, if you hand it over by turn 6.",
+  ]
+
+  expect session.respond("hire kofi A1 4") == [
+    "Turn 4: Kofi agreed to collect at A1 for you, for a cut of 4, if you hand it over by turn 6.",
+  ]
+
+  session
+}
