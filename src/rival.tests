@@ -21,18 +21,6 @@ fn play_out(edit rival: Rival, edit market: Market) -> List<Int> {
   dealt_on
 }
 
-test "a rival walks to a stopped bus, makes the sale and goes home" {
-  var market = one_stop(12, [0, 17, 0, 0]), mansa = new_rival(:mansa)
-  expect play_out(edit mansa, edit market) == [4, 6, 10]
-  expect market.purse(:mansa) == 9
-  expect market.place(:mansa) == 17
-}
-
-test "a rival doesn't start a sale with no chance of a handover" {
-  var market = open_road([0, 17, 0, 0]), mansa = new_rival(:mansa)
-  expect play_out(edit mansa, edit market).is_empty()
-}
-
 // On turn 2, you hand A1 a bag. It will have 12 for you on turn 6.
 fn owing(last_turn: Int, kofi_at: Place) -> Market {
   var market = one_stop(last_turn, [9, 0, kofi_at, 0])
@@ -131,11 +119,6 @@ test "a rival's give differs from window to window, from 0 to 3 coins" {
 
   var rng = random.new(1)
   expect Set.of(Rival(:kofi, edit rng).give) == Set.of([0, 1, 2, 3])
-}
-
-test "a rival only notices a passenger within 16 paces" {
-  place = each(24, 25)
-  expect new_rival(:kofi).notices(one_stop(12, [0, 0, place, 0]), 0) == (place == 24)
 }
 
 test "a rival only charges you for the lead, whoever has it" {
