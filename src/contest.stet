@@ -5,7 +5,7 @@ import ./market { Market }
 import ./plan
 import ./rival { Character, Declined, Quote, Rival }
 import ./road { Place, Window, window_count }
-import ./sale { Bag, Booking, Errand, Seller, Step }
+import ./sale { BadErrand, Bag, Booking, Errand, Seller, Step }
 
 // A rival's call for you to collect at a window. It's open until you next spend a turn.
 pub data Call { seller: Seller, window: Window, cut: Int }
@@ -293,60 +293,29 @@ pub fn Contest.hire(edit self, window: Window, errand: Errand) {
     plan.can_hand_by(old @market, window, booking.deadline)
   }
 
-  claim if (old self).is_quoted(:you, window, errand) { succeeds }
-
-  // A booking has the deadline and the appointment that the rival would have quoted just then, and
-  // a bid of their asking price gets one.
-  claim if sale.allows_booking(errand, @market.turn)
-      and Job.yours(old @market, window) returns job {
-    every at, rival in old @rivals {
-      if rival.seller() == errand.runner and rival.quote(old @market, job) is some(quote) {
-        if succeeds {
-          @market.sales[window].booking?.deadline == quote.deadline
-            and @rivals[at].plan.adds_to(rival.plan, window, :collect, quote.collects_on)
-        } else {
-          errand.cut < quote.asking() or rival.is_overbid(window, quote.asking(), errand.cut)
-        }
-      }
-    }
-  }
-
-  // Nobody takes more than their present price while the last that they named you is higher.
-  claim if succeeds and Job.yours(old @market, window) returns job {
-    every rival in old @rivals {
-      if rival.seller() == errand.runner
-          and rival.quote(old @market, job) is some(quote)
-          and rival.last_named.get(window) is some(named) {
-        errand.cut <= quote.asking() or named <= quote.asking()
-      }
-    }
-  }
-
-  // Bidding at least the price that a rival last named never offends them.
-  claim every at, rival in old @rivals {
-    if rival.seller() == errand.runner and rival.is_met_by(window, errand.cut) {
-      identical(@rivals[at].offended_over, rival.offended_over)
-        and not fails Declined(:too_little(_, _))
-    }
-  }
-
-  // "Things have changed" offends nobody, and is only said when the price has.
-  claim if fails Declined(:price_changed(asking)) {
+  // A booking has the deadline and the appointment that the rival would have quoted just then.
+  claim if succeeds and sale.bag() is none {
     every at, rival in old @rivals {
       if rival.seller() == errand.runner {
-        identical(@rivals[at].offended_over, rival.offended_over)
-          and rival.is_stale_bid(window, asking, errand.cut)
+        rival.quote(old @market, Job.yours(old @market, window)) is some(quote)
+          and @market.sales[window].booking?.deadline == quote.deadline
+          and @rivals[at].plan.adds_to(rival.plan, window, :collect, quote.collects_on)
       }
     }
   }
 
-  // Only the rival who says "Don't insult me" or "Things have changed" has named a price.
+  // If the referee allows the bid, the runner answers it by the rules. Nobody else hears of it.
+  spec declined = if fails Declined(reason) { reason } else { none }
+  spec is_allowed =
+    sale.allows_errand(:you, errand) or sale.allows_booking(errand, old @market.turn)
   claim every at, rival in old @rivals {
-    if rival.seller() == errand.runner
-        and fails Declined(:too_little(asking, _) | :price_changed(asking)) {
-      @rivals[at].has_named(rival, window, asking)
-    } else {
+    if rival.seller() != errand.runner {
       @rivals[at].remembers_same(rival)
+    } else if is_allowed and Job.yours(old @market, window) returns job {
+      not fails BadErrand(_)
+        and @rivals[at].answered_by_the_rules(rival, old @market, job, errand.cut, declined)
+    } else {
+      fails BadErrand(_) and @rivals[at].remembers_same(rival)
     }
   }
 

@@ -1,5 +1,5 @@
 // A computer seller. It knows what you know, and moves through the same referee.
-part rival/bargaining, rival/selling
+part rival/bargaining, rival/bid_rules, rival/selling
 
 import random
 import ./bargain { Give, Greed, Situation }
@@ -7,7 +7,7 @@ import ./job { Job }
 import ./market { Market }
 import ./plan { Plan, Spot, intercept, spot_of, stays_legal, stays_legal_after_deal }
 import ./road { Place, Window, window_count }
-import ./sale { Bag, Booking, Errand, Offer, Seller, Step, Visit, bag_cost }
+import ./sale { BadErrand, Bag, Booking, Errand, Offer, Seller, Step, Visit, bag_cost }
 
 // A rival with nothing to do goes back to `home`, where buses queue for one of the lights.
 pub table Character | seller: Seller | home: Place | greed: Greed {
@@ -62,29 +62,6 @@ pub spec fn Rival.plans_legally(self, market: Market) -> Bool {
 // The rival is offended over the same windows as before, and has named no price since.
 pub spec fn Rival.remembers_same(self, earlier: Rival) -> Bool {
   identical(@offended_over, earlier.offended_over) and identical(@last_named, earlier.last_named)
-}
-
-// Since the earlier rival, this one has named just this price for the window, or none at all.
-pub spec fn Rival.has_named(self, earlier: Rival, window: Window, price: Int?) -> Bool {
-  every other: Window {
-    @last_named.get(other)
-      == if other == window and price is not none { price } else { earlier.last_named.get(other) }
-  }
-}
-
-// The bid is at least the price that the rival last named for the window.
-pub spec fn Rival.is_met_by(self, window: Window, cut: Int) -> Bool {
-  @last_named.get(window) is some(price) and cut >= price
-}
-
-// The rival now asks less than they last named for the window, and the bid is more than they ask.
-pub spec fn Rival.is_overbid(self, window: Window, asking: Int, cut: Int) -> Bool {
-  @last_named.get(window) is some(named) and asking < named and asking < cut
-}
-
-// The bid is above a price that has fallen, or below one that has risen from a price that it meets.
-pub spec fn Rival.is_stale_bid(self, window: Window, asking: Int, cut: Int) -> Bool {
-  @is_overbid(window, asking, cut) or (@is_met_by(window, cut) and cut < asking)
 }
 
 // The rival could make the visit without missing an appointment.

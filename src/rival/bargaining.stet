@@ -128,49 +128,8 @@ fn Rival.haggle(edit self, market: Market, job: Job, cut: Int) -> Quote {
   proved require @is_on_track(market, market.turn)
   claim @plan == old @plan and @character == old @character
   claim if succeeds { (old self).quote(market, job) == result }
-
-  // A bid of the asking price or more is accepted, unless it's above a price that has fallen. A
-  // seller who can't catch up can't haggle.
-  claim if (old self).quote(market, job) is some(quote) {
-    if (old self).is_overbid(job.window, quote.asking(), cut) {
-      fails Declined(:price_changed(_))
-    } else if cut >= quote.asking() {
-      succeeds
-    } else if quote.is_hard() {
-      fails
-    }
-  }
-
-  // "Don't insult me" and "Things have changed" name the price that you'd now be asked.
-  claim if fails Declined(:too_little(asking, _) | :price_changed(asking)) {
-    @quote(market, job)?.asking() == asking
-  }
-
-  claim if fails Declined(:too_little(asking, is_unchanged)) {
-    cut < asking and is_unchanged == ((old @last_named).get(job.window) == asking)
-  }
-
-  claim if fails Declined(:price_changed(asking)) {
-    identical(@offended_over, old @offended_over)
-      and (old self).is_stale_bid(job.window, asking, cut)
-  }
-
-  // Offence is only taken at this seller over this window, and only the last price excuses a low
-  // bid.
-  claim every other: (Seller, Window) {
-    other == (job.seller, job.window)
-      or @offended_over.has(other) == (old @offended_over).has(other)
-  }
-
-  claim if (old self).is_met_by(job.window, cut) {
-    identical(@offended_over, old @offended_over) and not fails Declined(:too_little(_, _))
-  }
-
-  claim if fails Declined(:too_little(asking, _) | :price_changed(asking)) {
-    @has_named(old self, job.window, asking)
-  } else {
-    @remembers_same(old self)
-  }
+  spec declined = if fails Declined(reason) { reason } else { none }
+  claim @answered_by_the_rules(old self, market, job, cut, declined)
 
   quote = @quote(market, job) else fail Declined.no_route
   terms = bargain.terms(quote.situation)
@@ -195,65 +154,30 @@ fn Rival.haggle(edit self, market: Market, job: Job, cut: Int) -> Quote {
 pub fn Rival.consider(edit self, edit market: Market, seller: Seller, window: Window, cut: Int) {
   proved require @is_on_track(market, market.turn)
 
+  spec earlier = old market
+  spec agreed = Errand { runner: (old self).seller(), cut }
+  spec declined = if fails Declined(reason) { reason } else { none }
+
+  // The bid gets as far as the rival just when the referee allows the errand.
+  claim if earlier.sales[window].allows_errand(seller, agreed)
+      and earlier.sales[window].stage is :owing(bag) {
+    job = Job.for_bag(earlier, window, bag)
+    not fails BadErrand(_) and @answered_by_the_rules(old self, earlier, job, cut, declined)
+  } else {
+    fails BadErrand(_) and @remembers_same(old self)
+  }
+
   // The errand is recorded at the cut that was bid, and its collection joins the plan.
   claim if succeeds {
-    market.sales[window].stage is :owing(bag)
-      and bag.errand == Errand { runner: @seller(), cut }
+    market.is_errand_from(earlier, window, agreed)
+      and market.sales[window].stage is :owing(bag)
       and @plan.has_stop(window, :collect, bag.money_at)
   }
 
-  claim if succeeds {
-    market.is_errand_from(old market, window, Errand { runner: @seller(), cut })
-  }
-
-  claim if succeeds {
-    (old market).sales[window].allows_errand(seller, Errand { runner: @seller(), cut })
-  }
-
-  // A bid of the asking price or more is accepted, unless it's above a price that has fallen. A
-  // seller who can't catch up can't haggle.
-  claim if (old market).sales[window].allows_errand(seller, Errand { runner: @seller(), cut })
-      and (old market).sales[window].stage is :owing(bag)
-      and (old self).quote(old market, Job.for_bag(old market, window, bag)) returns some(quote) {
-    if (old self).is_overbid(window, quote.asking(), cut) {
-      fails Declined(:price_changed(_))
-    } else if cut >= quote.asking() {
-      succeeds
-    } else if quote.is_hard() {
-      fails
-    }
-  }
-
   // The appointment is for the turn that the rival quoted.
-  claim if succeeds and (old market).sales[window].stage is :owing(bag) {
-    (old self).quote(old market, Job.for_bag(old market, window, bag)) is some(quote)
+  claim if succeeds and earlier.sales[window].stage is :owing(bag) {
+    (old self).quote(earlier, Job.for_bag(earlier, window, bag)) is some(quote)
       and @plan.adds_to(old @plan, window, :collect, quote.collects_on)
-  }
-
-  // After a low bid, the price that the rival names is their new asking price, for this window
-  // only.
-  claim if fails Declined(:too_little(asking, _)) { cut < asking and @asks(market, window, asking) }
-
-  claim every other: (Seller, Window) {
-    other == (seller, window) or @offended_over.has(other) == (old @offended_over).has(other)
-  }
-
-  // Bidding the last price that was named never offends, and nothing else excuses a low bid.
-  claim if (old self).is_met_by(window, cut) {
-    identical(@offended_over, old @offended_over) and not fails Declined(:too_little(_, _))
-  }
-
-  claim if fails Declined(:price_changed(asking)) {
-    identical(@offended_over, old @offended_over)
-      and (old self).is_stale_bid(window, asking, cut)
-      and (old self).asks(market, window, asking)
-  }
-
-  // "Don't insult me" and "Things have changed" name a price, and no other answer does.
-  claim if fails Declined(:too_little(asking, _) | :price_changed(asking)) {
-    @has_named(old self, window, asking)
-  } else {
-    @remembers_same(old self)
   }
 
   claim if fails { identical(market, old market) and @plan == old @plan }
@@ -285,35 +209,32 @@ pub fn Rival.consider_booking(edit self, edit market: Market, window: Window, cu
   proved require @plans_legally(market) and @plans_every_errand(market)
   claim @is_on_track(market, market.turn) and @plans_legally(market) and @plans_every_errand(market)
 
+  spec earlier = old market
+  spec agreed = Errand { runner: (old self).seller(), cut }
+  spec declined = if fails Declined(reason) { reason } else { none }
+
+  // The bid gets as far as the rival just when the referee allows the booking, and there's a job.
+  claim if earlier.sales[window].allows_booking(agreed, market.turn)
+      and Job.before_handover(earlier, window) returns job {
+    not fails BadErrand(_) and @answered_by_the_rules(old self, earlier, job, cut, declined)
+  } else {
+    fails BadErrand(_) and @remembers_same(old self)
+  }
+
   // The booking is recorded at the cut that was bid, and you can make its deadline.
   claim if succeeds {
-    result.errand == Errand { runner: @seller(), cut }
-      and (old market).sales[window].allows_booking(result.errand, market.turn)
-      and market.is_booking_from(old market, window, result)
-      and plan.can_hand_by(old market, window, result.deadline)
+    result.errand == agreed
+      and market.is_booking_from(earlier, window, result)
+      and plan.can_hand_by(earlier, window, result.deadline)
   } else {
-    identical(market, old market) and @plan == old @plan
+    identical(market, earlier) and @plan == old @plan
   }
 
   // The deadline and the appointment are those that the rival would have quoted just then.
   claim if succeeds {
-    (old self).quote(old market, Job.before_handover(old market, window)) is some(quote)
+    (old self).quote(earlier, Job.before_handover(earlier, window)) is some(quote)
       and quote.deadline == result.deadline
       and @plan.adds_to(old @plan, window, :collect, quote.collects_on)
-  }
-
-  // A bid of the asking price or more is accepted, unless it's above a price that has fallen. A
-  // seller who can't catch up can't haggle.
-  claim if (old market).sales[window].allows_booking(Errand { runner: @seller(), cut }, market.turn)
-      and Job.before_handover(old market, window) returns job
-      and (old self).quote(old market, job) is some(quote) {
-    if (old self).is_overbid(window, quote.asking(), cut) {
-      fails Declined(:price_changed(_))
-    } else if cut >= quote.asking() {
-      succeeds
-    } else if quote.is_hard() {
-      fails
-    }
   }
 
   errand = Errand { runner: @seller(), cut }
