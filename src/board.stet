@@ -1,5 +1,6 @@
 // What you see before each move: the purses, the road, and what you could do at each window.
-import ./contest { Call, Contest }
+import ./call { Call }
+import ./contest { Contest }
 import ./course
 import ./market { Market }
 import ./picture

@@ -1,53 +1,13 @@
 // Plays the contest a turn at a time, and records what happens.
 import random
+import ./call { Call }
 import ./job { Job }
 import ./market { Market }
+import ./news { Event, News, is_latest_shout }
 import ./plan
 import ./rival { Character, Declined, Quote, Rival }
 import ./road { Place, Window, window_count }
-import ./sale { BadErrand, Bag, Booking, Errand, Seller, Step }
-
-// A rival's call for you to collect at a window. It's open until you next spend a turn.
-pub data Call { seller: Seller, window: Window, cut: Int }
-
-pub spec fn Call.errand(self) -> Errand { Errand { runner: :you, cut: @cut } }
-
-// The errand could be agreed now, it leaves the seller something, and you can get to the money.
-pub spec fn Call.is_honest(self, market: Market) -> Bool {
-  sale = market.sales[@window]
-  sale.allows_errand(@seller, @errand())
-    and @cut < sale.passenger.price
-    and sale.stage is :owing(bag)
-    and plan.can_catch(market, :you, @window, bag.collection())
-}
-
-// The news has this very call, and no later one for its window.
-spec fn Call.is_latest_shout(self, news: [News]) -> Bool {
-  any at, item in news {
-    item.event == :called(self) and every later in at + 1..news.size {
-      not (news[later].event is :called(other) and other.window == @window)
-    }
-  }
-}
-
-pub type NoCall {}
-
-pub type Event =
-  | offered(Seller, Window)
-  | handed(Bag, Window)
-  | collected(Bag, Window)
-  | called(Call)
-  | hired(Seller, Errand, Window)
-  | booked(Booking, Window)
-  | let_down(Errand, Window)
-  | lost(Bag, Window)
-
-// If it tells of a collection, that's the bag which was paid for, with the same runner and cut.
-pub spec fn Event.agrees_with(self, market: Market) -> Bool {
-  if self is :collected(bag, window) { market.sales[window].stage == :paid(bag) }
-}
-
-pub data News { turn: Int, event: Event }
+import ./sale { BadErrand, Bag, Errand, Seller, Step }
 
 pub type Contest {
   pub readonly market: Market,
@@ -112,7 +72,7 @@ pub type Contest {
   }
 
   // What you'd agree to by accepting is what was last shouted for that window.
-  claim every call in @calls { call.is_latest_shout(@news) }
+  claim every call in @calls { is_latest_shout(call, @news) }
 
   // Nobody calls for a runner at a window that a rival plans to visit.
   claim every call in @calls {
@@ -358,6 +318,8 @@ fn Contest.book(edit self, window: Window, errand: Errand) {
   @report(:booked(booking, window))
 }
 
+pub type NoCall {}
+
 pub fn Contest.accept(edit self, window: Window) {
   // It agrees exactly the window and the cut that were shouted, and closes just that call.
   claim succeeds == any call in old @calls { call.window == window }
@@ -410,7 +372,7 @@ pub fn Contest.deal(edit self, step: Step, window: Window) {
   }
 
   @market.deal(:you, step, window)
-  @news.push(news_of_deal(@market, window))
+  @news.push(News.of_deal(@market, window))
   @calls.clear()
   @finish_turn()
 }
@@ -447,7 +409,7 @@ fn Contest.finish_turn(edit self) {
     }
 
     if @rivals[index].take_turn(edit @market) is some(window) {
-      @news.push(news_of_deal(@market, window))
+      @news.push(News.of_deal(@market, window))
     }
   }
 
@@ -562,7 +524,7 @@ fn Contest.open_call(edit self, call: Call) {
 }
 
 fn Contest.has_shouted(self, call: Call) -> Bool {
-  claim result == call.is_latest_shout(@news)
+  claim result == is_latest_shout(call, @news)
 
   latest = @news.last_where(item => item.event is :called(other) and other.window == call.window)
   latest?.event == :called(call)
@@ -595,19 +557,6 @@ fn Contest.cheapest_errand(self, window: Window, bag: Bag) -> Errand? {
   Errand { runner: cheapest.runner, cut: cheapest.asking() }
 }
 
-fn news_of_deal(market: Market, window: Window) -> News {
-  proved require market.sales[window].stage != :open
-
-  event: Event = match market.sales[window].stage {
-    :open => panic("a deal leaves no sale open")
-    :offered(offer) => :offered(offer.seller, window)
-    :owing(bag) => :handed(bag, window)
-    :paid(bag) => :collected(bag, window)
-  }
-
-  News { turn: market.turn, event }
-}
-
 fn Contest.report_losses(edit self) {
   for window in 0..window_count {
     :owing(bag) = @market.sales[window].stage else continue
@@ -622,7 +571,7 @@ fn Contest.report(edit self, event: Event) {
     every open in @calls { open.window != call.window }
   }
 
-  claim if event is :called(call) { call.is_latest_shout(@news) }
+  claim if event is :called(call) { is_latest_shout(call, @news) }
 
   @news.push(News { turn: @market.turn, event })
 }

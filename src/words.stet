@@ -1,7 +1,7 @@
 // Puts the contest's rules, news, refusals and result into words.
 import unicode
-import ./contest { Event }
 import ./market { Market }
+import ./news { Event }
 import ./rival { Declined, Quote }
 import ./road { Window, window_name }
 import ./sale { BadErrand, Booking, Refusal, Seller, Step }
