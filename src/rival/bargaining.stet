@@ -151,7 +151,13 @@ fn Rival.haggle(edit self, market: Market, job: Job, cut: Int) -> Quote {
 }
 
 // Takes on the errand if the bid will do.
-pub fn Rival.consider(edit self, edit market: Market, seller: Seller, window: Window, cut: Int) {
+pub fn Rival.consider_errand(
+  edit self,
+  edit market: Market,
+  seller: Seller,
+  window: Window,
+  cut: Int,
+) {
   proved require @is_on_track(market, market.turn)
 
   spec earlier = old market

@@ -31,35 +31,35 @@ fn Rival.asking(self, market: Market, window: Window) -> Int? {
 test "a rival who is ahead of the bus collects for the agreed cut" {
   var market = owing(9, 61), kofi = new_rival(:kofi)
   expect kofi.asking(market, 0) == 4
-  kofi.consider(edit market, :you, 0, 2)
+  kofi.consider_errand(edit market, :you, 0, 2)
   expect play_out(edit kofi, edit market) == [17]
   expect (market.purse(:you), market.purse(:kofi)) == (7, 2)
 }
 
 test "a rival who is behind the bus refuses any cut" {
   var market = owing(3, 0), kofi = new_rival(:kofi)
-  expect kofi.consider(edit market, :you, 0, each(1..=12)) fails :no_route
+  expect kofi.consider_errand(edit market, :you, 0, each(1..=12)) fails :no_route
 }
 
 test "a rival bargains hard when you can't catch up" {
   var market = owing(3, 61), kofi = new_rival(:kofi)
-  expect kofi.consider(edit market, :you, 0, each(1..9)) fails :too_little(10, false)
+  expect kofi.consider_errand(edit market, :you, 0, each(1..9)) fails :too_little(10, false)
 }
 
 test "a bid that's too low puts the price up, once" {
   var market = owing(9, 61), kofi = new_rival(:kofi)
-  expect kofi.consider(edit market, :you, 0, 1) fails :too_little(5, false)
-  expect kofi.consider(edit market, :you, 0, 4) fails :too_little(5, true)
-  kofi.consider(edit market, :you, 0, 5)
+  expect kofi.consider_errand(edit market, :you, 0, 1) fails :too_little(5, false)
+  expect kofi.consider_errand(edit market, :you, 0, 4) fails :too_little(5, true)
+  kofi.consider_errand(edit market, :you, 0, 5)
 }
 
 test "a low bid only offends a rival over that window" {
   var market = both_owing(12), kofi = new_rival(:kofi)
   insulted = each(0, 1)
   other = 1 - insulted
-  expect kofi.consider(edit market, :you, insulted, 1) fails :too_little(5, false)
+  expect kofi.consider_errand(edit market, :you, insulted, 1) fails :too_little(5, false)
   expect kofi.asking(market, other) == 4
-  kofi.consider(edit market, :you, other, 2)
+  kofi.consider_errand(edit market, :you, other, 2)
 }
 
 test "a low bid of yours doesn't put the price up for a rival who sells there later" {
@@ -87,15 +87,15 @@ test "an errand that's on the way costs less" {
   expect kofi.asking(market, 0) == 4
 
   // A1 comes by just after A2.
-  kofi.consider(edit market, :you, 1, 4)
+  kofi.consider_errand(edit market, :you, 1, 4)
   expect kofi.asking(market, 0) == 2
 }
 
 test "a rival's give differs from window to window, from 0 to 3 coins" {
   var market = both_owing(12), kofi = new_rival(:kofi)
   kofi.give[0] = 0
-  expect kofi.consider(edit market, :you, 0, 3) fails :too_little(5, false)
-  kofi.consider(edit market, :you, 1, 2)
+  expect kofi.consider_errand(edit market, :you, 0, 3) fails :too_little(5, false)
+  kofi.consider_errand(edit market, :you, 1, 2)
 
   var rng = random.new(1)
   expect Set.of(Rival(:kofi, edit rng).give) == Set.of([0, 1, 2, 3])
