@@ -80,6 +80,16 @@ spec fn leaves_your_sales(earlier: Market, later: Market) -> Bool {
   }
 }
 
+// All that the rivals' side of a turn has to leave alone: whatever has been agreed, your own sales,
+// and what each rival remembers of your bids.
+spec fn Contest.respects_agreements(self, earlier: Contest) -> Bool {
+  settles_bookings(earlier.market, @market)
+    and keeps_errands(earlier.market, @market)
+    and adds_no_errand_of_yours(earlier.market, @market)
+    and leaves_your_sales(earlier.market, @market)
+    and @rivals_remember_same(earlier)
+}
+
 // No time has passed, nobody has moved, and every appointment still stands.
 spec fn Contest.only_adds_to(self, earlier: Contest) -> Bool {
   @market.turn == earlier.market.turn
@@ -89,6 +99,23 @@ spec fn Contest.only_adds_to(self, earlier: Contest) -> Bool {
     and every at, rival in earlier.rivals {
       @rivals[at].character == rival.character
         and every stop in rival.plan.stops { @rivals[at].plan.stops.has(stop) }
+    }
+}
+
+// The first `count` rivals have each had their one move, and are ready for the next turn. Nobody
+// else has moved.
+spec fn Contest.has_moved(self, earlier: Contest, count: Int) -> Bool {
+  @market.turn == earlier.market.turn
+    and @market.road == earlier.market.road
+    and @keeps_appointments(earlier)
+    and count <= @rivals.size
+    and (every at, rival in @rivals {
+      rival.is_on_track(@market, if at < count { @market.turn + 1 } else { @market.turn })
+    })
+    and every seller: Seller {
+      @market.is_one_move(earlier.market, seller)
+        and (@market.is_idle(earlier.market, seller)
+          or any at in 0..count { @rivals[at].seller() == seller })
     }
 }
 

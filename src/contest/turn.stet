@@ -41,48 +41,15 @@ pub fn Contest.deal(edit self, step: Step, window: Window) {
 
 // You have moved, so you win any tie for a window. Now the rivals move, and then the buses.
 fn Contest.finish_turn(edit self) {
-  proved require not @market.is_closed()
-  proved require @calls.is_empty()
-  claim @keeps_appointments(old self) and @rivals_remember_same(old self)
-  claim settles_bookings(old @market, @market) and keeps_errands(old @market, @market)
-  claim adds_no_errand_of_yours(old @market, @market) and leaves_your_sales(old @market, @market)
+  proved require not @market.is_closed() and @calls.is_empty()
+  claim @keeps_appointments(old self) and @respects_agreements(old self)
   claim @market.turn == old @market.turn + 1 and @market.road == old @market.road
   claim @market.is_idle(old @market, :you)
   claim every seller: Seller { @market.is_one_move(old @market, seller) }
 
   @find_runners()
-  for index in 0..@rivals.size {
-    invariant every at, rival in @rivals {
-      rival.is_on_track(@market, if at < index { @market.turn + 1 } else { @market.turn })
-    }
-
-    invariant @keeps_appointments(old self) and adds_no_errand_of_yours(old @market, @market)
-    invariant leaves_your_sales(old @market, @market) and @rivals_remember_same(old self)
-    invariant @market.turn == old @market.turn and @market.road == old @market.road
-    invariant settles_bookings(old @market, @market) and keeps_errands(old @market, @market)
-    invariant every seller: Seller { @market.is_one_move(old @market, seller) }
-
-    // Without this, the search for a proof that the next rival may move is slow.
-    invariant every rival in @rivals { rival.plans_legally(@market) }
-
-    // Only the rivals before this one have moved.
-    invariant every seller: Seller {
-      @market.is_idle(old @market, seller) or any at in 0..index { @rivals[at].seller() == seller }
-    }
-
-    if @rivals[index].take_turn(edit @market) is some(window) {
-      @news.push(News.of_deal(@market, window))
-    }
-  }
-
-  spec moved = @market
-  @forfeit_bookings()
-  @market.end_turn()
-
-  // Without these, the search for a proof is slow.
-  prove every seller: Seller { @market.is_idle(moved, seller) }
-  prove every window in 0..window_count { @market.sales[window].stage == moved.sales[window].stage }
-
+  @move_rivals()
+  @start_next_turn()
   @report_losses()
   @renew_calls()
 }
@@ -90,18 +57,11 @@ fn Contest.finish_turn(edit self) {
 // Each rival with a loose bag hires the cheapest of the others, at their asking price.
 fn Contest.find_runners(edit self) {
   proved require @calls.is_empty()
-  claim @calls.is_empty() and @only_adds_to(old self) and @rivals_remember_same(old self)
-  claim adds_no_errand_of_yours(old @market, @market) and leaves_your_sales(old @market, @market)
-  claim settles_bookings(old @market, @market) and keeps_errands(old @market, @market)
+  claim @calls.is_empty() and @only_adds_to(old self) and @respects_agreements(old self)
 
   for index in 0..@rivals.size {
     for window in 0..window_count {
-      invariant @calls.is_empty() and @only_adds_to(old self) and @rivals_remember_same(old self)
-      invariant adds_no_errand_of_yours(old @market, @market)
-      invariant settles_bookings(old @market, @market) and keeps_errands(old @market, @market)
-
-      // Without this, the search for a proof is slow.
-      invariant leaves_your_sales(old @market, @market)
+      invariant @calls.is_empty() and @only_adds_to(old self) and @respects_agreements(old self)
 
       bag = @rivals[index].loose_bag(@market, window) else continue
       match @cheapest_errand(window, bag) {
@@ -112,6 +72,37 @@ fn Contest.find_runners(edit self) {
       }
     }
   }
+}
+
+fn Contest.move_rivals(edit self) {
+  proved require @calls.is_empty()
+  claim @calls.is_empty() and @has_moved(old self, @rivals.size) and @respects_agreements(old self)
+
+  for index in 0..@rivals.size {
+    invariant @has_moved(old self, index) and @respects_agreements(old self)
+
+    // Without this, the search for a proof that the next rival may move is slow.
+    invariant every rival in @rivals { rival.plans_legally(@market) }
+
+    if @rivals[index].take_turn(edit @market) is some(window) {
+      @news.push(News.of_deal(@market, window))
+    }
+  }
+}
+
+// The buses follow their timetable, so this also moves them.
+fn Contest.start_next_turn(edit self) {
+  proved require not @market.is_closed() and @calls.is_empty()
+  proved require every rival in @rivals { rival.is_on_track(@market, @market.turn + 1) }
+  claim @calls.is_empty() and @keeps_appointments(old self) and @respects_agreements(old self)
+  claim @market.turn == old @market.turn + 1 and @market.road == old @market.road
+  claim every seller: Seller { @market.is_idle(old @market, seller) }
+  claim every window in 0..window_count {
+    @market.sales[window].stage == (old @market).sales[window].stage
+  }
+
+  @forfeit_bookings()
+  @market.end_turn()
 }
 
 // Everyone has moved, so a booking whose deadline is this turn has been missed. It's the first news
