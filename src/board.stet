@@ -1,12 +1,12 @@
 // What you see before each move: the purses, the road, and what you could do at each window.
 import ./call { Call }
 import ./contest { Contest }
-import ./course
+import ./course { Course }
 import ./market { Market }
 import ./picture
 import ./plan { Spot }
 import ./road { Bus, Window, bus_count, road_end, window_name, windows_per_bus }
-import ./sale { Errand, Seller, Step }
+import ./sale { Booking, Errand, Sale, Seller, Step }
 
 pub fn draw(contest: Contest) -> List<Text> {
   market = contest.market
@@ -72,31 +72,44 @@ fn window_row(market: Market, window: Window) -> Text? {
   "  {window_name(window)}  {price}  {fumbling}  {cells.map(cell => cell.pad_end(13)).join("").trim_end()}"
 }
 
+// The row from the Offer column on. Once a runner has your errand, you have no course there.
 fn step_cells(market: Market, window: Window) -> List<Text>? {
   sale = market.sales[window]
   if sale.stage is :owing(bag) and bag.seller == :you and bag.errand is some(errand) {
     return ["done", "done", runner_cell(errand)]
   }
 
-  visit = sale.next_visit(:you, market.turn) catch _ { return none }
-  if sale.booking is some(booking) and course.for_booking(market, window, visit) is some(spot) {
-    promise = "{runner_cell(booking.errand)}, if handed by t{booking.deadline}"
-    return ["done", spot_cell(market, spot), promise]
-  }
-
-  spots = course.best(market, window, visit)
-  if visit.step == :offer and spots.is_empty() { return none }
-  var cells = List.filled(Int(visit.step), Text("done"))
-  for spot in spots { cells.push(spot_cell(market, spot)) }
-  if cells.size < Step.all.size { cells.push("can't catch") }
-  cells.grow_to(Step.all.size, "")  // A note goes after the last column.
-  if visit.step == :hand {
-    missed = sale.booking.map(booking => "; too late for {booking.errand.runner.title}") else ""
-    cells.push("hand it by t{visit.until}{missed}")
-  }
-
-  if sale.bag()?.errand is some(errand) { cells.push("your cut is {errand.cut}") }
+  route = Course.choose(market, window) catch _ { return none }
+  if route.visit.step == :offer and route.spots.is_empty() { return none }
+  var cells = course_cells(market, route)
+  if note(sale, route) is some(text) { cells.push(text) }
   cells
+}
+
+// A cell for each of the three steps.
+fn course_cells(market: Market, route: Course) -> List<Text> {
+  var cells = List.filled(Int(route.visit.step), Text("done"))
+  for spot in route.spots { cells.push(spot_cell(market, spot)) }
+  if cells.size < Step.all.size {
+    cells.push(route.booking.map(booking_cell) else "can't catch")
+  }
+
+  cells.grow_to(Step.all.size, "")
+  cells
+}
+
+// What goes after the last column. A booking that you can keep has its own deadline, so it needs
+// none.
+fn note(sale: Sale, route: Course) -> Text? {
+  match route.visit.step {
+    :offer => none
+    :hand if route.booking is not none => none
+    :hand => {
+      missed = sale.booking.map(booking => "; too late for {booking.errand.runner.title}") else ""
+      "hand it by t{route.visit.until}{missed}"
+    }
+    :collect => "your cut is {try sale.bag()?.errand?.cut}"
+  }
 }
 
 fn spot_cell(market: Market, spot: Spot) -> Text {
@@ -104,3 +117,7 @@ fn spot_cell(market: Market, spot: Spot) -> Text {
 }
 
 fn runner_cell(errand: Errand) -> Text { "{errand.runner.title} will, for {errand.cut}" }
+
+fn booking_cell(booking: Booking) -> Text {
+  "{runner_cell(booking.errand)}, if handed by t{booking.deadline}"
+}

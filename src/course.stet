@@ -1,9 +1,47 @@
-// Works out how to get as far through a sale as you can, if you do nothing else and no rival gets
-// in first. The table shows this course, and a chase follows it.
+// Works out your way through a sale, if you do nothing else and no rival gets in first.
 import ./market { Market }
 import ./plan { Spot, can_walk, intercept, is_meeting, spot_of }
 import ./road { Window, window_moves_on }
-import ./sale { Offer, Step, Visit }
+import ./sale { Booking, Offer, Step, Visit }
+
+// The table shows this, and a chase follows it.
+pub data Course {
+  visit: Visit,              // the one that's due
+  spots: List<Spot>,         // for that visit, and for each later step that you'd take
+  booking: Booking? = none,  // the one whose deadline this course meets
+}
+
+// While you can make a booking's deadline, the runner collects, so this is just the earliest
+// handover. Otherwise it gets as far through the sale as you can. It fails if you have no business
+// at the window.
+pub fn Course.choose(market: Market, window: Window) -> Course {
+  spec start = spot_of(market, :you)
+  claim if succeeds {
+    if market.sales[window].booking is some(booking)
+        and plan.can_hand_by(market, window, booking.deadline) {
+      on_time = Visit { ..result.visit, until: booking.deadline }
+      result.booking == booking
+        and result.spots is [spot]
+        and is_meeting(market.road, start, window, on_time, none, spot)
+        and every other: Spot {
+          if is_meeting(market.road, start, window, on_time, none, other) {
+            spot.turn <= other.turn
+          }
+        }
+    } else {
+      result.booking is none and is_best(market, start, window, result.visit, result.spots)
+    }
+  }
+
+  sale = market.sales[window]
+  visit = sale.next_visit(:you, market.turn)
+  if sale.booked_handover() is some(handover)
+      and plan.chase(market, :you, window, handover) is some(spot) {
+    return Course { visit, spots: [spot], booking: sale.booking }
+  }
+
+  Course { visit, spots: best(market, window, visit) }
+}
 
 // After taking the step at `last`, you could walk to `next` and take the following step there.
 spec fn can_follow(market: Market, window: Window, step: Step, last: Spot, next: Spot) -> Bool {
@@ -64,26 +102,6 @@ pub fn best(market: Market, window: Window, visit: Visit) -> List<Spot> {
     :hand => from_handover(market, start, window, visit)
     :collect => from_collection(market, start, window, visit)
   }
-}
-
-// Returns the earliest handover, if the window has a booking and you can still make its deadline.
-// The runner collects, so this takes the place of the best course.
-pub fn for_booking(market: Market, window: Window, visit: Visit) -> Spot? {
-  claim if market.sales[window].booking is some(booking) {
-    on_time = Visit { ..visit, until: booking.deadline }
-    start = spot_of(market, :you)
-    (if result is some(spot) { is_meeting(market.road, start, window, on_time, none, spot) })
-      and every other: Spot {
-        if is_meeting(market.road, start, window, on_time, none, other) {
-          result is some(spot) and spot.turn <= other.turn
-        }
-      }
-  } else {
-    result is none
-  }
-
-  booking = try market.sales[window].booking
-  intercept(market.road, spot_of(market, :you), window, Visit { ..visit, until: booking.deadline })
 }
 
 // A deal costs a turn's walk, so the first chance can leave you behind where a red light wouldn't.

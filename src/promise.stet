@@ -84,7 +84,7 @@ fn promise_at(market: Market, window: Window) -> Promise? {
 
   sale = market.sales[window]
   visit = match sale.stage {
-    :offered(offer) => Visit { ..offer.handover(), until: try sale.booking?.deadline }
+    :offered(_) => try sale.booked_handover()
     :owing(bag) if bag.errand?.runner == :you => bag.collection()
     else => return none
   }

@@ -112,6 +112,12 @@ pub fn Offer.handover(self) -> Visit {
   Visit { step: :hand, from: @made_at + thinking_turns, until: @made_at + patient_turns }
 }
 
+// The handover that would meet the booking's deadline, if there's a booking.
+pub fn Sale.booked_handover(self) -> Visit? {
+  :offered(offer) = @stage else return none
+  Visit { ..offer.handover(), until: try @booking?.deadline }
+}
+
 // Fails if this seller has no business at the window. An offer that has lapsed counts for nothing.
 pub fn Sale.next_visit(self, seller: Seller, turn: Int) -> Visit {
   match @stage {

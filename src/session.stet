@@ -2,7 +2,7 @@
 import ./board
 import ./command { Command }
 import ./contest { Contest }
-import ./course
+import ./course { Course }
 import ./market { OutOfReach }
 import ./promise
 import ./rival { Declined }
@@ -138,7 +138,8 @@ fn Session.deal(edit self, step: Step, window: Window) {
   }
 }
 
-// Follows the best course through the sale, and takes its next step, unless a rival gets in first.
+// Follows the table's course through the sale, and takes its next step, unless a rival gets in
+// first.
 fn Session.chase(edit self, window: Window) {
   proved require not @is_over()
 
@@ -146,15 +147,13 @@ fn Session.chase(edit self, window: Window) {
     decreases @contest.market.road.closing_turn() - @contest.market.turn
 
     market = @contest.market
-    visit = market.sales[window].next_visit(:you, market.turn) catch reason {
+    route = Course.choose(market, window) catch reason {
       fail Refused { message: words.refusal(reason, window) }
     }
 
-    meeting = course.for_booking(market, window, visit)
-      else course.best(market, window, visit).first()
+    meeting = route.spots.first()
       else fail Refused { message: "You can't catch up with {road.window_name(window)}." }
-
-    if meeting.turn == market.turn { return @deal(visit.step, window) }
+    if meeting.turn == market.turn { return @deal(route.visit.step, window) }
     @contest.walk(meeting.place)
     if @should_pause() { return }
   }
