@@ -96,61 +96,34 @@ pub fn best(market: Market, window: Window, visit: Visit) -> List<Spot> {
   claim is_best(market, spot_of(market, :you), window, visit, result)
   claim (result.size == 3 - Int(visit.step)) == can_finish(market, window, visit)
 
-  start = spot_of(market, :you)
-  match visit.step {
-    :offer => from_offer(market, start, window, visit)
-    :hand => from_handover(market, start, window, visit)
-    :collect => from_collection(market, start, window, visit)
-  }
+  best_from(market, spot_of(market, :you), window, visit)
 }
 
 // A deal costs a turn's walk, so the first chance can leave you behind where a red light wouldn't.
-fn from_offer(market: Market, start: Spot, window: Window, visit: Visit) -> List<Spot> {
-  proved require visit.step == :offer
+fn best_from(market: Market, start: Spot, window: Window, visit: Visit) -> List<Spot> {
   claim is_best(market, start, window, visit, result)
+  decreases 2 - Int(visit.step)
 
+  steps_left = Step.all.size - Int(visit.step)
   var longest = List<Spot>(), from = visit.from
   while intercept(market.road, start, window, Visit { ..visit, from }) is some(spot) {
-    invariant from >= visit.from and longest.size < 3
+    invariant from >= visit.from and longest.size < steps_left
     invariant is_best(market, start, window, ending_before(visit, from), longest)
 
-    handover = Offer { seller: :you, made_at: spot.turn }.handover()
-    spots = [spot] + from_handover(market, spot.after_deal(), window, handover)
-    proof one_place_is_enough(market, start, window, visit, spot, handover, spots.size)
-    if spots.size == 3 { return spots }
+    next = match visit.step {
+      :offer => Offer { seller: :you, made_at: spot.turn }.handover()
+      :hand => market.sales[window].passenger.collection(spot.turn)
+      :collect => return [spot]
+    }
+
+    spots = [spot] + best_from(market, spot.after_deal(), window, next)
+    proof one_place_is_enough(market, start, window, visit, spot, next, spots.size)
+    if spots.size == steps_left { return spots }
     if spots.size > longest.size { longest = spots }
     from = spot.turn + 1
   }
 
   longest
-}
-
-fn from_handover(market: Market, start: Spot, window: Window, visit: Visit) -> List<Spot> {
-  proved require visit.step == :hand
-  claim is_best(market, start, window, visit, result)
-
-  var longest = List<Spot>(), from = visit.from
-  while intercept(market.road, start, window, Visit { ..visit, from }) is some(spot) {
-    invariant from >= visit.from and longest.size < 2
-    invariant is_best(market, start, window, ending_before(visit, from), longest)
-
-    collection = market.sales[window].passenger.collection(spot.turn)
-    spots = [spot] + from_collection(market, spot.after_deal(), window, collection)
-    proof one_place_is_enough(market, start, window, visit, spot, collection, spots.size)
-    if spots.size == 2 { return spots }
-    if spots.size > longest.size { longest = spots }
-    from = spot.turn + 1
-  }
-
-  longest
-}
-
-fn from_collection(market: Market, start: Spot, window: Window, visit: Visit) -> List<Spot> {
-  proved require visit.step == :collect
-  claim is_best(market, start, window, visit, result)
-
-  spot = intercept(market.road, start, window, visit) else return []
-  [spot]
 }
 
 // No course that begins on this spot's turn has more steps than the best one through the spot.
