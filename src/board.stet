@@ -30,7 +30,7 @@ fn call_row(market: Market, call: Call) -> Text {
 
   name = window_name(call.window)
   bag = market.sales[call.window].bag() else panic("a call is for a bag")
-  meeting = plan.chase(market, :you, call.window, bag.collection())
+  meeting = plan.earliest_meeting(market, :you, call.window, bag.collection())
     else panic("you're only called if you can catch up")
   "Type accept {name} to earn {call.cut} from {call.seller.title}. You could collect on turn {meeting.turn}, at {meeting.place}."
 }

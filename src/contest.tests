@@ -23,13 +23,13 @@ fn Contest.pursue(edit self) {
   market = copy @market
   chances = all_windows.filter_map(window => {
     visit = market.sales[window].next_visit(:you, market.turn) catch _ { return none }
-    some((window, visit.step, try plan.chase(market, :you, window, visit)))
+    some((window, visit.step, try plan.earliest_meeting(market, :you, window, visit)))
   })
 
   (window, step, spot) =
     chances.min_by(((_, step, spot)) => (-Int(step), spot.turn)) else return @stand()
   if spot.turn > market.turn { return @walk(spot.place) }
-  @deal(step, window) catch _ { panic("the chase said that this deal was possible") }
+  @deal(step, window) catch _ { panic("this deal was said to be possible") }
 }
 
 // Checks one turn by the rules in NOTES.md, from the two states and nothing else.

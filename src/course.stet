@@ -36,7 +36,7 @@ pub fn Course.choose(market: Market, window: Window) -> Course {
   sale = market.sales[window]
   visit = sale.next_visit(:you, market.turn)
   if sale.booked_handover() is some(handover)
-      and plan.chase(market, :you, window, handover) is some(spot) {
+      and plan.earliest_meeting(market, :you, window, handover) is some(spot) {
     return Course { visit, spots: [spot], booking: sale.booking }
   }
 

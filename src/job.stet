@@ -23,12 +23,13 @@ pub fn Job.for_bag(market: Market, window: Window, bag: Bag) -> Job {
   // The seller is stranded exactly when they have no way to reach the money.
   claim result.is_stranded == not plan.can_catch(market, bag.seller, window, bag.collection())
 
-  is_stranded = plan.chase(market, bag.seller, window, bag.collection()) is none
+  is_stranded = plan.earliest_meeting(market, bag.seller, window, bag.collection()) is none
   Job { seller: bag.seller, window, money_at: bag.money_at, is_stranded }
 }
 
 // The job of collecting for a bag that you still hold, if you hand it over when the table says.
 pub fn Job.before_handover(market: Market, window: Window) -> Job {
+  proved require market.sales[window].bag() is none
   spec ready_in = market.sales[window].passenger.fumbling
   claim if succeeds {
     result.seller == :you
@@ -53,11 +54,11 @@ pub fn Job.before_handover(market: Market, window: Window) -> Job {
 
   sale = market.sales[window]
   if sale.booking is some(booking) { fail BadErrand.already_agreed(booking.errand) }
-  if sale.bag() is not none or market.window_place(window) is none { fail BadErrand.not_your_bag }
-  visit = sale.next_visit(:you, market.turn) catch _ { fail BadErrand.not_your_bag }
+  if market.window_place(window) is none { fail BadErrand.no_sale_to_make }
+  visit = sale.next_visit(:you, market.turn) catch _ { fail BadErrand.no_sale_to_make }
   spots = course.best(market, window, visit)
   (handover, rest) = if visit.step == :offer {
-    offer = spots.first() else fail BadErrand.not_your_bag
+    offer = spots.first() else fail BadErrand.no_sale_to_make
     (Offer { seller: :you, made_at: offer.turn }.handover(), spots[1..])
   } else {
     (visit, spots[..])

@@ -100,8 +100,8 @@ pub spec fn can_hand_by(market: Market, window: Window, deadline: Int) -> Bool {
   }
 }
 
-// The earliest meeting for a seller who drops everything else.
-pub fn chase(market: Market, seller: Seller, window: Window, visit: Visit) -> Spot? {
+// For a seller who drops everything else.
+pub fn earliest_meeting(market: Market, seller: Seller, window: Window, visit: Visit) -> Spot? {
   claim (result is not none) == can_catch(market, seller, window, visit)
 
   intercept(market.road, spot_of(market, seller), window, visit)

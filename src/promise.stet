@@ -89,7 +89,7 @@ fn promise_at(market: Market, window: Window) -> Promise? {
     else => return none
   }
 
-  if plan.chase(market, :you, window, visit) is none { return none }
+  if plan.earliest_meeting(market, :you, window, visit) is none { return none }
   Promise { window, visit }
 }
 

@@ -44,6 +44,7 @@ pub type Refusal =
 
 pub type BadErrand =
   | not_your_bag
+  | no_sale_to_make  // the window has no row, since you can't start or go on with a sale
   | already_agreed(Errand)
   | no_handover  // you still hold the bag, and can't get it to the window
   | no_offer

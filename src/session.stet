@@ -166,7 +166,7 @@ fn Session.ask(edit self, window: Window) -> List<Text> {
 
   lines = answers.map(((rival, answer)) => words.quote(rival, answer, window))
   has_price = answers.any(((_, answer)) => answer is not none)
-  if has_price and @contest.market.are_you_leading() { [words.lead_warning] + lines } else { lines }
+  if has_price and @contest.market.are_you_leading() { [words.lead_remark] + lines } else { lines }
 }
 
 fn Session.hire(edit self, window: Window, errand: Errand) {

@@ -42,7 +42,7 @@ pub const help = """
   While you can make a booking's deadline, a chase takes the earliest handover.
   """
 
-pub const lead_warning = "You're in the lead, and they know it."
+pub const lead_remark = "You're in the lead, and they know it."
 
 pub fn clash_warning(held: Window) -> Text {
   "You can't do that and keep your word at {window_name(held)}. Type it again if you mean it."
@@ -126,7 +126,7 @@ pub fn declined(rival: Seller, reason: Declined, window: Window) -> Text {
 
 pub fn bad_errand(market: Market, reason: BadErrand, window: Window) -> Text {
   match reason {
-    :not_your_bag => "{window_name(window)} doesn't owe you for a bag of yours."
+    :not_your_bag | :no_sale_to_make => "{window_name(window)} doesn't owe you for a bag of yours."
     :already_agreed(errand) => "{errand.runner.title} has already agreed to collect there."
     :no_handover => "You can't get a bag to {window_name(window)}."
     :no_offer => "Make your offer at {window_name(window)} first."

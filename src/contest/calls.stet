@@ -12,7 +12,7 @@ fn Contest.renew_calls(edit self) {
     invariant every call in @calls { call.window < window }
 
     bag = @rivals.filter_map(rival => rival.loose_bag(@market, window)).first() else continue
-    if plan.chase(@market, :you, window, bag.collection()) is none { continue }
+    if plan.earliest_meeting(@market, :you, window, bag.collection()) is none { continue }
     cut = match @cheapest_errand(window, bag) {
       some(errand) => errand.cut
       none => @market.sales[window].passenger.price / 2

@@ -106,6 +106,8 @@ fn Contest.bid_for_errand(edit self, seller: Seller, window: Window, errand: Err
 
 // For a bag that you still hold.
 fn Contest.bid_for_booking(edit self, window: Window, errand: Errand) {
+  proved require @market.sales[window].bag() is none
+
   index = @rivals.find_where(rival => rival.seller() == errand.runner) else fail Declined.no_route
   booking = @rivals[index].consider_booking(edit @market, window, errand.cut)
   @report(:booked(booking, window))

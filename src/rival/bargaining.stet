@@ -211,7 +211,7 @@ pub fn Rival.consider_errand(
 
 // Takes your booking if the bid will do.
 pub fn Rival.consider_booking(edit self, edit market: Market, window: Window, cut: Int) -> Booking {
-  proved require @is_on_track(market, market.turn)
+  proved require @is_on_track(market, market.turn) and market.sales[window].bag() is none
   proved require @plans_legally(market) and @plans_every_errand(market)
   claim @is_on_track(market, market.turn) and @plans_legally(market) and @plans_every_errand(market)
 
