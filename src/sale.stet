@@ -14,7 +14,6 @@ pub table Seller | title: Str | mark: Char {
 pub type Step = offer | hand | collect
 pub type Price = Int where 8 <= it <= 20
 pub type Profit = Int where -(1 << 57) <= it <= 1 << 57  // so that a purse can't overflow
-pub type Cut = Int where 1 <= it <= 20
 type Gain = Int where -20 <= it <= 20
 pub type Fumbling = Int where 1 <= it <= 20
 
@@ -32,8 +31,8 @@ pub type Stage = open | offered(Offer) | owing(Bag) | paid(Bag)
 // cut.
 pub data Booking { errand: Errand, deadline: Int }
 
-// A cut that you paid from your purse, because you missed a booking's deadline.
-pub data Forfeit { runner: Seller, cut: Cut }
+// A bid may be of any size, but an agreed cut is within a bag's price, so purses can't overflow.
+pub type AgreedErrand = Errand where 1 <= it.cut <= 20
 
 pub type Refusal =
   | not_hungry
@@ -58,7 +57,7 @@ pub type Sale {
   pub readonly passenger: Passenger,
   pub readonly stage: Stage,
   pub readonly booking: Booking? = none,
-  pub readonly forfeits: List<Forfeit> = [],
+  pub readonly forfeits: List<AgreedErrand> = [],  // of the bookings that you missed
 }
   // A bag that's paid for stays paid for, and its money stays where it went.
   claim every pub method {
@@ -260,8 +259,7 @@ pub spec fn Sale.is_booked_for(self, runner: Seller, turn: Int) -> Bool {
 pub spec fn Sale.is_forfeit_from(self, earlier: Sale) -> Bool {
   earlier.booking is some(booking)
     and @booking is none
-    and @forfeits
-      == earlier.forfeits + [Forfeit { runner: booking.errand.runner, cut: booking.errand.cut }]
+    and @forfeits == earlier.forfeits + [booking.errand]
     and @stage == earlier.stage
     and @passenger == earlier.passenger
 }
@@ -286,24 +284,25 @@ pub fn Sale.forfeit(edit self) {
   proved require @booking is not none
   claim @is_forfeit_from(old self)
   claim every seller: Seller {
-    @profit(seller) == (old self).profit(seller) + @forfeits[@forfeits.size - 1].gain(seller)
+    @profit(seller)
+      == (old self).profit(seller) + forfeit_gain(@forfeits[@forfeits.size - 1], seller)
   }
 
   booking = @booking.take() else panic("only a booking is forfeited")
-  @forfeits.push(Forfeit { runner: booking.errand.runner, cut: booking.errand.cut })
+  @forfeits.push(booking.errand)
 }
 
 // What this sale has put in a seller's purse, after paying the fryer.
 pub fn Sale.profit(self, seller: Seller) -> Profit {
-  forfeited = @forfeits.sum(each => each.gain(seller))
+  forfeited = @forfeits.sum(each => forfeit_gain(each, seller))
   bag = @bag() else return forfeited
   cost = if seller == bag.seller { bag_cost } else { 0 }
   takings = if @stage is :paid(_) { bag.share(@passenger.price, seller) } else { 0 }
   takings - cost + forfeited
 }
 
-fn Forfeit.gain(self, seller: Seller) -> Gain {
-  if seller == :you { -@cut } else if seller == @runner { @cut } else { 0 }
+fn forfeit_gain(errand: AgreedErrand, seller: Seller) -> Gain {
+  if seller == :you { -errand.cut } else if seller == errand.runner { errand.cut } else { 0 }
 }
 
 pub fn Bag.share(self, price: Price, seller: Seller) -> Int {
