@@ -3,11 +3,12 @@ part contest/calls, contest/hiring, contest/rules, contest/turn
 
 import random
 import ./call { Call }
+import ./character { Character }
 import ./job { Job }
 import ./market { Market }
 import ./news { Event, News, is_latest_shout }
 import ./plan
-import ./rival { Character, Declined, Quote, Rival }
+import ./rival { Declined, Quote, Rival }
 import ./road { Place, Window, window_count }
 import ./sale { BadErrand, Bag, Errand, Seller, Step }
 

@@ -1,12 +1,14 @@
 // The referee. It knows where everyone stands and how far each sale has got, and it holds you and
 // the rivals to the same rules.
 import random
+import ./character { Character }
 import ./road { Place, Road, Window, window_count }
 import ./sale { Bag, Booking, Errand, Passenger, Sale, Seller, Step }
 
 pub const pace = 2  // how far a seller walks in a turn
 
 const seller_count = Seller.all.size
+const your_start = 12  // just ahead of the first bus, so that its windows come to you first
 
 pub type OutOfReach {}
 
@@ -59,7 +61,9 @@ pub fn Market.draw(edit rng: random.Rng) -> Market {
 
   traffic = Road(edit rng)
   passengers = List.filled_by(window_count, window => draw_passenger(traffic, window, edit rng))
-  Market(traffic, passengers, [12, 17, 54, 39])
+  var places: [Place; seller_count] = [your_start; seller_count]
+  for rival in Character.all { places[Int(rival.seller)] = rival.home }
+  Market(traffic, passengers, places)
 }
 
 // Passengers get hungry at different points of the road, so that there's trade at every light.

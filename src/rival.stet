@@ -2,19 +2,13 @@
 part rival/bargaining, rival/bid_rules, rival/selling
 
 import random
-import ./bargain { Give, Greed, Situation }
+import ./bargain { Give, Situation }
+import ./character { Character }
 import ./job { Job }
 import ./market { Market }
 import ./plan { Plan, Spot, intercept, spot_of, stays_legal, stays_legal_after_deal }
-import ./road { Place, Window, window_count }
+import ./road { Window, window_count }
 import ./sale { BadErrand, Bag, Booking, Errand, Offer, Seller, Step, Visit, bag_cost }
-
-// A rival with nothing to do goes back to `home`, where buses queue for one of the lights.
-pub table Character | seller: Seller | home: Place | greed: Greed {
-  mansa             | :mansa         | 17          | 65
-  kofi              | :kofi          | 54          | 75
-  tunde             | :tunde         | 39          | 55
-}
 
 // The plan holds only what the rival is committed to. A sale joins it when its offer is made.
 pub type Rival {

@@ -1,6 +1,6 @@
 // Rivals' calls for you to collect for them.
+import ../character { Character }
 import ../fixtures { asleep, one_stop, usual }
-import ../rival { Character }
 import ../sale { Passenger }
 import ./player { purses, session_on }
 

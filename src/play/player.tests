@@ -1,10 +1,10 @@
 // Starts sessions and types at them. Each topic in this folder has a file of tests, and they share
 // the helpers here, in screen.tests and in checks.tests.
 import random
+import ../character { Character }
 import ../contest { Contest }
 import ../fixtures { all_windows, one_stop }
 import ../market { Market }
-import ../rival { Character }
 import ../road { Window }
 import ../sale { Seller, Step }
 import ../session { Session }

@@ -1,4 +1,5 @@
 import ../fixtures { one_stop, usual }
+import ../road { Place }
 import ../sale { Passenger }
 
 // On turn 2, you hand A1 a bag. It will have 12 for you on turn 6.
