@@ -3,6 +3,12 @@ import ./sale { Price }
 
 const lead_premium = 3  // how many coins more a rival wants from you while you lead
 
+// A friendly price is 1 coin, and more for a dear bag or a long detour, up to a percentage of the
+// bag's price. These rates were tuned by play, to be low enough that hiring a runner early pays.
+const price_per_coin = 7   // a coin for each 7 that the bag pays
+const paces_per_coin = 12  // a coin for each 12 paces of detour
+const friendly_limit = 40  // percent
+
 // The percentage of the price that a rival demands from a seller who can't catch up.
 pub type Greed = Int where 55 <= it <= 75
 
@@ -27,7 +33,8 @@ pub fn terms(situation: Situation) -> Terms {
   claim 1 <= result.floor <= result.asking < situation.price
 
   price = situation.price
-  fair = min(1 + price / 7 + situation.detour / 12, price * 2 / 5)
+  worth = 1 + price / price_per_coin + situation.detour / paces_per_coin
+  fair = min(worth, price * friendly_limit / 100)
   base = if situation.is_stranded { price * situation.greed / 100 } else { fair }
   premium = if situation.is_leading { lead_premium } else { 0 }
   offence = if situation.is_offended { 1 } else { 0 }

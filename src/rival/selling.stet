@@ -4,6 +4,16 @@ part of rival
 const sight = 16          // how many paces away a rival notices a hungry passenger
 const turns_per_coin = 2  // how much time a rival thinks that a coin is worth
 
+// The most turns that a rival will put off an offer, which is longer than any red light. Meeting a
+// bus at once can be worse than letting it come to one.
+const longest_delay = 16
+
+// The percentage of a bag's price that a rival expects to keep after paying a runner. A hard price
+// takes 55% to 75%, and a friendly one at most 40%. These are only guesses, since the runner isn't
+// asked until the bag has been handed over.
+const kept_after_hard_price = 40
+const kept_after_friendly_price = 70
+
 // Walks or deals, and returns the window if it dealt.
 pub fn Rival.take_turn(edit self, edit market: Market) -> Window? {
   proved require @is_on_track(market, market.turn) and @plans_legally(market)
@@ -139,8 +149,7 @@ fn Rival.best_prospect(self, market: Market) -> Prospect? {
 
     if not @notices(market, window) { continue }
 
-    // Meeting a bus at once can be worse than letting it come to a red light.
-    for delay in 0..=sight {
+    for delay in 0..=longest_delay {
       invariant every each in prospects { @could_start(market, each.plan) }
 
       if @prospect(market, window, market.turn + delay) is some(found) { prospects.push(found) }
@@ -175,28 +184,36 @@ fn Rival.prospect(self, market: Market, window: Window, from: Int) -> Prospect? 
   handed_at = try plan.fit(market.road, start, window, handover)
   proof stays_legal(offering, plan, market, @seller(), window, :hand, handed_at)
   prove @could_start(market, plan)
-  collection = passenger.collection(handed_at)
 
   var whole = plan, options = List<Prospect>()
-  done_at = whole.fit(market.road, start, window, collection)
+  done_at = whole.fit(market.road, start, window, passenger.collection(handed_at))
   if done_at is some(turn) {
     proof stays_legal(plan, whole, market, @seller(), window, :collect, turn)
     prove @could_start(market, whole)
     options.push(Prospect { plan: whole, appeal: appeal(passenger.price, turn - market.turn) })
   }
 
-  // This is a guess, which can cost the rival a bag: the runner may be busy by then.
-  has_runner = Character.all.any(other => {
-    post = Spot { turn: handed_at + 1, place: other.home }
-    other.home > @character.home and intercept(market.road, post, window, collection) is not none
-  })
-
-  kept = if done_at is none { passenger.price * 2 / 5 } else { passenger.price * 7 / 10 }
-  if has_runner and kept > bag_cost {
+  // A rival who can't fit the collection in expects to be bargained with hard.
+  percent = if done_at is none { kept_after_hard_price } else { kept_after_friendly_price }
+  kept = passenger.price * percent / 100
+  if kept > bag_cost and @expects_runner(market, window, handed_at) {
     options.push(Prospect { plan, appeal: appeal(kept, handed_at - market.turn) })
   }
 
   options.max_by(option => option.appeal)
+}
+
+// This is a guess, which can cost the rival a bag: it takes the others to be idle at home, and they
+// may be busy by then. A bus outruns a seller, so only those who live farther down the road count.
+fn Rival.expects_runner(self, market: Market, window: Window, handed_at: Size) -> Bool {
+  proved require handed_at < market.road.closing_turn()
+
+  collection = market.sales[window].passenger.collection(handed_at)
+  Character.all.any(other => {
+    post = Spot { turn: handed_at + 1, place: other.home }
+    is_down_the_road = other.home > @character.home
+    is_down_the_road and intercept(market.road, post, window, collection) is not none
+  })
 }
 
 fn appeal(takings: Size, turns: Size) -> Int { (takings - bag_cost) * turns_per_coin - turns }
