@@ -67,20 +67,3 @@ claim every situation: Situation {
     and (rise == 3
       or leading.asking + 1 == if situation.is_stranded { situation.price } else { hard.asking })
 }
-
-test "the terms for a bag that pays 12" {
-  easy = Situation {
-    price: 12,
-    detour: 12,
-    greed: 75,
-    give: 1,
-    is_stranded: false,
-    is_offended: false,
-    is_leading: false,
-  }
-
-  expect terms(easy) == Terms { asking: 3, floor: 2 }
-  expect terms(Situation { ..easy, detour: 100 }) == Terms { asking: 4, floor: 3 }
-  expect terms(Situation { ..easy, is_offended: true }) == Terms { asking: 4, floor: 4 }
-  expect terms(Situation { ..easy, is_stranded: true }) == Terms { asking: 9, floor: 9 }
-}

@@ -8,6 +8,23 @@ const leader = Situation {
   is_leading: true,
 }
 
+test "the terms for a bag that pays 12" {
+  easy = Situation {
+    price: 12,
+    detour: 12,
+    greed: 75,
+    give: 1,
+    is_stranded: false,
+    is_offended: false,
+    is_leading: false,
+  }
+
+  expect terms(easy) == Terms { asking: 3, floor: 2 }
+  expect terms(Situation { ..easy, detour: 100 }) == Terms { asking: 4, floor: 3 }
+  expect terms(Situation { ..easy, is_offended: true }) == Terms { asking: 4, floor: 4 }
+  expect terms(Situation { ..easy, is_stranded: true }) == Terms { asking: 9, floor: 9 }
+}
+
 test "a leader is asked for 3 coins more, and offence still adds its coin" {
   expect terms(Situation { ..leader, is_leading: false }) == Terms { asking: 4, floor: 3 }
   expect terms(leader) == Terms { asking: 7, floor: 6 }

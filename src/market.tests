@@ -1,5 +1,19 @@
 import ./fixtures { drawn_market, one_stop, open_road, usual }
-import ./job { Job }
+
+// The seller sells A1 or A2 a bag, from between them, and isn't paid yet.
+fn Market.hand_over(edit self, seller: Seller, window: Window) {
+  @deal(seller, :offer, window)
+  for _ in 0..2 { @end_turn() }
+  @deal(seller, :hand, window)
+}
+
+// These two let other modules' tests set a scene without playing up to it.
+pub fn jump_to(edit market: Market, turn: Size, your_place: Place) {
+  market.turn = turn
+  market.places[0] = your_place
+}
+
+pub fn put_sale(edit market: Market, window: Window, sale: Sale) { market.sales[window] = sale }
 
 test "a seller has to meet the window for each step" {
   var market = open_road([9, 0, 0, 0])
@@ -31,13 +45,6 @@ test "every passenger gets hungry on the road" (seed: u32, window: Window) {
   expect market.road.window_place(window, market.sales[window].passenger.hungry_at) is not none
 }
 
-// The seller sells A1 or A2 a bag, from between them, and isn't paid yet.
-fn Market.hand_over(edit self, seller: Seller, window: Window) {
-  @deal(seller, :offer, window)
-  for _ in 0..2 { @end_turn() }
-  @deal(seller, :hand, window)
-}
-
 test "you only lead with a fuller purse than each rival's, whatever you're owed" {
   var market = one_stop(19, [9; 4], [usual, usual])
   expect not market.are_you_leading()
@@ -63,23 +70,4 @@ test "an empty purse leads if every rival is in debt" {
 
   market.hand_over(:tunde, 2)
   expect market.purse(:you) == 0 and market.are_you_leading()
-}
-
-test "the job that a rival quotes for doesn't depend on anyone's purse" (seed: u32) {
-  var market = drawn_market(seed), rng = random.stream(seed, 1)
-  market.turn = rng.below(market.road.closing_turn())
-  market.places[0] = rng.between(0, 70)
-
-  // Someone has been paid for a bag at the last window.
-  var richer = copy market, paid = Sale(usual)
-  seller = each(Seller.all)
-  for at, step in Step.all { paid.advance(seller, step, at * 4) }
-  richer.sales[window_count - 1] = paid
-  expect richer.purse(seller) == 9
-
-  for window in 0..window_count - 1 { expect richer.job_at(window) == market.job_at(window) }
-}
-
-fn Market.job_at(self, window: Window) -> Job? {
-  Job.yours(self, window) catch _ { none }
 }
