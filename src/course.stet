@@ -16,6 +16,10 @@ pub data Course {
 // at the window.
 pub fn Course.choose(market: Market, window: Window) -> Course {
   spec start = spot_of(market, :you)
+  claim if market.sales[window].next_visit(:you, market.turn) returns due {
+    succeeds and result.visit == due
+  }
+
   claim if succeeds {
     if market.sales[window].booking is some(booking)
         and plan.can_hand_by(market, window, booking.deadline) {
