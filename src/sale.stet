@@ -137,8 +137,8 @@ pub fn Sale.next_visit(self, seller: Seller, turn: Int) -> Visit {
   }
 }
 
-// The rules for a step, with the figures from NOTES.md. Each step needs the one before it, an offer
-// keeps everyone else away for 8 turns, and only a runner can take over.
+// The rules for a step, with the figures from README.md. Each step needs the one before it, an
+// offer keeps everyone else away for 8 turns, and only a runner can take over.
 pub spec fn Sale.allows(self, seller: Seller, step: Step, turn: Int) -> Bool {
   match step {
     :offer => turn >= @passenger.hungry_at

@@ -41,6 +41,22 @@ test "a question mark asks for the help" {
   expect session.respond("?") == help and session.contest.market.turn == 11
 }
 
+test "the first sale in README.md runs as shown" {
+  var session = after_typing(2, ["wait 11"])
+  expect session.respond("look").has("  B1    14        6  t12 at 12    t14 at 14    t20 at 21")
+  for (line, answer) in [
+    ("B1", "Turn 12: You offered chips to B1."),
+    ("B1", "Turn 14: You handed a bag to B1."),
+    ("ask B1", `Tunde: "I can be there on turn 22. Call it 4."`),
+    ("hire tunde B1 4", "Turn 15: Tunde agreed to collect at B1 for you, for a cut of 4."),
+    ("wait 8", "Turn 22: Tunde collected 14 from B1, kept 4 and gave you 10."),
+  ] {
+    expect session.respond(line).has(answer)
+  }
+
+  expect purse(session, :you) == 7
+}
+
 test "a whole sale at a long red light wins the contest" {
   var session = after_handover(9, [70, 70, 70])
   expect session.respond("collect a1") == ["A1 won't be ready until turn 6."]
