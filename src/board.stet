@@ -88,7 +88,9 @@ fn step_cells(market: Market, window: Window) -> List<Text>? {
 
 // A cell for each of the three steps.
 fn course_cells(market: Market, route: Course) -> List<Text> {
-  var cells = List.filled(Int(route.visit.step), Text("done"))
+  var cells = List<Text>()
+  cells.reserve(Step.all.size + 1)  // The row may get a note too.
+  cells.grow_to(Int(route.visit.step), "done")
   for spot in route.spots { cells.push(spot_cell(market, spot)) }
   if cells.size < Step.all.size {
     cells.push(route.booking.map(booking_cell) else "can't catch")

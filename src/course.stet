@@ -120,10 +120,10 @@ fn best_from(market: Market, start: Spot, window: Window, visit: Visit) -> List<
       :collect => return [spot]
     }
 
-    spots = [spot] + best_from(market, spot.after_deal(), window, next)
-    proof one_place_is_enough(market, start, window, visit, spot, next, spots.size)
-    if spots.size == steps_left { return spots }
-    if spots.size > longest.size { longest = spots }
+    rest = best_from(market, spot.after_deal(), window, next)
+    proof one_place_is_enough(market, start, window, visit, spot, next, 1 + rest.size)
+    if 1 + rest.size == steps_left { return [spot] + rest }
+    if 1 + rest.size > longest.size { longest = [spot] + rest }
     from = spot.turn + 1
   }
 

@@ -68,7 +68,11 @@ pub fn intercept(
     }
 
     if turn > visit.until { break }
-    at = road.window_place(window, turn) else continue
+    at = road.window_place(window, turn) else {
+      if road.has_left(window, turn) { break }
+      continue
+    }
+
     stride = pace * (turn - start.turn)
     var low = max(max(at - reach, start.place - stride), 0)
     var high = min(min(at + reach, start.place + stride), road_end)

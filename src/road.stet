@@ -155,6 +155,17 @@ pub fn Road.window_place(self, window: Window, turn: Int) -> Place? {
   Place.of((try @front(bus_of(window), turn)) - paces_behind_front(window))
 }
 
+// The window has passed the end of the road, so it's gone for good.
+pub fn Road.has_left(self, window: Window, turn: Int) -> Bool {
+  claim every later: Int {
+    if result and later >= turn { @window_place(window, later) is none }
+  } by {
+    if 0 <= turn <= later < @timetable.size { bus_moves_on(self, bus_of(window), turn, later) }
+  }
+
+  @front(bus_of(window), turn) is some(front) and front - paces_behind_front(window) > road_end
+}
+
 pub fn Road.is_within_reach(self, place: Place, window: Window, turn: Int) -> Bool {
   claim result == (@window_place(window, turn) is some(at) and at - 1 <= place <= at + 1)
 
